@@ -1,0 +1,85 @@
+// What a change asks for, and the fields of it that an approval can record.
+import json { Json }
+
+// A change's name goes into its order's file name, which Linux limits to 255 bytes.
+const max_name_bytes = 200
+
+// The name of a change, a person, a role or a trade. Each has one spelling, and is a safe file
+// name.
+pub type Name = Text
+  where is_name(it), "has to be 1 to 200 of a-z, 0-9, - and _, and can't start with -"
+
+// Free text. It can't start a new line, so it can't pass for another part of a printed order.
+pub type Line = Text where is_line(it), "has to be one line of printable text"
+
+pub type Money = Decimal(2)
+
+fn is_name(text: Str) -> Bool {
+  1 <= text.size <= max_name_bytes
+    and not text.starts_with("-")
+    and text.bytes.all(byte => byte is 'a'..='z' | '0'..='9' | '-' | '_')
+}
+
+fn is_line(text: Str) -> Bool {
+  not text.is_blank() and text.chars.all(char => not char.is_unsafe_to_print())
+}
+
+// A negative cost is a credit, and negative days shorten the schedule.
+pub data Terms is Json { title: Line, scope: Line, trade: Name, cost: Money, days: Int }
+
+pub type Field = title | scope | trade | cost | days
+
+// One field, with what it holds.
+pub type Value = title(Line) | scope(Line) | trade(Name) | cost(Money) | days(Int)
+
+pub fn Value.field(self) -> Field {
+  match self {
+    :title(_) => :title
+    :scope(_) => :scope
+    :trade(_) => :trade
+    :cost(_) => :cost
+    :days(_) => :days
+  }
+}
+
+pub fn Terms.get(self, field: Field) -> Value {
+  claim result.field() == field and @has(result)
+
+  match field {
+    :title => :title(@title)
+    :scope => :scope(@scope)
+    :trade => :trade(@trade)
+    :cost => :cost(@cost)
+    :days => :days(@days)
+  }
+}
+
+pub fn Terms.has(self, value: Value) -> Bool {
+  match value {
+    :title(title) => title == @title
+    :scope(scope) => scope == @scope
+    :trade(trade) => trade == @trade
+    :cost(cost) => cost == @cost
+    :days(days) => days == @days
+  }
+}
+
+// The fields that a revision sets. It leaves the rest alone, so that two people who revise
+// different fields at the same time both get their way.
+pub data Edits {
+  title: Line? = none,
+  scope: Line? = none,
+  trade: Name? = none,
+  cost: Money? = none,
+  days: Int? = none,
+}
+
+pub fn Terms.edited(self, edits: Edits) -> Terms {
+  Terms {
+    title: edits.title else @title,
+    scope: edits.scope else @scope,
+    trade: edits.trade else @trade,
+    cost: edits.cost else @cost,
+    days: edits.days else @days,
+  }
+}

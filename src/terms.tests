@@ -1,0 +1,22 @@
+test "a name can't leave its folder, hide, or be spelled two ways" {
+  expect is_name("gym-roof_2")
+  expect not is_name(each("", "..", "a/b", ".draft", "-x", "Ann", "a b"))
+  expect is_name("a".repeat(200)) and not is_name("a".repeat(201))
+}
+
+test "free text stays on its line" {
+  expect is_line("Café doors, 2 × 36\"")
+  expect not is_line(
+    each("", "  ", "a\nb", "a\rb", "a\tb", "\u{1b}[2J", "a\u{2028}b", "\u{202e}01")
+  )
+}
+
+test "a revision changes only the fields that it sets" (terms: Terms, cost: Money) {
+  expect terms.edited(Edits {}) == terms
+  expect terms.edited(Edits { cost }) == Terms { ..terms, cost }
+}
+
+test "terms that agree on every field are the same" (terms: Terms, edits: Edits) {
+  other = terms.edited(edits)
+  expect Field.all.all(field => other.has(terms.get(field))) == (other == terms)
+}
