@@ -1,0 +1,104 @@
+// A job's rules: its people and trades, and which roles have to approve which changes.
+import json { Json }
+import ./terms { Field, Line, Money, Name, Terms, Value }
+
+pub type Uid = Int where 0 <= it < 0xffff_ffff
+
+pub data Person { name: Name, uid: Uid }
+
+// Either is enough, so that nobody becomes a second person by being renamed or given a new account.
+pub fn Person.is_same_as(self, other: Person) -> Bool { @name == other.name or @uid == other.uid }
+
+pub type CostLimit = Money where it >= 0
+pub type DayLimit = Int where it >= 0
+
+pub type Condition = always | cost_at_least(CostLimit) | days_at_least(DayLimit) | trade(Name)
+
+// Limits count in both directions, since a large credit takes as much out of a job as a large
+// charge puts in.
+fn Condition.is_met_by(self, terms: Terms) -> Bool {
+  claim if self is :cost_at_least(limit) { result == not (-limit < terms.cost < limit) }
+  claim if self is :days_at_least(limit) { result == not (-limit < terms.days < limit) }
+
+  match self {
+    :always => true
+    :cost_at_least(limit) => terms.cost >= limit or terms.cost <= -limit
+    :days_at_least(limit) => terms.days >= limit or terms.days <= -limit
+    :trade(trade) => terms.trade == trade
+  }
+}
+
+pub data Role { name: Name, held_by: List<Name>, cares_about: List<Field>, needed: List<Condition> }
+  where not held_by.is_empty(), "a role has to be held by someone",
+    not cares_about.is_empty(), "a role has to care about a field"
+
+pub fn Role.is_needed_for(self, terms: Terms) -> Bool {
+  @needed.any(condition => condition.is_met_by(terms))
+}
+
+// The values that an approval in this role records.
+pub fn Role.values_in(self, terms: Terms) -> List<Value> {
+  claim every value in result { terms.has(value) and @cares_about.has(value.field()) }
+  claim every field in @cares_about { result.has(terms.get(field)) }
+
+  @cares_about.map(field => terms.get(field))
+}
+
+// In a practice job one account may act as anybody, and the orders say that they aren't valid.
+pub data Policy is Json {
+  job: Line,
+  practice: Bool = false,
+  trades: List<Name>,
+  people: List<Person>,
+  roles: List<Role>,
+}
+
+pub fn Policy.needed_roles(self, terms: Terms) -> List<Role> {
+  @roles.filter(role => role.is_needed_for(terms))
+}
+
+pub fn Policy.gives_role(self, person: Person, role: Role) -> Bool {
+  @people.has(person) and role.held_by.has(person.name)
+}
+
+pub data InvalidPolicy { reason: Text }
+
+// Reads strictly, because a misspelled word could otherwise excuse an approver.
+pub fn Policy.parse(source: [u8]) -> Policy {
+  policy = json.decode_strict<Policy>(source) catch e { fail InvalidPolicy { reason: "{e}" } }
+  if policy.mistake() is some(reason) { fail InvalidPolicy { reason } }
+  policy
+}
+
+fn Policy.mistake(self) -> Text? {
+  if @trades.is_empty() { return "there has to be a trade" }
+  if not @roles.any(role => role.needed.has(:always)) {
+    return "some role has to be needed \"always\", or a change could need no approval"
+  }
+
+  for person in @people {
+    if @people.count(other => other.is_same_as(person)) > 1 {
+      return "{person.name} shares a name or a uid with someone else"
+    }
+  }
+
+  for role in @roles {
+    if @roles.count(other => other.name == role.name) > 1 {
+      return "the role {role.name} is listed twice"
+    }
+
+    for holder in role.held_by {
+      if not @people.any(person => person.name == holder) {
+        return "{role.name} is held by {holder}, who isn't among the people"
+      }
+    }
+
+    for condition in role.needed {
+      if condition is :trade(trade) and not @trades.has(trade) {
+        return "{role.name} is needed for {trade}, which isn't among the trades"
+      }
+    }
+  }
+
+  none
+}

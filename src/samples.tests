@@ -1,0 +1,17 @@
+// The job, people and terms that the tests share.
+import ./policy { Person, Policy }
+import ./terms { Terms }
+
+pub const school_json: [u8] = embed "../examples/policy.json"
+
+pub fn school() -> Policy { Policy.parse(school_json) }
+
+pub fn person(name: Str) -> Person {
+  policy = school()
+  policy.people.first_where(listed => listed.name == name) else panic("no such person")
+}
+
+// These need only the manager and the architect.
+pub fn doors() -> Terms {
+  Terms { title: "Gym doors", scope: "Widen both", trade: "general", cost: 900, days: 0 }
+}
