@@ -1,4 +1,5 @@
 // The job, people and terms that the tests share.
+import ./change { Action, Change, Entry }
 import ./policy { Person, Policy }
 import ./terms { Terms }
 
@@ -15,3 +16,9 @@ pub fn person(name: Str) -> Person {
 pub fn doors() -> Terms {
   Terms { title: "Gym doors", scope: "Widen both", trade: "general", cost: 900, days: 0 }
 }
+
+pub fn entry(name: Str, action: Action) -> Entry {
+  Entry { by: person(name), at: Moment.epoch(), action }
+}
+
+pub fn proposed(terms: Terms) -> Change { Change.new("doors", entry("fay", :revised(terms))) }
