@@ -14,7 +14,7 @@
     {
       "name": "manager",
       "held_by": ["ann", "bob"],
-      "cares_about": ["scope", "cost", "days"],
+      "cares_about": ["scope", "trade", "cost", "days"],
       "needed": ["always"]
     },
     {

@@ -1,0 +1,86 @@
+// Which approvals count, and the order that a full set of them makes.
+import ./change { Approval, Change }
+import ./policy { Policy, Role }
+import ./terms { Line, Name, Terms }
+
+pub type OrderNumber = Int where it >= 1
+
+// An order holds all that it shows, so it reads the same after the policy has been edited.
+pub type Order {
+  pub readonly number: OrderNumber,
+  pub readonly job: Line,
+  pub readonly is_practice: Bool,
+  pub readonly change: Name,
+  pub readonly revision: Int,
+  pub readonly terms: Terms,
+  pub readonly approvals: List<Approval>,
+}
+  // Whatever was approved is what's ordered.
+  claim every approval in @approvals {
+    every value in approval.values { @terms.get(value.field()) == value }
+  }
+
+  // Nobody fills two roles, whether you go by name or by account.
+  claim every first in @approvals {
+    every second in @approvals {
+      first.role == second.role
+        or (first.by.name != second.by.name and first.by.uid != second.by.uid)
+    }
+  }
+
+// The policy may have been edited since the approval was given, so it's asked again.
+fn counts_for(policy: Policy, role: Role, approval: Approval) -> Bool {
+  approval.role == role.name
+    and policy.gives_role(approval.by, role)
+    and role.cares_about.all(field => approval.values.any(value => value.field() == field))
+}
+
+pub fn approval_for(policy: Policy, change: Change, role: Role) -> Approval? {
+  change.approvals.first_where(approval => counts_for(policy, role, approval))
+}
+
+pub fn missing_roles(policy: Policy, change: Change) -> List<Role> {
+  policy.needed_roles(change.terms).filter(role => approval_for(policy, change, role) is none)
+}
+
+// Each role that the terms call for has been filled by someone who holds it, and who approved the
+// value of every field that it cares about.
+pub spec fn is_full_set(policy: Policy, terms: Terms, approvals: [Approval]) -> Bool {
+  every role in policy.roles {
+    if role.is_needed_for(terms) {
+      any approval in approvals {
+        approval.role == role.name
+          and policy.people.has(approval.by)
+          and role.held_by.has(approval.by.name)
+          and every field in role.cares_about { approval.values.has(terms.get(field)) }
+      }
+    }
+  }
+}
+
+// Returns none while an approval is missing.
+pub fn Order.issue(policy: Policy, change: Change, number: OrderNumber) -> Order? {
+  claim (result is not none) == is_full_set(policy, change.terms, change.approvals)
+  claim if result is some(order) {
+    order.number == number
+      and order.change == change.name
+      and order.terms == change.terms
+      and is_full_set(policy, order.terms, order.approvals)
+      and every approval in order.approvals { change.approvals.has(approval) }
+  }
+
+  var approvals = List<Approval>()
+  for role in policy.roles {
+    if role.is_needed_for(change.terms) { approvals.push(try approval_for(policy, change, role)) }
+  }
+
+  Order {
+    number,
+    job: policy.job,
+    is_practice: policy.practice,
+    change: change.name,
+    revision: change.revisions.size,
+    terms: change.terms,
+    approvals,
+  }
+}
