@@ -1,0 +1,161 @@
+// Decides what becomes of a person's request. Nothing here touches a file or a clock.
+import ./change { Action, Change, Entry }
+import ./order { Order, OrderNumber, approval_for, is_full_set, missing_roles }
+import ./policy { Person, Policy, Role }
+import ./terms { Edits, Field, Name, Terms }
+
+// `seen` is the number of the revision that the approver read.
+pub type Request = approve(role: Name, seen: Int) | revise(Edits) | withdraw(role: Name)
+
+pub type Refusal =
+  | too_late(OrderNumber)
+  | unknown_trade(Name)
+  | unknown_role(Name)
+  | unknown_revision(Int)
+  | not_your_role(Name)
+  | role_not_needed(Name)
+  | revised_since_seen(Field)
+  | role_is_filled(role: Name, by: Name)
+  | second_role(first: Name)
+  | nothing_revised
+  | nothing_to_withdraw(Name)
+
+// A change, and its order once it has one.
+pub data ChangeState { change: Change, order: Order? }
+
+// A request that was granted: the entry to save, and the state that it leads to.
+pub data Step { entry: Entry, after: ChangeState }
+
+pub fn propose(policy: Policy, name: Name, terms: Terms, by: Person, at: Moment) -> Step {
+  claim if succeeds { result.after.order is none }
+
+  check_trade(policy, terms)
+  entry = Entry { by, at, action: :revised(terms) }
+  change = Change.new(name, entry) catch _ { panic("a revision can begin a change") }
+  Step { entry, after: ChangeState { change, order: none } }
+}
+
+// `number` is for the order, if this request completes the set.
+pub fn decide(
+  policy: Policy,
+  state: ChangeState,
+  request: Request,
+  by: Person,
+  at: Moment,
+  number: OrderNumber,
+) -> Step {
+  // Nothing follows an order, so there's no second one, and its values are final.
+  claim if state.order is not none { fails Refusal.too_late(_) }
+
+  // Whoever completes the set issues the order, and nobody else does.
+  claim if succeeds {
+    (result.after.order is not none)
+      == (request is not :withdraw(_)
+        and is_full_set(policy, result.after.change.terms, result.after.change.approvals))
+  }
+
+  claim if succeeds and result.after.order is some(issued) {
+    issued.number == number
+      and issued.change == state.change.name
+      and issued.terms == result.after.change.terms
+      and is_full_set(policy, issued.terms, issued.approvals)
+      and every approval in issued.approvals { result.after.change.approvals.has(approval) }
+  }
+
+  // A new approval is in the name of the person who asked, and only of values that they saw.
+  claim if succeeds {
+    every approval in result.after.change.approvals {
+      state.change.approvals.has(approval)
+        or (request is :approve(role, seen)
+          and approval.by == by
+          and approval.role == role
+          and 1 <= seen <= state.change.revisions.size
+          and approval.matches(state.change.revisions[seen - 1]))
+    }
+  }
+
+  if state.order is some(issued) { fail Refusal.too_late(issued.number) }
+  action = match request {
+    :approve(role, seen) => approve(policy, state.change, by, role, seen)
+    :revise(edits) => revise(policy, state.change, edits)
+    :withdraw(role) => withdraw(state.change, by, role)
+  }
+
+  entry = Entry { by, at, action }
+  var change = state.change
+  change.add(entry) catch _ { panic("an approval records the current values") }
+
+  // A set that an edit to the policy has completed isn't issued by someone who is backing out.
+  order = if request is :withdraw(_) { none } else { Order.issue(policy, change, number) }
+  Step { entry, after: ChangeState { change, order } }
+}
+
+// A misspelled trade would call for none of its approvers.
+fn check_trade(policy: Policy, terms: Terms) {
+  if not policy.trades.has(terms.trade) { fail Refusal.unknown_trade(terms.trade) }
+}
+
+fn revise(policy: Policy, change: Change, edits: Edits) -> Action {
+  terms = change.terms.edited(edits)
+  if terms == change.terms { fail Refusal.nothing_revised }
+  check_trade(policy, terms)
+  :revised(terms)
+}
+
+fn approve(policy: Policy, change: Change, by: Person, role_name: Name, seen: Int) -> Action {
+  claim if succeeds {
+    1 <= seen <= change.revisions.size
+      and result is :approved(approved_role, values)
+      and approved_role == role_name
+      and every value in values { change.revisions[seen - 1].has(value) }
+  }
+
+  role = policy.roles.first_where(listed => listed.name == role_name)
+    else fail Refusal.unknown_role(role_name)
+  if not policy.gives_role(by, role) { fail Refusal.not_your_role(role.name) }
+  check_trade(policy, change.terms)
+  if not role.is_needed_for(change.terms) { fail Refusal.role_not_needed(role.name) }
+  check_seen(change, role, seen)
+  check_no_other_role(policy, change, role, by)
+
+  // An edit to the policy can complete a set with nobody there to issue it. Any of its approvers
+  // may then do that, by approving again.
+  if approval_for(policy, change, role) is some(given) {
+    if given.by != by or not missing_roles(policy, change).is_empty() {
+      fail Refusal.role_is_filled(role.name, given.by.name)
+    }
+  }
+
+  :approved(role.name, role.values_in(change.terms))
+}
+
+// A revision that slipped in ahead of an approval only stops it if it would have canceled it.
+fn check_seen(change: Change, role: Role, seen: Int) {
+  claim if succeeds {
+    1 <= seen <= change.revisions.size and every field in role.cares_about {
+      change.revisions[seen - 1].get(field) == change.terms.get(field)
+    }
+  }
+
+  if not (1 <= seen <= change.revisions.size) { fail Refusal.unknown_revision(seen) }
+  for field in role.cares_about {
+    if change.revisions[seen - 1..].any(terms => terms.get(field) != change.terms.get(field)) {
+      fail Refusal.revised_since_seen(field)
+    }
+  }
+}
+
+fn check_no_other_role(policy: Policy, change: Change, role: Role, by: Person) {
+  for other in policy.needed_roles(change.terms) {
+    given = approval_for(policy, change, other) else continue
+    if other.name != role.name and given.by.is_same_as(by) { fail Refusal.second_role(other.name) }
+  }
+}
+
+fn withdraw(change: Change, by: Person, role: Name) -> Action {
+  if not change.approvals.any(given => given.role == role and given.by.is_same_as(by)) {
+    fail Refusal.nothing_to_withdraw(role)
+  }
+
+  :withdrew(role)
+}
