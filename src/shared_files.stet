@@ -1,0 +1,42 @@
+// Adds files to folders that several accounts share. Each appears whole or not at all, replaces
+// nothing, and gets its mode whatever the caller's umask. Callers hold the job's lock.
+import file_details
+import io
+import unix { Process }
+
+const sticky = 0o1000
+const writable_by_others = 0o022
+
+// The group may add files, which join that group (setgid), but not remove each other's (sticky).
+const shared_folder_mode = 0o3775
+
+// Each account has its own, since it couldn't remove one that another left in a sticky folder.
+fn draft_name() -> Text { ".draft-{Process.user()}" }
+
+pub fn publish(folder: io.Folder, name: Str, contents: [u8], is_editable: Bool = false) {
+  draft = draft_name()
+  mode = if is_editable { 0o644 } else { 0o444 }
+  folder.remove_tree(draft, durable: false)
+
+  file = folder.create_new(draft, replacing: none, mode: mode)
+  file_details.set_metadata(file, mode: mode)
+  file.add(contents)
+  file.sync()
+  folder.rename_new(draft, name)
+}
+
+// Makes a folder that the parent's group can add to.
+pub fn make_shared_folder(parent: io.Folder, name: Str) {
+  parent.make_folders(name)
+  group = file_details.metadata_of(parent).group
+  file_details.set_metadata(parent, name, mode: shared_folder_mode, group: group)
+  parent.sync(name)
+}
+
+// Keeps those who may write in a folder from replacing what its owner has put there.
+pub fn protect(folder: io.Folder) {
+  mode = file_details.metadata_of(folder).mode
+  if (mode & writable_by_others) != 0 and (mode & sticky) == 0 {
+    file_details.set_metadata(folder, mode: mode | sticky)
+  }
+}
