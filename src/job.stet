@@ -1,11 +1,16 @@
 // A job's folder:
 //
 //     policy.json
-//     changes/
+//     changes/NAME/0001.json    a file for each entry, which is never changed
 //     orders/
 import io
-import ./policy { Policy }
+import json { Json }
+import unix { Process }
+import ./change { Change, Entry }
+import ./policy { Person, Policy }
+import ./requests { ChangeState, Step }
 import ./shared_files
+import ./terms { Name, Terms }
 
 const policy_file = "policy.json"
 const changes_folder = "changes"
@@ -14,7 +19,24 @@ const orders_folder = "orders"
 // A turn takes milliseconds, so a wait this long means that its holder has been suspended.
 const lock_wait = 30s
 
-pub type JobError = already_a_job
+pub type JobError =
+  | already_a_job
+  | name_is_taken(Name)
+  | unknown_change(Name)
+  | unknown_account(uid: Int)
+  | unknown_person(Name)
+  | not_a_practice_job
+
+// A file isn't as this program would have left it.
+pub data Damage { path: Text, problem: Text }
+
+// An entry says where it belongs, so that it's no good under another name.
+data SavedEntry { change: Name, position: Int, entry: Entry }
+
+SavedEntry is Json { is_saved = true }
+
+// One command's turn at a job. The kernel ends it when this is dropped, or the process dies.
+pub type Job { pub readonly policy: Policy, changes: io.Folder, lock: io.Lock }
 
 // Running this again with the same policy finishes a run that was cut short.
 pub fn init(path: Path, policy_source: [u8]) -> Policy {
@@ -32,4 +54,107 @@ pub fn init(path: Path, policy_source: [u8]) -> Policy {
   }
 
   policy
+}
+
+pub fn Job.open_to_read(path: Path) -> Job {
+  top = io.Folder.open_to_read(path)
+  Job.load(top, top.lock(wait: lock_wait, shared: true))
+}
+
+fn Job.open_to_edit(path: Path) -> Job {
+  top = io.Folder.open_to_edit(path)
+  Job.load(top, top.lock(wait: lock_wait))
+}
+
+fn Job.load(top: io.Folder, take lock: io.Lock) -> Job {
+  policy = Policy.parse(top.read(policy_file))
+  changes = top.subfolder(changes_folder)
+  changes.sync()  // See `durable_names`.
+  Job { policy, changes, lock }
+}
+
+// A command that was killed may have left a name that a power cut could still take back. So sync
+// before anything is shown or decided on the strength of it.
+fn durable_names(folder: io.Folder) -> List<Text> {
+  folder.sync()
+  folder.list_names()
+}
+
+// The kernel says who is asking, except in a practice job.
+fn Job.identify(self, acting_as: Name?) -> Person {
+  if acting_as is some(name) {
+    if not @policy.practice { fail JobError.not_a_practice_job }
+    return @policy.people.first_where(person => person.name == name)
+      else fail JobError.unknown_person(name)
+  }
+
+  uid = Process.user()
+  @policy.people.first_where(person => person.uid == uid) else fail JobError.unknown_account(uid)
+}
+
+fn entry_file(position: Int) -> Text { "{position.zero_pad(4)}.json" }
+
+// Other files, such as drawings and quotes, may be kept beside the entries.
+fn is_entry_file(name: Str) -> Bool {
+  name.strip_suffix(".json")?.parse_digits(10) is some(position) and name == entry_file(position)
+}
+
+fn damage(folder: io.Folder, file: Str, problem: Str) -> Damage {
+  Damage { path: folder.name_of(file), problem }
+}
+
+fn Job.read_entry(self, folder: io.Folder, file: Str, change: Name, position: Int) -> SavedEntry {
+  found = shared_files.read_authored(folder, file)
+  saved = json.decode_saved<SavedEntry>(found.contents) catch e { fail damage(folder, file, "{e}") }
+  if saved.change != change or saved.position != position {
+    fail damage(folder, file, "it isn't entry {position} of {change}")
+  }
+
+  if not @policy.practice and found.author != saved.entry.by.uid {
+    fail damage(folder, file, "someone other than {saved.entry.by.name} could have written it")
+  }
+
+  saved
+}
+
+const out_of_sequence = "it can't have followed the entries before it"
+
+pub fn Job.read_change(self, name: Name) -> ChangeState {
+  if not @changes.exists(name) { fail JobError.unknown_change(name) }
+  folder = @changes.subfolder(name)
+  entry_count = durable_names(folder).count(is_entry_file)
+
+  proposal = @read_entry(folder, entry_file(1), name, 1).entry
+  var change = Change.new(name, proposal) catch _ {
+    fail damage(folder, entry_file(1), "it isn't a proposal")
+  }
+
+  for position in 2..=entry_count {
+    file = entry_file(position)
+    entry = @read_entry(folder, file, name, position).entry
+    change.add(entry) catch _ { fail damage(folder, file, out_of_sequence) }
+  }
+
+  ChangeState { change, order: none }
+}
+
+fn Job.save(self, step: Step) {
+  name = step.after.change.name
+  position = step.after.change.history.size
+  saved = SavedEntry { change: name, position, entry: step.entry }
+  contents = "{json.pretty(json.encode(saved))}\n"
+  shared_files.publish_folder(@changes, name, entry_file(position), contents)
+}
+
+// A step that has been saved, with the policy that it was judged by.
+pub data Outcome { policy: Policy, step: Step }
+
+pub fn propose(path: Path, name: Name, terms: Terms, acting_as: Name?) -> Outcome {
+  job = Job.open_to_edit(path)
+  by = job.identify(acting_as)
+  if job.changes.exists(name) { fail JobError.name_is_taken(name) }
+
+  step = requests.propose(job.policy, name, terms, by, Clock.now())
+  job.save(step)
+  Outcome { policy: job.policy, step }
 }

@@ -2,25 +2,53 @@
 import cli
 import io
 import system
-import ./job { JobError }
+import ./job { Damage, Job, JobError }
 import ./policy { InvalidPolicy }
+import ./refusals
+import ./reports
+import ./requests { Refusal }
+import ./terms { Line, Money, Name, Terms }
 
 // Gathers approvals for changes to a building job, and issues their orders.
-data Arguments { job: cli.File, command: Command }
+data Arguments {
+  job: cli.File,
+  acting_as: Name?,  // in a practice job, who to act as
+  command: Command,
+}
 
 type Command =
-  | init(policy: cli.File)  // set up the job's folder
+  | init(policy: cli.File)           // set up the job's folder
+  | propose(change: Name, Proposal)  // start a change
+  | status(change: Name)             // show a change, and who still has to approve it
 
-Arguments is cli.Cli { job as "JOB", command as "COMMAND" }
+data Proposal {
+  title: Line,  // a short label
+  scope: Line,  // the work to be done
+  trade: Name,  // one of the policy's trades
+  cost: Money,  // such as 1250.50, or negative for a credit
+  days: Int,    // days added to the schedule, or negative for days saved
+}
+
+Arguments is cli.Cli {
+  job as "JOB", acting_as as "--as PERSON", command as "COMMAND"
+}
 
 const refused: u8 = 1
 const bad_input: u8 = 2
 const file_trouble: u8 = 3
 
 // Returns what to print. That waits until the job is unlocked, so a slow reader holds nobody up.
-fn run(path: Path, command: Command) -> Text {
+fn run(path: Path, command: Command, acting_as: Name?) -> Text {
   match command {
     :init(policy) => "Set up {job.init(path, io.read(policy.path())).job}.\n"
+    :propose(change, Proposal { title, scope, trade, cost, days }) => {
+      outcome = job.propose(path, change, Terms { title, scope, trade, cost, days }, acting_as)
+      reports.status(outcome.policy, outcome.step.after)
+    }
+    :status(change) => {
+      opened = Job.open_to_read(path)
+      reports.status(opened.policy, opened.read_change(change))
+    }
   }
 }
 
@@ -33,10 +61,12 @@ fn main() -> u8 {
     return cli.report(e)
   }
 
-  output = run(arguments.job.path(), arguments.command) catch failure {
+  output = run(arguments.job.path(), arguments.command, arguments.acting_as) catch failure {
     return match failure {
-      JobError(_) => complain(refused, "that folder already has another policy")
+      Refusal(e) => complain(refused, refusals.of_request(e))
+      JobError(e) => complain(refused, refusals.of_job(e))
       InvalidPolicy(e) => complain(bad_input, "the policy has a mistake: {e.reason}")
+      Damage(e) => complain(file_trouble, "{e.path} can't be trusted: {e.problem}")
       io.Error(e) => complain(file_trouble, e.unquoted())
     }
   }

@@ -43,3 +43,48 @@ test "init makes nothing from a bad policy" with scenarios {
     expect mode_of("job") is none
   })
 }
+
+const doors = "--title 'Gym doors' --scope 'Widen both' --trade general --cost 1900.5 --days 0"
+
+// A practice job, with one change that needs the manager and the architect.
+fn with_job(scene: fn()) {
+  with_machine(() => {
+    _ = ok("init school.json")
+    _ = ok("--as fay propose doors {doors}")
+    scene()
+  })
+}
+
+test "status shows a proposal, and who has to approve it" with scenarios {
+  with_job(() => {
+    write_file("job/changes/doors/quote.json", "not an entry")
+    expect mode_of("job/changes/doors") == 0o3775
+    expect ok("status doors") == """
+      doors, revision 1
+        title  Gym doors
+        scope  Widen both
+        trade  general
+        cost   1,900.50
+        days   0
+
+      Approvals
+        manager    waiting for ann or bob
+        architect  waiting for bob
+
+      """
+  })
+}
+
+test "a bad proposal makes no change" with scenarios {
+  with_job(() => {
+    expect_failure("--as fay propose doors {doors}", 1, "there's already a change named doors")
+    expect_failure("--as joe propose roof {doors}", 1, "the policy has nobody named joe")
+    expect_failure("propose roof {doors}", 1, "your account (uid 0) isn't in the policy")
+    expect run_command("job --as fay propose ../roof {doors}").exit_code == 2
+    for cost in ["1.005", "ten", "1,900", "99999999999999999999"] {
+      expect run_command("job --as fay propose roof {doors.replace("1900.5", cost)}").exit_code == 2
+    }
+
+    expect_failure("status roof", 1, "there's no change named roof")
+  })
+}

@@ -33,6 +33,25 @@ pub fn make_shared_folder(parent: io.Folder, name: Str) {
   parent.sync(name)
 }
 
+// Makes a shared folder that has its first file from the moment that it appears.
+pub fn publish_folder(parent: io.Folder, name: Str, first_name: Str, contents: [u8]) {
+  draft = draft_name()
+  parent.remove_tree(draft, durable: false)
+  make_shared_folder(parent, draft)
+  publish(parent.subfolder(draft), first_name, contents)
+  parent.rename_new(draft, name)
+}
+
+// `author` is the account that owns the file, or none if others could have written to it.
+pub data Authored { contents: List<u8>, author: Int? }
+
+pub fn read_authored(folder: io.Folder, name: Str) -> Authored {
+  file = folder.open(name)
+  metadata = file_details.metadata_of(file)
+  author = if (metadata.mode & writable_by_others) == 0 { some(metadata.user) } else { none }
+  Authored { contents: file.read_all(), author }
+}
+
 // Keeps those who may write in a folder from replacing what its owner has put there.
 pub fn protect(folder: io.Folder) {
   mode = file_details.metadata_of(folder).mode
