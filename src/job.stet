@@ -2,13 +2,18 @@
 //
 //     policy.json
 //     changes/NAME/0001.json    a file for each entry, which is never changed
-//     orders/
+//     orders/0001-NAME.json     a change's last entry, together with its order
+//
+// A command adds exactly one name, while it holds the job's lock. So the last approval, the order
+// and the use of its number all happen in one rename, and a crash leaves nothing to repair.
 import io
 import json { Json }
 import unix { Process }
 import ./change { Change, Entry }
+import ./order { Order }
+import ./order_index { OrderIndex, order_file }
 import ./policy { Person, Policy }
-import ./requests { ChangeState, Step }
+import ./requests { ChangeState, Request, Step }
 import ./shared_files
 import ./terms { Name, Terms }
 
@@ -31,12 +36,18 @@ pub type JobError =
 pub data Damage { path: Text, problem: Text }
 
 // An entry says where it belongs, so that it's no good under another name.
-data SavedEntry { change: Name, position: Int, entry: Entry }
+data SavedEntry { change: Name, position: Int, entry: Entry, order: Order? }
 
 SavedEntry is Json { is_saved = true }
 
 // One command's turn at a job. The kernel ends it when this is dropped, or the process dies.
-pub type Job { pub readonly policy: Policy, changes: io.Folder, lock: io.Lock }
+pub type Job {
+  pub readonly policy: Policy,
+  changes: io.Folder,
+  orders: io.Folder,
+  index: OrderIndex,
+  lock: io.Lock,
+}
 
 // Running this again with the same policy finishes a run that was cut short.
 pub fn init(path: Path, policy_source: [u8]) -> Policy {
@@ -70,7 +81,10 @@ fn Job.load(top: io.Folder, take lock: io.Lock) -> Job {
   policy = Policy.parse(top.read(policy_file))
   changes = top.subfolder(changes_folder)
   changes.sync()  // See `durable_names`.
-  Job { policy, changes, lock }
+  orders = top.subfolder(orders_folder)
+  names = durable_names(orders)
+  index = OrderIndex.of(names) catch e { fail Damage { path: orders.name, problem: e.problem } }
+  Job { policy, changes, orders, index, lock }
 }
 
 // A command that was killed may have left a name that a power cut could still take back. So sync
@@ -119,7 +133,7 @@ fn Job.read_entry(self, folder: io.Folder, file: Str, change: Name, position: In
 
 const out_of_sequence = "it can't have followed the entries before it"
 
-pub fn Job.read_change(self, name: Name) -> ChangeState {
+fn Job.read_folder(self, name: Name) -> Change {
   if not @changes.exists(name) { fail JobError.unknown_change(name) }
   folder = @changes.subfolder(name)
   entry_count = durable_names(folder).count(is_entry_file)
@@ -135,15 +149,36 @@ pub fn Job.read_change(self, name: Name) -> ChangeState {
     change.add(entry) catch _ { fail damage(folder, file, out_of_sequence) }
   }
 
-  ChangeState { change, order: none }
+  change
+}
+
+pub fn Job.read_change(self, name: Name) -> ChangeState {
+  var change = @read_folder(name)
+  number = @index.number_of(name) else return ChangeState { change, order: none }
+
+  file = order_file(number, name)
+  saved = @read_entry(@orders, file, name, change.history.size + 1)
+  change.add(saved.entry) catch _ { fail damage(@orders, file, out_of_sequence) }
+  order = saved.order else fail damage(@orders, file, "it holds no order")
+  if order.number != number or not order.is_backed_by(change) {
+    fail damage(@orders, file, "it disagrees with its name or with the change's history")
+  }
+
+  ChangeState { change, order }
 }
 
 fn Job.save(self, step: Step) {
   name = step.after.change.name
   position = step.after.change.history.size
-  saved = SavedEntry { change: name, position, entry: step.entry }
+  saved = SavedEntry { change: name, position, entry: step.entry, order: step.after.order }
   contents = "{json.pretty(json.encode(saved))}\n"
-  shared_files.publish_folder(@changes, name, entry_file(position), contents)
+  if step.after.order is some(order) {
+    shared_files.publish(@orders, order_file(order.number, name), contents)
+  } else if position == 1 {
+    shared_files.publish_folder(@changes, name, entry_file(position), contents)
+  } else {
+    shared_files.publish(@changes.subfolder(name), entry_file(position), contents)
+  }
 }
 
 // A step that has been saved, with the policy that it was judged by.
@@ -152,9 +187,22 @@ pub data Outcome { policy: Policy, step: Step }
 pub fn propose(path: Path, name: Name, terms: Terms, acting_as: Name?) -> Outcome {
   job = Job.open_to_edit(path)
   by = job.identify(acting_as)
-  if job.changes.exists(name) { fail JobError.name_is_taken(name) }
+  if job.changes.exists(name) or job.index.number_of(name) is not none {
+    fail JobError.name_is_taken(name)
+  }
 
   step = requests.propose(job.policy, name, terms, by, Clock.now())
+  job.save(step)
+  Outcome { policy: job.policy, step }
+}
+
+// The lock is held from the read to the save, which is what settles a race.
+pub fn submit(path: Path, name: Name, request: Request, acting_as: Name?) -> Outcome {
+  job = Job.open_to_edit(path)
+  by = job.identify(acting_as)
+  state = job.read_change(name)
+
+  step = requests.decide(job.policy, state, request, by, Clock.now(), job.index.next_number())
   job.save(step)
   Outcome { policy: job.policy, step }
 }

@@ -6,8 +6,8 @@ import ./job { Damage, Job, JobError }
 import ./policy { InvalidPolicy }
 import ./refusals
 import ./reports
-import ./requests { Refusal }
-import ./terms { Line, Money, Name, Terms }
+import ./requests { Refusal, Request }
+import ./terms { Edits, Line, Money, Name, Terms }
 
 // Gathers approvals for changes to a building job, and issues their orders.
 data Arguments {
@@ -17,9 +17,12 @@ data Arguments {
 }
 
 type Command =
-  | init(policy: cli.File)           // set up the job's folder
+  | init(policy: cli.File)  // set up the job's folder
   | propose(change: Name, Proposal)  // start a change
-  | status(change: Name)             // show a change, and who still has to approve it
+  | revise(change: Name, Edits)  // set some fields, and cancel the approvals that this affects
+  | approve(change: Name, role: Name, Reading)  // approve it, and issue the order if you're last
+  | withdraw(change: Name, role: Name)  // take back your approval
+  | status(change: Name)  // show who still has to approve a change, or its order
 
 data Proposal {
   title: Line,  // a short label
@@ -27,6 +30,10 @@ data Proposal {
   trade: Name,  // one of the policy's trades
   cost: Money,  // such as 1250.50, or negative for a credit
   days: Int,    // days added to the schedule, or negative for days saved
+}
+
+data Reading {
+  revision: Int,  // the revision that you read, as status shows it
 }
 
 Arguments is cli.Cli {
@@ -37,14 +44,22 @@ const refused: u8 = 1
 const bad_input: u8 = 2
 const file_trouble: u8 = 3
 
+fn submit(path: Path, change: Name, request: Request, acting_as: Name?) -> Text {
+  outcome = job.submit(path, change, request, acting_as)
+  reports.outcome(outcome.policy, outcome.step.after)
+}
+
 // Returns what to print. That waits until the job is unlocked, so a slow reader holds nobody up.
 fn run(path: Path, command: Command, acting_as: Name?) -> Text {
   match command {
     :init(policy) => "Set up {job.init(path, io.read(policy.path())).job}.\n"
     :propose(change, Proposal { title, scope, trade, cost, days }) => {
       outcome = job.propose(path, change, Terms { title, scope, trade, cost, days }, acting_as)
-      reports.status(outcome.policy, outcome.step.after)
+      reports.outcome(outcome.policy, outcome.step.after)
     }
+    :revise(change, edits) => submit(path, change, :revise(edits), acting_as)
+    :approve(change, role, seen) => submit(path, change, :approve(role, seen.revision), acting_as)
+    :withdraw(change, role) => submit(path, change, :withdraw(role), acting_as)
     :status(change) => {
       opened = Job.open_to_read(path)
       reports.status(opened.policy, opened.read_change(change))

@@ -88,3 +88,82 @@ test "a bad proposal makes no change" with scenarios {
     expect_failure("status roof", 1, "there's no change named roof")
   })
 }
+
+const as_manager = "--as ann approve doors manager --revision 1"
+const as_architect = "--as bob approve doors architect --revision 1"
+
+test "a revision cancels some approvals and calls for others, and the last issues" with scenarios {
+  with_job(() => {
+    _ = ok("--as fay revise doors --days 5")
+    _ = ok(as_architect)
+    _ = ok("--as ann approve doors manager --revision 2")
+    expect ok("--as fay revise doors --cost 30000") == """
+      Canceled: ann's approval as manager.
+      doors, revision 3
+        title  Gym doors
+        scope  Widen both
+        trade  general
+        cost   30,000.00
+        days   5
+
+      Approvals
+        manager    waiting for ann
+        architect  approved by bob on 2027-03-01
+        principal  waiting for dee
+        board      waiting for dee or eli
+
+      """
+
+    _ = ok("--as dee approve doors principal --revision 2")
+    expect_failure(
+      "--as dee approve doors board --revision 3",
+      1,
+      "you've already approved as principal, and nobody may fill two roles",
+    )
+    _ = ok("--as ann approve doors manager --revision 3")
+    order = ok("--as eli approve doors board --revision 3")
+    expect order == """
+      CHANGE ORDER 1 (PRACTICE, NOT VALID)
+      Maple Street School: doors, revision 3
+        title  Gym doors
+        scope  Widen both
+        trade  general
+        cost   30,000.00
+        days   5
+
+      Approved by
+        manager    ann (uid 1001)  2027-03-01  scope, trade, cost, days
+        architect  bob (uid 1002)  2027-03-01  scope
+        principal  dee (uid 1004)  2027-03-01  days
+        board      eli (uid 1005)  2027-03-01  cost, days
+
+      Issued by eli (uid 1005) on 2027-03-01.
+
+      """
+
+    expect_failure(
+      "--as fay revise doors --days 6",
+      1,
+      "too late: this change has been issued as order 1",
+    )
+    expect ok("status doors") == order
+  })
+}
+
+test "status says when someone has to withdraw" with scenarios {
+  with_job(() => {
+    expect ok("--as bob approve doors manager --revision 1")
+      .contains("bob, who would have to withdraw")
+    expect ok("--as bob withdraw doors manager").ends_with("architect  waiting for bob\n")
+  })
+}
+
+test "an order outlasts an edit to the policy" with scenarios {
+  with_job(() => {
+    _ = ok(as_manager)
+    order = ok(as_architect)
+    write_file("job/policy.json", school_json.replace("25000", "100").replace("Maple", "Oak"))
+    expect ok("status doors")
+      == "{order}Note: by today's policy, this would still need approval as board.\n"
+  })
+}

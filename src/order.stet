@@ -1,4 +1,5 @@
 // Which approvals count, and the order that a full set of them makes.
+import json { Json }
 import ./change { Approval, Change }
 import ./policy { Policy, Role }
 import ./terms { Line, Name, Terms }
@@ -21,12 +22,15 @@ pub type Order {
   }
 
   // Nobody fills two roles, whether you go by name or by account.
+  // allow(slow-guard): an order has only one approval for each of the policy's roles.
   claim every first in @approvals {
     every second in @approvals {
       first.role == second.role
         or (first.by.name != second.by.name and first.by.uid != second.by.uid)
     }
   }
+
+pub Order is Json
 
 // The policy may have been edited since the approval was given, so it's asked again.
 fn counts_for(policy: Policy, role: Role, approval: Approval) -> Bool {
@@ -63,10 +67,8 @@ pub fn Order.issue(policy: Policy, change: Change, number: OrderNumber) -> Order
   claim (result is not none) == is_full_set(policy, change.terms, change.approvals)
   claim if result is some(order) {
     order.number == number
-      and order.change == change.name
-      and order.terms == change.terms
+      and order.is_backed_by(change)
       and is_full_set(policy, order.terms, order.approvals)
-      and every approval in order.approvals { change.approvals.has(approval) }
   }
 
   var approvals = List<Approval>()
@@ -83,4 +85,12 @@ pub fn Order.issue(policy: Policy, change: Change, number: OrderNumber) -> Order
     terms: change.terms,
     approvals,
   }
+}
+
+// Whether the change's own history bears out all that this order shows.
+pub fn Order.is_backed_by(self, change: Change) -> Bool {
+  @change == change.name
+    and @revision == change.revisions.size
+    and @terms == change.terms
+    and @approvals.all(approval => change.approvals.has(approval))
 }

@@ -1,0 +1,21 @@
+test "other files in the folder don't count" {
+  index = OrderIndex.of([".draft-7", "0001-gym-roof.json", "0001-gym-roof.pdf", "2-x.json"])
+  expect index.number_of("gym-roof") == 1 and index.number_of("x") is none
+  expect index.next_number() == 2
+}
+
+test "numbers go on past four digits" {
+  files = List.filled_by(10_001, at => "{(at + 1).zero_pad(4)}-change-{at}.json").sorted()
+  expect OrderIndex.of(files).next_number() == 10_002
+}
+
+test "a gap or a repeat is noticed" {
+  expect OrderIndex.of(["0002-a.json"]) fails BadIndex { problem: "order 1 is missing" }
+  expect OrderIndex.of(["0001-a.json", "0001-b.json"]) fails BadIndex {
+    problem: "two orders are numbered 1",
+  }
+
+  expect OrderIndex.of(["0001-a.json", "0002-a.json"]) fails BadIndex {
+    problem: "a has two orders",
+  }
+}
