@@ -167,6 +167,11 @@ pub fn Job.read_change(self, name: Name) -> ChangeState {
   ChangeState { change, order }
 }
 
+pub fn Job.change_names(self) -> List<Name> {
+  @changes.list()
+    .filter_map(entry => if entry.stat.kind is :folder { Name.of(entry.name) } else { none })
+}
+
 fn Job.save(self, step: Step) {
   name = step.after.change.name
   position = step.after.change.history.size

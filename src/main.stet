@@ -23,6 +23,8 @@ type Command =
   | approve(change: Name, role: Name, Reading)  // approve it, and issue the order if you're last
   | withdraw(change: Name, role: Name)  // take back your approval
   | status(change: Name)  // show who still has to approve a change, or its order
+  | history(change: Name)  // show all that has happened to a change
+  | list  // show where each change stands
 
 data Proposal {
   title: Line,  // a short label
@@ -44,14 +46,32 @@ const refused: u8 = 1
 const bad_input: u8 = 2
 const file_trouble: u8 = 3
 
+data Output { text: Text, exit_code: u8 = 0 }
+
 fn submit(path: Path, change: Name, request: Request, acting_as: Name?) -> Text {
   outcome = job.submit(path, change, request, acting_as)
   reports.outcome(outcome.policy, outcome.step.after)
 }
 
+// A damaged change has a row that says so, and doesn't hide the others.
+fn list(opened: Job) -> Output {
+  var rows = List<List<Text>>(), exit_code: u8 = 0
+  for name in opened.change_names() {
+    state = opened.read_change(name) catch _ {
+      rows.push([name, "", "", "can't be read (status says why)"])
+      exit_code = file_trouble
+      continue
+    }
+
+    rows.push(reports.summary(opened.policy, state))
+  }
+
+  Output { text: reports.list(rows), exit_code }
+}
+
 // Returns what to print. That waits until the job is unlocked, so a slow reader holds nobody up.
-fn run(path: Path, command: Command, acting_as: Name?) -> Text {
-  match command {
+fn run(path: Path, command: Command, acting_as: Name?) -> Output {
+  text = match command {
     :init(policy) => "Set up {job.init(path, io.read(policy.path())).job}.\n"
     :propose(change, Proposal { title, scope, trade, cost, days }) => {
       outcome = job.propose(path, change, Terms { title, scope, trade, cost, days }, acting_as)
@@ -64,7 +84,11 @@ fn run(path: Path, command: Command, acting_as: Name?) -> Text {
       opened = Job.open_to_read(path)
       reports.status(opened.policy, opened.read_change(change))
     }
+    :history(change) => reports.history(Job.open_to_read(path).read_change(change))
+    :list => return list(Job.open_to_read(path))
   }
+
+  Output { text }
 }
 
 fn complain(exit_code: u8, message: Str) -> u8 {
@@ -86,9 +110,9 @@ fn main() -> u8 {
     }
   }
 
-  io.write_stdout(output) catch e {
+  io.write_stdout(output.text) catch e {
     return complain(file_trouble, "the command was carried out, but its output was lost: {e}")
   }
 
-  0
+  output.exit_code
 }

@@ -167,3 +167,62 @@ test "an order outlasts an edit to the policy" with scenarios {
       == "{order}Note: by today's policy, this would still need approval as board.\n"
   })
 }
+
+test "list shows where each change stands, even beside a damaged one" with scenarios {
+  with_job(() => {
+    _ = ok("--as fay propose roof {doors.replace("1900.5", "-25000")}")
+    _ = ok(as_manager)
+    _ = ok(as_architect)
+    expect ok("list") == """
+      doors  Gym doors    1,900.50  order 1
+      roof   Gym doors  -25,000.00  needs manager, architect, board
+
+      """
+
+    write_file("job/changes/roof/0002.json", "")
+    listed = run_command("job list")
+    expect listed.exit_code == 3
+    expect listed.stdout.contains("order 1") and listed.stdout.contains("can't be read")
+  })
+}
+
+test "a set that a policy edit completes is pointed out" with scenarios {
+  with_job(() => {
+    _ = ok("--as fay revise doors --days 5")
+    _ = ok("--as ann approve doors manager --revision 2")
+    _ = ok(as_architect)
+    write_file("job/policy.json", school_json.replace(`least": 5`, `least": 6`))
+    expect ok("list").contains("ready to issue") and ok("status doors").contains("approve again")
+    expect ok(as_architect).contains("CHANGE ORDER 1")
+  })
+}
+
+test "history shows who did what" with scenarios {
+  with_job(() => {
+    _ = ok(as_manager)
+    _ = ok("--as fay revise doors --cost 2000")
+    _ = ok(as_architect)
+    _ = ok("--as bob withdraw doors architect")
+    expect ok("history doors") == """
+      2027-03-01T09:00:00Z fay (uid 1006) made revision 1
+        title  Gym doors
+        scope  Widen both
+        trade  general
+        cost   1,900.50
+        days   0
+      2027-03-01T09:00:00Z ann (uid 1001) approved as manager
+        scope  Widen both
+        trade  general
+        cost   1,900.50
+        days   0
+      2027-03-01T09:00:00Z fay (uid 1006) made revision 2
+        cost  2,000.00
+        Canceled: ann's approval as manager.
+      2027-03-01T09:00:00Z bob (uid 1002) approved as architect
+        scope  Widen both
+      2027-03-01T09:00:00Z bob (uid 1002) withdrew as architect
+        Canceled: bob's approval as architect.
+
+      """
+  })
+}

@@ -16,6 +16,8 @@ fn value_text(value: Value) -> Text {
   }
 }
 
+fn time_text(at: Moment) -> Text { "{time.format_ms(at).cut('.').0}Z" }
+
 fn person_text(person: Person) -> Text { "{person.name} (uid {person.uid})" }
 
 fn fields_text(values: [Value]) -> Text { values.map(value => value.field().name).join(", ") }
@@ -28,11 +30,13 @@ fn indented_table(rows: [List<Text>]) -> Text {
   unicode.format_table(rows, []).lines().map(line => "  {line}\n").join("")
 }
 
-fn terms_table(terms: Terms) -> Text {
+fn values_table(values: [Value]) -> Text {
   var rows = List<List<Text>>()
-  for field in Field.all { rows.push([field.name, value_text(terms.get(field))]) }
+  for value in values { rows.push([value.field().name, value_text(value)]) }
   indented_table(rows)
 }
+
+fn terms_table(terms: Terms) -> Text { values_table(Field.all.map(field => terms.get(field))) }
 
 fn role_status(policy: Policy, change: Change, role: Role) -> Text {
   if approval_for(policy, change, role) is some(given) {
@@ -57,8 +61,14 @@ fn open_status(policy: Policy, change: Change) -> Text {
     rows.push([role.name, role_status(policy, change, role)])
   }
 
+  advice = if missing_roles(policy, change).is_empty() {
+    "\nAn edit to the policy completed this set. Any of these can approve again to issue it.\n"
+  } else {
+    ""
+  }
+
   "{change.name}, revision {change.revisions.size}\n{terms_table(change.terms)}"
-    + "\nApprovals\n{indented_table(rows)}"
+    + "\nApprovals\n{indented_table(rows)}{advice}"
 }
 
 fn order_text(order: Order, change: Change) -> Text {
@@ -97,12 +107,55 @@ pub fn status(policy: Policy, state: ChangeState) -> Text {
   text
 }
 
+fn cancellations(event: Event) -> List<Text> {
+  event.canceled.map(ended => "Canceled: {ended.by.name}'s approval as {ended.role}.\n")
+}
+
 // What the latest entry did, and where that leaves the change.
 pub fn outcome(policy: Policy, state: ChangeState) -> Text {
-  var text = ""
-  for ended in last_event(state.change).canceled {
-    text.add("Canceled: {ended.by.name}'s approval as {ended.role}.\n")
+  cancellations(last_event(state.change)).join("") + status(policy, state)
+}
+
+// A change's row in the list.
+pub fn summary(policy: Policy, state: ChangeState) -> List<Text> {
+  missing = missing_roles(policy, state.change).map(role => role.name)
+  progress = if state.order is some(order) {
+    "order {order.number}"
+  } else if missing.is_empty() {
+    "ready to issue"
+  } else {
+    "needs {missing.join(", ")}"
   }
 
-  text + status(policy, state)
+  terms = state.change.terms
+  [state.change.name, terms.title, value_text(:cost(terms.cost)), progress]
+}
+
+pub fn list(summaries: [List<Text>]) -> Text {
+  unicode.format_table(summaries, [:left, :left, :right])
+}
+
+pub fn history(state: ChangeState) -> Text {
+  var text = "", revision = 0
+  for event in state.change.history {
+    text.add("{time_text(event.entry.at)} {person_text(event.entry.by)} ")
+    match event.entry.action {
+      :revised(terms) => {
+        var values = Field.all.map(field => terms.get(field))
+        if revision > 0 {
+          values.retain(value => not state.change.revisions[revision - 1].has(value))
+        }
+
+        revision += 1
+        text.add("made revision {revision}\n{values_table(values)}")
+      }
+      :approved(role, values) => text.add("approved as {role}\n{values_table(values)}")
+      :withdrew(role) => text.add("withdrew as {role}\n")
+    }
+
+    for line in cancellations(event) { text.add("  {line}") }
+  }
+
+  if state.order is some(order) { text.add("  That issued order {order.number}.\n") }
+  text
 }
