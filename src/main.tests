@@ -1,6 +1,11 @@
 // These tests run the real main on a simulated machine.
 import file_details
-import server/scenarios { CommandResult, main_host, read_file, run_command, write_file }
+import sim
+import tasks
+import server/scenarios {
+  CommandResult, check_all_or_nothing, check_concurrent, main_host, power_loss, read_file,
+  run_command, write_file,
+}
 import ./samples { school_json }
 
 fn with_machine(scene: fn()) {
@@ -224,5 +229,89 @@ test "history shows who did what" with scenarios {
         Canceled: bob's approval as architect.
 
       """
+  })
+}
+
+// Two changes, doors and roof, that each lack only the architect.
+fn with_last_approvals_due(scene: fn()) {
+  with_job(() => {
+    _ = ok(as_manager)
+    _ = ok("--as fay propose roof {doors}")
+    _ = ok("--as ann approve roof manager --revision 1")
+    scene()
+  })
+}
+
+table Writer    | arguments: Str {
+  last_approval | "job --as bob approve doors architect --revision 1"
+  other_order   | "job --as bob approve roof architect --revision 1"
+  new_scope     | "job --as fay revise doors --scope 'Widen one'"
+  new_cost      | "job --as fay revise doors --cost 30000"
+  new_title     | "job --as fay revise doors --title Doors"
+  withdrawal    | "job --as ann withdraw doors manager"
+  proposal      | "job --as fay propose wall --title Wall --scope Paint --trade fire --cost 1 --days 1"
+}
+
+const reads: List<Text> = ["job list", "job status doors"]
+
+test "two commands at once act as if one ran after the other" with scenarios {
+  set_time_limit(300s)
+  (first, second) = (each(Writer.all), each(Writer.all))
+  with_last_approvals_due(() => check_concurrent(first.arguments, second.arguments, reads: reads))
+}
+
+test "a reader sees the change before its order or after it" with scenarios {
+  (first, second) = each(
+    ("job status doors", Writer.last_approval.arguments),
+    (Writer.last_approval.arguments, "job status doors"),
+  )
+
+  with_last_approvals_due(() => check_concurrent(first, second, reads: reads))
+}
+
+test "a revision that races the last approval comes first or is too late" with scenarios {
+  with_last_approvals_due(() => {
+    racers: [Writer; 4] = [:new_scope, :last_approval, :last_approval, :other_order]
+    sim.set_max_delay(1s)
+    results = simulate(only: [], () => tasks.map(racers, racer => run_command(racer.arguments)))
+    [revision, approval, repeat, other] = results else panic("each racer has a result")
+
+    status = ok("status doors")
+    if revision.exit_code == 0 {
+      expect approval.stderr.contains("changed the scope") and repeat == approval
+      expect status.starts_with("doors, revision 2") and not status.contains("approved by")
+      expect other.stdout.starts_with("CHANGE ORDER 1 ")
+    } else {
+      expect revision.stderr.contains("too late")
+      expect approval.stdout + repeat.stdout == status and status.contains("Widen both")
+      expect (approval.stderr + repeat.stderr).contains("too late")
+      expect [status[..14], other.stdout[..14]].sorted() == ["CHANGE ORDER 1", "CHANGE ORDER 2"]
+    }
+  })
+}
+
+test "whatever fails, a command happens completely or not at all" with scenarios {
+  set_time_limit(300s)
+  writer = each(Writer.last_approval, :new_cost, :proposal)
+  with_last_approvals_due(() => check_all_or_nothing(writer.arguments, reads: reads))
+}
+
+test "whatever fails, init can be run again" with scenarios {
+  with_machine(() => {
+    _ = simulate(() => run_command("job init school.json"))
+    _ = ok("init school.json")
+    power_loss()
+    expect ok("--as fay propose doors {doors}").starts_with("doors, revision 1")
+    expect mode_of("job/changes") == 0o3775 and mode_of("job/orders") == 0o3775
+  })
+}
+
+test "an order that anyone has seen survives a power cut, even if its issuer was killed"
+    with scenarios {
+  with_last_approvals_due(() => {
+    _ = simulate(only: [:crash], () => run_command(Writer.last_approval.arguments))
+    seen = ok("status doors")
+    power_loss()
+    expect ok("status doors") == seen
   })
 }
