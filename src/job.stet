@@ -3,15 +3,16 @@
 //     policy.json
 //     changes/NAME/0001.json    a file for each entry, which is never changed
 //     orders/0001-NAME.json     a change's last entry, together with its order
+//     orders/.issued-0001       a receipt, which is added afterward
 //
-// A command adds exactly one name, while it holds the job's lock. So the last approval, the order
-// and the use of its number all happen in one rename, and a crash leaves nothing to repair.
+// A command takes effect by adding one name, while it holds the job's lock. So the last approval,
+// the order and the use of its number all happen in one rename, which a crash can't divide.
 import io
 import json { Json }
 import unix { Process }
 import ./change { Change, Entry }
-import ./order { Order }
-import ./order_index { OrderIndex, order_file }
+import ./order { Order, OrderNumber }
+import ./order_index { OrderIndex, order_file, receipt_file }
 import ./policy { Person, Policy }
 import ./requests { ChangeState, Request, Step }
 import ./shared_files
@@ -74,7 +75,16 @@ pub fn Job.open_to_read(path: Path) -> Job {
 
 fn Job.open_to_edit(path: Path) -> Job {
   top = io.Folder.open_to_edit(path)
-  Job.load(top, top.lock(wait: lock_wait))
+  job = Job.load(top, top.lock(wait: lock_wait))
+
+  // The latest issuer may have been killed before leaving one.
+  if job.index.latest_number() is some(number) { job.leave_receipt(number) }
+  job
+}
+
+fn Job.leave_receipt(self, number: OrderNumber) {
+  file = receipt_file(number)
+  if not @orders.exists(file) { shared_files.publish(@orders, file, []) }
 }
 
 fn Job.load(top: io.Folder, take lock: io.Lock) -> Job {
@@ -179,6 +189,7 @@ fn Job.save(self, step: Step) {
   contents = "{json.pretty(json.encode(saved))}\n"
   if step.after.order is some(order) {
     shared_files.publish(@orders, order_file(order.number, name), contents)
+    @leave_receipt(order.number)
   } else if position == 1 {
     shared_files.publish_folder(@changes, name, entry_file(position), contents)
   } else {

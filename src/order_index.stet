@@ -10,6 +10,12 @@ pub fn order_file(number: OrderNumber, change: Name) -> Text {
   "{number.zero_pad(4)}-{change}.json"
 }
 
+const receipt_prefix = ".issued-"
+
+// An empty, hidden file that stays behind if someone moves an order away. Without it, the loss of
+// the latest order would leave no gap to notice.
+pub fn receipt_file(number: OrderNumber) -> Text { "{receipt_prefix}{number.zero_pad(4)}" }
+
 fn parse_order_file(file: Str) -> (OrderNumber, Name)? {
   (digits, rest) = (try file.strip_suffix(".json")).cut('-')
   number = try OrderNumber.of(try digits.parse_digits(10))
@@ -31,9 +37,17 @@ pub fn OrderIndex.of(files: [Text]) -> OrderIndex {
     numbers[change] = number
   }
 
+  for file in files {
+    if file.strip_prefix(receipt_prefix)?.parse_digits(10) is some(used) and used > numbers.size {
+      fail BadIndex { problem: "order {used} is missing" }
+    }
+  }
+
   OrderIndex { numbers }
 }
 
 pub fn OrderIndex.number_of(self, change: Name) -> OrderNumber? { @numbers.get(change) }
+
+pub fn OrderIndex.latest_number(self) -> OrderNumber? { OrderNumber.of(@numbers.size) }
 
 pub fn OrderIndex.next_number(self) -> OrderNumber { @numbers.size + 1 }

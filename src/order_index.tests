@@ -10,6 +10,7 @@ test "numbers go on past four digits" {
 }
 
 test "a gap or a repeat is noticed" {
+  expect OrderIndex.of([".issued-0001"]) fails BadIndex { problem: "order 1 is missing" }
   expect OrderIndex.of(["0002-a.json"]) fails BadIndex { problem: "order 1 is missing" }
   expect OrderIndex.of(["0001-a.json", "0001-b.json"]) fails BadIndex {
     problem: "two orders are numbered 1",

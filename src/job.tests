@@ -1,0 +1,102 @@
+// A real job, shared by several accounts, some of whose owners meddle with its files.
+import file_details
+import system { FakeDisk }
+import unix { FakeProcess }
+import ./samples { doors, person, school_json }
+
+with Process = FakeProcess.new(), Fs, Disk, FileInfo, FileControl = FakeDisk.new()
+
+fn log_in(name: Str) {
+  Process.own_user = person(name).uid
+  Fs.user = person(name).uid
+}
+
+fn ask(name: Str, request: Request, change: Name = "doors") -> ChangeState {
+  log_in(name)
+  submit("job", change, request, none).step.after
+}
+
+fn state_of(change: Name) -> ChangeState { Job.open_to_read("job").read_change(change) }
+
+// Leaves a change that lacks only the architect.
+fn start(change: Name) {
+  log_in("fay")
+  _ = init("job", school_json.replace(`"practice": true,`, ""))
+  _ = propose("job", change, doors(), none)
+  _ = ask("ann", :approve("manager", 1), change)
+}
+
+fn issue(change: Name) -> ChangeState {
+  start(change)
+  ask("bob", :approve("architect", 1), change)
+}
+
+fn rewrite(path: Str, replacing: Str, by: Str) {
+  contents = Fs.files.get(path) else panic("no such file")
+  Fs.files[path] = contents.replace(replacing, by)
+}
+
+test "people are their accounts, and an order reads back as it was issued" {
+  issued = issue("doors")
+  order = issued.order else panic("the set is complete")
+  expect order.approvals.map(approval => approval.by) == [person("ann"), person("bob")]
+  expect not order.is_practice and state_of("doors").order == order
+}
+
+test "nobody can act as someone else" {
+  start("doors")
+  expect submit("job", "doors", :approve("architect", 1), "bob") fails :not_a_practice_job
+}
+
+test "an approval that someone else could have written isn't believed" {
+  start("doors")
+  approval: Path = "job/changes/doors/0002.json"
+  if each(true, false) {
+    file_details.chmod(approval, 0o664)
+  } else {
+    Fs.user = 0
+    file_details.chown(approval, person("fay").uid, none)
+  }
+
+  expect ask("bob", :approve("architect", 1)) fails Damage {
+    problem: "someone other than ann could have written it",
+    ..,
+  }
+}
+
+test "an approval is no good in another change, or later in its own" {
+  start("doors")
+  start("roof")
+  to: Name = each("doors", "roof")
+  io.copy_file("job/changes/roof/0002.json", "job/changes/{to}/0003.json")
+  expect state_of(to) fails Damage { .. }
+}
+
+test "an order that was altered isn't shown" {
+  _ = issue("doors")
+  (before, after) = each(
+    ("900", "9000"),
+    ("Gym doors", "Pool"),
+    (`"ann"`, `"eli"`),
+    (`"number": 1`, `"number": 2`),
+    ("}", ""),
+  )
+
+  rewrite("job/orders/0001-doors.json", before, after)
+  expect state_of("doors") fails Damage { path: "job/orders/0001-doors.json", .. }
+}
+
+test "a change whose folder was archived keeps its name and its number" {
+  _ = issue("doors")
+  io.remove_tree("job/changes/doors")
+  expect propose("job", "doors", doors(), none) fails :name_is_taken(_)
+  expect issue("roof").order?.number == 2
+}
+
+test "a change isn't issued again when its order has been taken away" {
+  _ = issue("doors")
+  _ = issue("roof")
+  (number, change): (OrderNumber, Name) = each((1, "doors"), (2, "roof"))
+  io.remove("job/orders/{order_file(number, change)}")
+  expect ask("bob", :approve("architect", 1), change) fails Damage { path: "job/orders", .. }
+}
