@@ -36,6 +36,9 @@ pub type JobError =
 // A file isn't as this program would have left it.
 pub data Damage { path: Text, problem: Text }
 
+// The failure may have come after the rename, so the step may have been saved all the same.
+pub data SaveFailed { cause: io.Error }
+
 // An entry says where it belongs, so that it's no good under another name.
 data SavedEntry { change: Name, position: Int, entry: Entry, order: Order? }
 
@@ -208,17 +211,29 @@ pub fn propose(path: Path, name: Name, terms: Terms, acting_as: Name?) -> Outcom
   }
 
   step = requests.propose(job.policy, name, terms, by, Clock.now())
-  job.save(step)
+  job.save(step) catch cause { fail SaveFailed { cause } }
   Outcome { policy: job.policy, step }
 }
 
 // The lock is held from the read to the save, which is what settles a race.
 pub fn submit(path: Path, name: Name, request: Request, acting_as: Name?) -> Outcome {
+  // What's saved is what was decided about the change as it was just read, and it's saved once.
+  claim before requests.decide(_, decided, asked, _, _, _) {
+    asked == request and last Job.read_change returned found and identical(found, decided)
+  }
+
+  claim before Job.save(_, saved) {
+    last requests.decide returned decided and identical(decided, saved)
+  }
+
+  claim Job.save.calls.size <= 1
+  claim if succeeds { Job.save returned _ }
+
   job = Job.open_to_edit(path)
   by = job.identify(acting_as)
   state = job.read_change(name)
 
   step = requests.decide(job.policy, state, request, by, Clock.now(), job.index.next_number())
-  job.save(step)
+  job.save(step) catch cause { fail SaveFailed { cause } }
   Outcome { policy: job.policy, step }
 }

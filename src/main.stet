@@ -2,7 +2,7 @@
 import cli
 import io
 import system
-import ./job { Damage, Job, JobError }
+import ./job { Damage, Job, JobError, SaveFailed }
 import ./policy { InvalidPolicy }
 import ./refusals
 import ./reports
@@ -41,6 +41,9 @@ data Reading {
 Arguments is cli.Cli {
   job as "JOB", acting_as as "--as PERSON", command as "COMMAND"
 }
+
+// No other command saves an entry or an order.
+claim never uses Job.save except [job.propose, job.submit]
 
 const refused: u8 = 1
 const bad_input: u8 = 2
@@ -106,6 +109,7 @@ fn main() -> u8 {
       JobError(e) => complain(refused, refusals.of_job(e))
       InvalidPolicy(e) => complain(bad_input, "the policy has a mistake: {e.reason}")
       Damage(e) => complain(file_trouble, "{e.path} can't be trusted: {e.problem}")
+      SaveFailed(e) => complain(file_trouble, "{e.cause.unquoted()} (status shows what was saved)")
       io.Error(e) => complain(file_trouble, e.unquoted())
     }
   }

@@ -4,7 +4,7 @@ import sim
 import tasks
 import server/scenarios {
   CommandResult, check_all_or_nothing, check_concurrent, main_host, power_loss, read_file,
-  run_command, write_file,
+  run_command, set_disk_fault, write_file,
 }
 import ./samples { school_json }
 
@@ -313,5 +313,16 @@ test "an order that anyone has seen survives a power cut, even if its issuer was
     seen = ok("status doors")
     power_loss()
     expect ok("status doors") == seen
+  })
+}
+
+test "a full disk is reported, and uses up no number" with scenarios {
+  with_last_approvals_due(() => {
+    set_disk_fault(:full)
+    failed = run_command(Writer.last_approval.arguments)
+    expect failed.exit_code == 3 and failed.stderr.contains("status shows what was saved")
+
+    set_disk_fault(:ok)
+    expect run_command(Writer.other_order.arguments).stdout.starts_with("CHANGE ORDER 1 ")
   })
 }
