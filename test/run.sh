@@ -19,3 +19,37 @@ mkdir -m 770 job
 expect_mode 1770 job
 expect_mode 644 job/policy.json
 expect_mode 3775 job/orders
+
+"$PROGRAM" job propose doors --title Doors --scope Widen --trade general --cost -12.50 --days -1
+expect_mode 3775 job/changes/doors
+expect_mode 444 job/changes/doors/0001.json
+
+# A command waits for flock(1), so a backup can hold the job still.
+exec 9< job
+flock 9
+"$PROGRAM" job approve doors manager --revision 1 > order 9<&- &
+sleep 0.3
+[ -z "$(ls -A job/orders)" ]
+exec 9<&-
+wait $!
+
+grep -x 'CHANGE ORDER 1' order
+grep -F "Issued by me (uid $(id -u))" order
+"$PROGRAM" job status doors | diff order -
+
+# The longest name still fits in its order's file name, and the largest numbers read back.
+name=$(printf '%0200d' 0)
+"$PROGRAM" job propose "$name" --title Long --scope Long --trade general \
+  --cost -92233720368547758.07 --days 9223372036854775807
+"$PROGRAM" job approve "$name" manager --revision 1 > order
+"$PROGRAM" job status "$name" | diff order -
+
+# A planted link or pipe is refused, and isn't followed or waited for.
+mkdir elsewhere job/changes/piped
+ln -s ../../elsewhere job/changes/linked
+mkfifo job/changes/piped/0001.json
+for change in linked piped; do
+  code=0
+  "$PROGRAM" job revise $change --days 1 || code=$?
+  [ $code = 3 ]
+done
