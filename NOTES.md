@@ -17,3 +17,23 @@
    changes after the order.
 6. Nobody is shown as approving values that they didn't see.
 7. The command that completes the set issues the order. A crash leaves both done or neither.
+
+## Other rules
+- Anyone in the policy may propose or revise, and may approve their own proposal or revision.
+- Cost and day limits count both ways, so a credit of 25,000 needs what a charge of 25,000 does.
+- A change has one trade, which has to be in the policy. A cost has two decimal places at most.
+- Names have up to 200 of a-z, 0-9, - and _, and don't start with -. A title or a scope is one line.
+- A revision that changes nothing is refused. Going back to old values revives no approval.
+- An approval whose role is no longer needed is kept in case it's needed again, but is left off the
+  order. It's canceled if its approver fills another role.
+- A policy needs a role that's always needed, and can't list a name or a uid twice.
+- Open changes follow the policy as it is now. An approval doesn't count while its approver lacks
+  the role, or the role cares about a field that it didn't record.
+- If an edit to the policy completes a set, any of its approvers issues it by approving again.
+- An issued order ignores later policy edits, but `status` notes any role that it would now lack.
+- A practice job can't be turned into a real one, since its files have the wrong owners.
+- Orders are numbered from 1 across the job. While one is missing, the job can't be used.
+- An issued change's folder may be archived, and its name stays taken. `status` needs the folder.
+- Other files may be kept in a change's folder, unless they're named like entries, as 0007.json is.
+- A command waits 30 seconds for its turn, and then says that the job is busy.
+- Dates and times are in UTC.
