@@ -72,7 +72,8 @@ Proved, for every policy, history and request:
 - A change that's found to have an order refuses every request as too late.
 - A revision keeps exactly those approvals whose fields it leaves alone.
 - A new approval is in the name of whoever asked, and only of values in the revision that they named.
-- Approving, revising and withdrawing save only what was decided about the change as it was read.
+- Approving, revising and withdrawing each save once at most, and pass the save just what was decided
+  about the change as it was read. Writing and reading the files themselves is only tested.
 
 Only tested:
 - Which roles are needed, and that fair requests are granted, against a plain model.
