@@ -32,6 +32,22 @@ pub type Order {
 
 pub Order is Json
 
+// The approver holds the role, and approved the value of every field that it cares about.
+pub spec fn fills_role(policy: Policy, terms: Terms, role: Role, approval: Approval) -> Bool {
+  approval.role == role.name
+    and policy.people.has(approval.by)
+    and role.held_by.has(approval.by.name)
+    and every field in role.cares_about { approval.values.has(terms.get(field)) }
+}
+
+pub spec fn is_full_set(policy: Policy, terms: Terms, approvals: [Approval]) -> Bool {
+  every role in policy.roles {
+    if role.is_called_for(terms) {
+      any approval in approvals { fills_role(policy, terms, role, approval) }
+    }
+  }
+}
+
 // The policy may have been edited since the approval was given, so it's asked again.
 fn counts_for(policy: Policy, role: Role, approval: Approval) -> Bool {
   approval.role == role.name
@@ -40,26 +56,16 @@ fn counts_for(policy: Policy, role: Role, approval: Approval) -> Bool {
 }
 
 pub fn approval_for(policy: Policy, change: Change, role: Role) -> Approval? {
+  claim (result is not none)
+    == any approval in change.approvals { fills_role(policy, change.terms, role, approval) }
+
   change.approvals.first_where(approval => counts_for(policy, role, approval))
 }
 
 pub fn missing_roles(policy: Policy, change: Change) -> List<Role> {
-  policy.needed_roles(change.terms).filter(role => approval_for(policy, change, role) is none)
-}
+  claim result.is_empty() == is_full_set(policy, change.terms, change.approvals)
 
-// Each role that the terms call for has been filled by someone who holds it, and who approved the
-// value of every field that it cares about.
-pub spec fn is_full_set(policy: Policy, terms: Terms, approvals: [Approval]) -> Bool {
-  every role in policy.roles {
-    if role.is_needed_for(terms) {
-      any approval in approvals {
-        approval.role == role.name
-          and policy.people.has(approval.by)
-          and role.held_by.has(approval.by.name)
-          and every field in role.cares_about { approval.values.has(terms.get(field)) }
-      }
-    }
-  }
+  policy.needed_roles(change.terms).filter(role => approval_for(policy, change, role) is none)
 }
 
 // Returns none while an approval is missing.

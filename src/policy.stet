@@ -16,9 +16,17 @@ pub type Condition = always | cost_at_least(CostLimit) | days_at_least(DayLimit)
 
 // Limits count in both directions, since a large credit takes as much out of a job as a large
 // charge puts in.
+spec fn Condition.applies_to(self, terms: Terms) -> Bool {
+  match self {
+    :always => true
+    :cost_at_least(limit) => not (-limit < terms.cost < limit)
+    :days_at_least(limit) => not (-limit < terms.days < limit)
+    :trade(trade) => trade == terms.trade
+  }
+}
+
 fn Condition.is_met_by(self, terms: Terms) -> Bool {
-  claim if self is :cost_at_least(limit) { result == not (-limit < terms.cost < limit) }
-  claim if self is :days_at_least(limit) { result == not (-limit < terms.days < limit) }
+  claim result == @applies_to(terms)
 
   match self {
     :always => true
@@ -32,7 +40,14 @@ pub data Role { name: Name, held_by: List<Name>, cares_about: List<Field>, neede
   where not held_by.is_empty(), "a role has to be held by someone",
     not cares_about.is_empty(), "a role has to care about a field"
 
+// Claims use this in place of `is_needed_for`, so that a slip there can't change what they mean.
+pub spec fn Role.is_called_for(self, terms: Terms) -> Bool {
+  any condition in @needed { condition.applies_to(terms) }
+}
+
 pub fn Role.is_needed_for(self, terms: Terms) -> Bool {
+  claim result == @is_called_for(terms)
+
   @needed.any(condition => condition.is_met_by(terms))
 }
 

@@ -55,6 +55,14 @@ pub fn Terms.get(self, field: Field) -> Value {
 }
 
 pub fn Terms.has(self, value: Value) -> Bool {
+  // Most claims about approvals rest on this and `get`.
+  claim result
+    == (value == :title(@title)
+      or value == :scope(@scope)
+      or value == :trade(@trade)
+      or value == :cost(@cost)
+      or value == :days(@days))
+
   match value {
     :title(title) => title == @title
     :scope(scope) => scope == @scope
