@@ -60,13 +60,25 @@ pub fn Role.values_in(self, terms: Terms) -> List<Value> {
 }
 
 // In a practice job one account may act as anybody, and the orders say that they aren't valid.
-pub data Policy is Json {
-  job: Line,
-  practice: Bool = false,
-  trades: List<Name>,
-  people: List<Person>,
-  roles: List<Role>,
+pub type Policy {
+  pub readonly job: Line,
+  pub readonly practice: Bool,
+  pub readonly trades: List<Name>,
+  pub readonly people: List<Person>,
+  pub readonly roles: List<Role>,
 }
+  // No change goes without an approval.
+  claim any role in @roles { role.needed.has(:always) }
+
+  // A name means one role.
+  claim every later in 0..@roles.size {
+    every earlier in 0..later { @roles[earlier].name != @roles[later].name }
+  }
+
+  // A name means one account, and an account one name.
+  claim every first in @people {
+    every second in @people { (first.name == second.name) == (first.uid == second.uid) }
+  }
 
 pub fn Policy.needed_roles(self, terms: Terms) -> List<Role> {
   @roles.filter(role => role.is_needed_for(terms))
@@ -78,14 +90,24 @@ pub fn Policy.gives_role(self, person: Person, role: Role) -> Bool {
 
 pub data InvalidPolicy { reason: Text }
 
-// Reads strictly, because a misspelled word could otherwise excuse an approver.
-pub fn Policy.parse(source: [u8]) -> Policy {
-  policy = json.decode_strict<Policy>(source) catch e { fail InvalidPolicy { reason: "{e}" } }
-  if policy.mistake() is some(reason) { fail InvalidPolicy { reason } }
-  policy
+// A policy as its owner wrote it, which may have mistakes.
+data PolicyFile is Json {
+  job: Line,
+  practice: Bool = false,
+  trades: List<Name>,
+  people: List<Person>,
+  roles: List<Role>,
 }
 
-fn Policy.mistake(self) -> Text? {
+// Reads strictly, because a misspelled word could otherwise excuse an approver.
+pub fn Policy.parse(source: [u8]) -> Policy {
+  file = json.decode_strict<PolicyFile>(source) catch e { fail InvalidPolicy { reason: "{e}" } }
+  if file.mistake() is some(reason) { fail InvalidPolicy { reason } }
+  PolicyFile { job, practice, trades, people, roles } = take file
+  Policy { job, practice, trades, people, roles }
+}
+
+fn PolicyFile.mistake(self) -> Text? {
   if @trades.is_empty() { return "there has to be a trade" }
   if not @roles.any(role => role.needed.has(:always)) {
     return "some role has to be needed \"always\", or a change could need no approval"

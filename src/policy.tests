@@ -33,6 +33,8 @@ test "a policy with a mistake is refused" {
   expect complaint(`["days"]`, `[]`).contains("care about a field")
   expect complaint(`"trade": "fire"`, `"trade": "fyre"`).contains("isn't among the trades")
   expect complaint(`["always"]`, `[]`).contains("could need no approval")
+  expect complaint(`"general", "electrical", "plumbing", "structural", "fire"`, "")
+    == "there has to be a trade"
   expect complaint("practice", "practise").contains("practise")
   expect complaint("25000", "-1").contains("cost_at_least")
 }
