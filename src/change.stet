@@ -51,10 +51,19 @@ fn Entry.cancels(self, approval: Approval) -> Bool {
   }
 }
 
+// Whether there's any policy under which this entry could come next.
+pub spec fn Change.allows(self, entry: Entry) -> Bool {
+  match entry.action {
+    :revised(terms) => terms != @terms
+    :approved(_, values) => values.size > 0 and every value in values { @terms.has(value) }
+    :withdrew(role) => any given in @approvals {
+      given.role == role and (given.by.name == entry.by.name or given.by.uid == entry.by.uid)
+    }
+  }
+}
+
 pub fn Change.add(edit self, entry: Entry) {
-  claim fails
-    == (entry.action is :approved(_, values)
-      and any value in values { not (old @terms).has(value) })
+  claim succeeds == (old self).allows(entry)
   claim if fails { self == old self }
   claim @name == old @name
   claim @terms == if entry.action is :revised(terms) { terms } else { old @terms }
@@ -75,19 +84,21 @@ pub fn Change.add(edit self, entry: Entry) {
   }
 
   var approvals = @approvals.filter(approval => not entry.cancels(approval))
+  canceled = @approvals.filter(approval => entry.cancels(approval))
   match entry.action {
     :revised(terms) => {
+      if terms == @terms { fail ImpossibleEntry {} }
       @terms = terms
       @revisions.push(terms)
     }
     :approved(role, values) => {
       approval = Approval { role, by: entry.by, at: entry.at, values }
-      if not approval.matches(@terms) { fail ImpossibleEntry {} }
+      if values.is_empty() or not approval.matches(@terms) { fail ImpossibleEntry {} }
       approvals.push(approval)
     }
-    :withdrew(_) => {}
+    :withdrew(_) => if canceled.is_empty() { fail ImpossibleEntry {} }
   }
 
-  @history.push(Event { entry, canceled: @approvals.filter(approval => entry.cancels(approval)) })
+  @history.push(Event { entry, canceled })
   @approvals = approvals
 }

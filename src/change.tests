@@ -27,7 +27,7 @@ test "going back to the old values doesn't revive an approval" {
 
 test "only the approver can withdraw an approval" {
   var change = with_two_approvals()
-  change.add(entry("bob", :withdrew("manager")))
+  expect change.add(entry("bob", :withdrew("manager"))) fails ImpossibleEntry {}
   expect change.roles() == "manager architect"
 
   change.add(entry("ann", :withdrew("manager")))

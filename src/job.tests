@@ -2,7 +2,8 @@
 import file_details
 import system { FakeDisk }
 import unix { FakeProcess }
-import ./samples { doors, person, school_json }
+import ./change { Action, Approval }
+import ./samples { doors, entry, person, school_json }
 
 with Process = FakeProcess.new(), Fs, Disk, FileInfo, FileControl = FakeDisk.new()
 
@@ -84,6 +85,37 @@ test "an order that was altered isn't shown" {
 
   rewrite("job/orders/0001-doors.json", before, after)
   expect state_of("doors") fails Damage { path: "job/orders/0001-doors.json", .. }
+}
+
+// Writes an entry of doors under its author's own account, as the program never would have.
+fn write_entry(name: Str, position: Int, action: Action) {
+  log_in(name)
+  saved = SavedEntry { change: "doors", position, entry: entry(name, action), order: none }
+  io.remove("job/changes/doors/{entry_file(position)}")
+  io.save_new("job/changes/doors/{entry_file(position)}", json.encode(saved))
+}
+
+test "an entry that no command could have made isn't believed" {
+  start("doors")
+  action: Action = each(
+    :withdrew("manager"),
+    :withdrew("board"),
+    :revised(doors()),
+    :approved("architect", []),
+    :approved("architect", [:scope("Widen one")]),
+  )
+
+  write_entry("bob", 3, action)
+  expect state_of("doors") fails Damage { path: "job/changes/doors/0003.json", .. }
+}
+
+test "a history has to begin with a proposal, and have no gap" {
+  start("doors")
+  write_entry("ann", 4, :withdrew("manager"))
+  expect state_of("doors") fails io.Error { reason: :missing, .. }
+
+  write_entry("fay", 1, :withdrew("manager"))
+  expect state_of("doors") fails Damage { problem: "it isn't a proposal", .. }
 }
 
 test "a change whose folder was archived keeps its name and its number" {

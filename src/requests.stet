@@ -82,6 +82,7 @@ pub fn decide(
   }
 
   entry = Entry { by, at, action }
+  prove state.change.allows(entry)  // So a granted request is never read back as damage.
   var change = state.change
   change.add(entry) catch _ { panic("an approval records the current values") }
 
