@@ -173,7 +173,7 @@ pub fn Job.read_change(self, name: Name) -> ChangeState {
   saved = @read_entry(@orders, file, name, change.history.size + 1)
   change.add(saved.entry) catch _ { fail damage(@orders, file, out_of_sequence) }
   order = saved.order else fail damage(@orders, file, "it holds no order")
-  if order.number != number or not order.is_backed_by(change) {
+  if order.number != number or not order.is_backed_by(change) or not order.can_follow(saved.entry) {
     fail damage(@orders, file, "it disagrees with its name or with the change's history")
   }
 

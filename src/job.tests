@@ -118,6 +118,63 @@ test "a history has to begin with a proposal, and have no gap" {
   expect state_of("doors") fails Damage { problem: "it isn't a proposal", .. }
 }
 
+// Writes an order for doors by hand, with this last entry and the approvals of these roles.
+fn write_order(name: Str, action: Action, roles: Str) {
+  var change = state_of("doors").change
+  position = change.history.size + 1
+  last = entry(name, action)
+  change.add(last) catch _ {}  // A forger needn't stop at an impossible entry.
+  approvals =
+    roles.words().filter_map(role => change.approvals.first_where(given => given.role == role))
+
+  log_in(name)
+  order = ForgedOrder { revision: change.revisions.size, terms: change.terms, approvals }
+  io.save_new("job/orders/0001-doors.json", json.encode(Forgery { position, entry: last, order }))
+}
+
+// These are laid out as SavedEntry and Order are, but have no rules.
+data Forgery is Json { change: Name = "doors", position: Int, entry: Entry, order: ForgedOrder }
+
+data ForgedOrder {
+  number: Int = 1,
+  job: Text = "Maple Street School",
+  is_practice: Bool = false,
+  change: Name = "doors",
+  revision: Int,
+  terms: Terms,
+  approvals: List<Approval>,
+}
+
+fn as_architect() -> Action { :approved("architect", [:scope("Widen both")]) }
+
+test "an order that's written by hand just as it would have been issued is believed" {
+  start("doors")
+  write_order("bob", as_architect(), "manager architect")
+  expect state_of("doors").order?.number == 1
+}
+
+test "an order that no policy could have given isn't believed" {
+  start("doors")
+  write_entry("dee", 3, :approved("principal", [:days(0)]))
+  (name, action, roles): (Str, Action, Str) = each(
+    ("fay", :withdrew("manager"), ""),
+    ("fay", :withdrew("manager"), "manager"),
+    ("fay", :revised(Terms { ..doors(), title: "Pool" }), ""),
+    ("dee", :withdrew("principal"), "manager"),
+    ("bob", as_architect(), "manager"),
+    ("bob", as_architect(), "manager architect architect"),
+  )
+
+  write_order(name, action, roles)
+  expect state_of("doors") fails Damage { path: "job/orders/0001-doors.json", .. }
+}
+
+test "an entry that's moved among the orders doesn't become one" {
+  start("doors")
+  io.rename("job/changes/doors/0002.json", "job/orders/0001-doors.json")
+  expect state_of("doors") fails Damage { problem: "it holds no order", .. }
+}
+
 test "a change whose folder was archived keeps its name and its number" {
   _ = issue("doors")
   io.remove_tree("job/changes/doors")

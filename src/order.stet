@@ -1,6 +1,6 @@
 // Which approvals count, and the order that a full set of them makes.
 import json { Json }
-import ./change { Approval, Change }
+import ./change { Approval, Change, Entry }
 import ./policy { Policy, Role }
 import ./terms { Line, Name, Terms }
 
@@ -21,12 +21,16 @@ pub type Order {
     every value in approval.values { @terms.get(value.field()) == value }
   }
 
-  // Nobody fills two roles, whether you go by name or by account.
+  // Every policy needs some role for every change.
+  claim @approvals.size > 0
+
+  // No role is filled twice, and nobody fills two, whether you go by name or by account.
   // allow(slow-guard): an order has only one approval for each of the policy's roles.
-  claim every first in @approvals {
-    every second in @approvals {
-      first.role == second.role
-        or (first.by.name != second.by.name and first.by.uid != second.by.uid)
+  claim every position, later in @approvals {
+    every earlier in @approvals[..position] {
+      earlier.role != later.role
+        and earlier.by.name != later.by.name
+        and earlier.by.uid != later.by.uid
     }
   }
 
@@ -58,6 +62,9 @@ fn counts_for(policy: Policy, role: Role, approval: Approval) -> Bool {
 pub fn approval_for(policy: Policy, change: Change, role: Role) -> Approval? {
   claim (result is not none)
     == any approval in change.approvals { fills_role(policy, change.terms, role, approval) }
+  claim if result is some(approval) {
+    change.approvals.has(approval) and fills_role(policy, change.terms, role, approval)
+  }
 
   change.approvals.first_where(approval => counts_for(policy, role, approval))
 }
@@ -73,15 +80,43 @@ pub fn Order.issue(policy: Policy, change: Change, number: OrderNumber) -> Order
   claim (result is not none) == is_full_set(policy, change.terms, change.approvals)
   claim if result is some(order) {
     order.number == number
+      and order.job == policy.job
+      and order.is_practice == policy.practice
       and order.is_backed_by(change)
       and is_full_set(policy, order.terms, order.approvals)
   }
 
+  // It shows no approval but those that count.
+  claim if result is some(order) {
+    every approval in order.approvals {
+      any role in policy.roles {
+        role.is_called_for(order.terms) and fills_role(policy, order.terms, role, approval)
+      }
+    }
+  }
+
   var approvals = List<Approval>()
-  for role in policy.roles {
+  for position, role in policy.roles {
+    invariant every done in policy.roles[..position] {
+      if done.is_called_for(change.terms) {
+        any approval in approvals { fills_role(policy, change.terms, done, approval) }
+      }
+    }
+
+    invariant every approval in approvals {
+      change.approvals.has(approval) and any done in policy.roles[..position] {
+        done.is_called_for(change.terms) and fills_role(policy, change.terms, done, approval)
+      }
+    }
+
+    invariant every later in 0..approvals.size {
+      every earlier in 0..later { approvals[earlier].role != approvals[later].role }
+    }
+
     if role.is_needed_for(change.terms) { approvals.push(try approval_for(policy, change, role)) }
   }
 
+  prove any role in policy.roles { role.is_called_for(change.terms) }
   Order {
     number,
     job: policy.job,
@@ -99,4 +134,13 @@ pub fn Order.is_backed_by(self, change: Change) -> Bool {
     and @revision == change.revisions.size
     and @terms == change.terms
     and @approvals.all(approval => change.approvals.has(approval))
+}
+
+// A withdrawal never issues an order, and an approval only issues one that it's on.
+pub fn Order.can_follow(self, entry: Entry) -> Bool {
+  match entry.action {
+    :revised(_) => true
+    :approved(role, _) => @approvals.any(given => given.role == role and given.by == entry.by)
+    :withdrew(_) => false
+  }
 }

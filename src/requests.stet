@@ -62,6 +62,11 @@ pub fn decide(
       and every approval in issued.approvals { result.after.change.approvals.has(approval) }
   }
 
+  // An order passes the checks that it gets when it's read back.
+  claim if succeeds and result.after.order is some(issued) {
+    issued.is_backed_by(result.after.change) and issued.can_follow(result.entry)
+  }
+
   // A new approval is in the name of the person who asked, and only of values that they saw.
   claim if succeeds {
     every approval in result.after.change.approvals {
