@@ -130,14 +130,20 @@ fn damage(folder: io.Folder, file: Str, problem: Str) -> Damage {
   Damage { path: folder.name_of(file), problem }
 }
 
-fn Job.read_entry(self, folder: io.Folder, file: Str, change: Name, position: Int) -> SavedEntry {
+fn read_entry(
+  folder: io.Folder,
+  file: Str,
+  change: Name,
+  position: Int,
+  is_practice: Bool,
+) -> SavedEntry {
   found = shared_files.read_authored(folder, file)
   saved = json.decode_saved<SavedEntry>(found.contents) catch e { fail damage(folder, file, "{e}") }
   if saved.change != change or saved.position != position {
     fail damage(folder, file, "it isn't entry {position} of {change}")
   }
 
-  if not @policy.practice and found.author != saved.entry.by.uid {
+  if not is_practice and found.author != saved.entry.by.uid {
     fail damage(folder, file, "someone other than {saved.entry.by.name} could have written it")
   }
 
@@ -146,19 +152,19 @@ fn Job.read_entry(self, folder: io.Folder, file: Str, change: Name, position: In
 
 const out_of_sequence = "it can't have followed the entries before it"
 
-fn Job.read_folder(self, name: Name) -> Change {
+fn Job.read_folder(self, name: Name, is_practice: Bool) -> Change {
   if not @changes.exists(name) { fail JobError.unknown_change(name) }
   folder = @changes.subfolder(name)
   entry_count = durable_names(folder).count(is_entry_file)
 
-  proposal = @read_entry(folder, entry_file(1), name, 1).entry
+  proposal = read_entry(folder, entry_file(1), name, 1, is_practice).entry
   var change = Change.new(name, proposal) catch _ {
     fail damage(folder, entry_file(1), "it isn't a proposal")
   }
 
   for position in 2..=entry_count {
     file = entry_file(position)
-    entry = @read_entry(folder, file, name, position).entry
+    entry = read_entry(folder, file, name, position, is_practice).entry
     change.add(entry) catch _ { fail damage(folder, file, out_of_sequence) }
   }
 
@@ -166,11 +172,22 @@ fn Job.read_folder(self, name: Name) -> Change {
 }
 
 pub fn Job.read_change(self, name: Name) -> ChangeState {
-  var change = @read_folder(name)
+  state = @read_state(name, @policy.practice)
+
+  // An order that says it's real is held to that, whatever the policy says now.
+  if @policy.practice and state.order is some(order) and not order.is_practice {
+    return @read_state(name, is_practice: false)
+  }
+
+  state
+}
+
+fn Job.read_state(self, name: Name, is_practice: Bool) -> ChangeState {
+  var change = @read_folder(name, is_practice)
   number = @index.number_of(name) else return ChangeState { change, order: none }
 
   file = order_file(number, name)
-  saved = @read_entry(@orders, file, name, change.history.size + 1)
+  saved = read_entry(@orders, file, name, change.history.size + 1, is_practice)
   change.add(saved.entry) catch _ { fail damage(@orders, file, out_of_sequence) }
   order = saved.order else fail damage(@orders, file, "it holds no order")
   if order.number != number or not order.is_backed_by(change) or not order.can_follow(saved.entry) {

@@ -44,6 +44,12 @@ test "people are their accounts, and an order reads back as it was issued" {
   expect not order.is_practice and state_of("doors").order == order
 }
 
+test "a real order is still real once its job is used for practice" {
+  issued = issue("doors")
+  Fs.files["job/policy.json"] = school_json
+  expect state_of("doors").order == issued.order
+}
+
 test "nobody can act as someone else" {
   start("doors")
   expect submit("job", "doors", :approve("architect", 1), "bob") fails :not_a_practice_job

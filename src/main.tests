@@ -173,6 +173,25 @@ test "an order outlasts an edit to the policy" with scenarios {
   })
 }
 
+fn rewrite(path: Str, replacing: Str, by: Str) {
+  contents = read_file(path) else panic("no such file")
+  write_file(path, contents.replace(replacing, by))
+}
+
+test "a practice order can't be made real, by editing it or the policy" with scenarios {
+  with_job(() => {
+    _ = ok(as_manager)
+    _ = ok(as_architect)
+    rewrite(each("job/orders/0001-doors.json", "job/policy.json"), "true", "false")
+    expect_failure(
+      each("status doors", "history doors"),
+      3,
+      "job/changes/doors/0001.json can't be trusted: someone other than fay could have written it",
+    )
+    expect run_command("job list").exit_code == 3
+  })
+}
+
 test "list shows where each change stands, even beside a damaged one" with scenarios {
   with_job(() => {
     _ = ok("--as fay propose roof {doors.replace("1900.5", "-25000")}")
