@@ -1,6 +1,10 @@
 # Notes
 
 ## Open questions
+- **Should earlier policies be kept?** Anyone in the job's group can write an order by hand, with
+  their own approval in a role that they don't hold. That looks just like an order from before a
+  policy edit, so it's shown as in doubt, and still closes its change and uses a number. To refuse
+  it, the job's owner would have to keep each policy, and not edit it in place.
 - **May a revision issue the order?** A revision can drop the only role that was still missing.
   SPEC.md says that whoever completes the set issues the order, so here the reviser does.
 - **Which roles are needed when?** SPEC.md names no roles or amounts, so each job has a policy file.
@@ -30,8 +34,9 @@
 - Open changes follow the policy as it is now. An approval doesn't count while its approver lacks
   the role, or the role cares about a field that it didn't record.
 - If an edit to the policy completes a set, any of its approvers issues it by approving again.
-- An issued order ignores later policy edits, but `status` notes any role that it would now lack.
-- A practice job can't be turned into a real one, since its files have the wrong owners.
+- An issued order ignores later policy edits. But `status`, `history` and `list` show it as in doubt,
+  and still exit with 0, if it would now lack a role, or is a real order in a practice job.
+- A practice job or order can't be turned into a real one, since its files have the wrong owners.
 - Orders are numbered from 1 across the job. While one is missing, the job can't be used.
 - An issued change's folder may be archived, and its name stays taken. `status` needs the folder.
 - Other files may be kept in a change's folder, unless they're named like entries, as 0007.json is.

@@ -3,6 +3,7 @@ import file_details
 import system { FakeDisk }
 import unix { FakeProcess }
 import ./change { Action, Approval }
+import ./reports
 import ./samples { doors, entry, person, school_json }
 
 with Process = FakeProcess.new(), Fs, Disk, FileInfo, FileControl = FakeDisk.new()
@@ -18,6 +19,11 @@ fn ask(name: Str, request: Request, change: Name = "doors") -> ChangeState {
 }
 
 fn state_of(change: Name) -> ChangeState { Job.open_to_read("job").read_change(change) }
+
+fn status_of(change: Name) -> Text {
+  job = Job.open_to_read("job")
+  reports.status(job.policy, job.read_change(change))
+}
 
 // Leaves a change that lacks only the architect.
 fn start(change: Name) {
@@ -48,6 +54,7 @@ test "a real order is still real once its job is used for practice" {
   issued = issue("doors")
   Fs.files["job/policy.json"] = school_json
   expect state_of("doors").order == issued.order
+  expect status_of("doors").contains("Note: by today's policy, this is a practice job.")
 }
 
 test "nobody can act as someone else" {
@@ -156,7 +163,19 @@ fn as_architect() -> Action { :approved("architect", [:scope("Widen both")]) }
 test "an order that's written by hand just as it would have been issued is believed" {
   start("doors")
   write_order("bob", as_architect(), "manager architect")
-  expect state_of("doors").order?.number == 1
+  status = status_of("doors")
+  expect status.starts_with("CHANGE ORDER 1\n") and not status.contains("Note")
+}
+
+test "an order that only another policy could have given is shown as in doubt" {
+  start("doors")
+  (name, roles, lacking) = each(
+    ("bob", "architect", "manager"),  // Ann's approval is in the history, but not on the order.
+    ("fay", "manager architect", "architect"),
+  )
+
+  write_order(name, as_architect(), roles)
+  expect status_of("doors").contains("still need approval as {lacking}.\nEither")
 }
 
 test "an order that no policy could have given isn't believed" {

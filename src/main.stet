@@ -87,7 +87,10 @@ fn run(path: Path, command: Command, acting_as: Name?) -> Output {
       opened = Job.open_to_read(path)
       reports.status(opened.policy, opened.read_change(change))
     }
-    :history(change) => reports.history(Job.open_to_read(path).read_change(change))
+    :history(change) => {
+      opened = Job.open_to_read(path)
+      reports.history(opened.policy, opened.read_change(change))
+    }
     :list => return list(Job.open_to_read(path))
   }
 

@@ -167,9 +167,19 @@ test "an order outlasts an edit to the policy" with scenarios {
   with_job(() => {
     _ = ok(as_manager)
     order = ok(as_architect)
+    history = ok("history doors")
+    expect history.ends_with("  That issued order 1.\n")
+
     write_file("job/policy.json", school_json.replace("25000", "100").replace("Maple", "Oak"))
-    expect ok("status doors")
-      == "{order}Note: by today's policy, this would still need approval as board.\n"
+    doubts = """
+      Note: by today's policy, this would still need approval as board.
+      Either the policy has been edited since, or this order was written by hand.
+
+      """
+
+    expect ok("status doors") == order + doubts
+    expect ok("history doors") == history + doubts
+    expect ok("list") == "doors  Gym doors  1,900.50  order 1 (in doubt, status says why)\n"
   })
 }
 

@@ -144,3 +144,16 @@ pub fn Order.can_follow(self, entry: Entry) -> Bool {
     :withdrew(_) => false
   }
 }
+
+// The roles that this policy would need, and that the order's own approvals don't fill.
+pub fn Order.unfilled_roles(self, policy: Policy) -> List<Role> {
+  claim result.is_empty() == is_full_set(policy, @terms, @approvals)
+
+  policy.needed_roles(@terms).filter(role => not @fills(policy, role))
+}
+
+fn Order.fills(self, policy: Policy, role: Role) -> Bool {
+  claim result == any approval in @approvals { fills_role(policy, @terms, role, approval) }
+
+  @approvals.any(approval => counts_for(policy, role, approval))
+}

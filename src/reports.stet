@@ -2,7 +2,7 @@
 import time
 import unicode
 import ./change { Change, Event }
-import ./order { Order, approval_for, missing_roles }
+import ./order { Order, approval_for, is_full_set, missing_roles }
 import ./policy { Person, Policy, Role }
 import ./requests { ChangeState }
 import ./terms { Field, Terms, Value }
@@ -95,16 +95,28 @@ fn order_text(order: Order, change: Change) -> Text {
     """
 }
 
-pub fn status(policy: Policy, state: ChangeState) -> Text {
-  order = state.order else return open_status(policy, state.change)
-  var text = order_text(order, state.change)
+// Earlier policies aren't kept, so an order that one of them gave can't be told from a forgery.
+fn doubts(policy: Policy, order: Order) -> List<Text> {
+  claim result.is_empty()
+    == (is_full_set(policy, order.terms, order.approvals)
+      and (order.is_practice or not policy.practice))
 
-  // Either the policy has been edited since, or someone wrote this order by hand.
-  for role in missing_roles(policy, state.change) {
-    text.add("Note: by today's policy, this would still need approval as {role.name}.\n")
+  var lines = order.unfilled_roles(policy)
+    .map(role => "Note: by today's policy, this would still need approval as {role.name}.\n")
+  if policy.practice and not order.is_practice {
+    lines.push("Note: by today's policy, this is a practice job.\n")
   }
 
-  text
+  if not lines.is_empty() {
+    lines.push("Either the policy has been edited since, or this order was written by hand.\n")
+  }
+
+  lines
+}
+
+pub fn status(policy: Policy, state: ChangeState) -> Text {
+  order = state.order else return open_status(policy, state.change)
+  order_text(order, state.change) + doubts(policy, order).join("")
 }
 
 fn cancellations(event: Event) -> List<Text> {
@@ -120,7 +132,8 @@ pub fn outcome(policy: Policy, state: ChangeState) -> Text {
 pub fn summary(policy: Policy, state: ChangeState) -> List<Text> {
   missing = missing_roles(policy, state.change).map(role => role.name)
   progress = if state.order is some(order) {
-    "order {order.number}"
+    warning = if doubts(policy, order).is_empty() { "" } else { " (in doubt, status says why)" }
+    "order {order.number}{warning}"
   } else if missing.is_empty() {
     "ready to issue"
   } else {
@@ -135,7 +148,7 @@ pub fn list(summaries: [List<Text>]) -> Text {
   unicode.format_table(summaries, [:left, :left, :right])
 }
 
-pub fn history(state: ChangeState) -> Text {
+pub fn history(policy: Policy, state: ChangeState) -> Text {
   var text = "", revision = 0
   for event in state.change.history {
     text.add("{time_text(event.entry.at)} {person_text(event.entry.by)} ")
@@ -156,6 +169,9 @@ pub fn history(state: ChangeState) -> Text {
     for line in cancellations(event) { text.add("  {line}") }
   }
 
-  if state.order is some(order) { text.add("  That issued order {order.number}.\n") }
+  if state.order is some(order) {
+    text.add("  That issued order {order.number}.\n{doubts(policy, order).join("")}")
+  }
+
   text
 }
