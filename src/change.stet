@@ -12,6 +12,10 @@ pub data Approval { role: Name, by: Person, at: Moment, values: List<Value> }
 
 pub fn Approval.matches(self, terms: Terms) -> Bool { @values.all(value => terms.has(value)) }
 
+pub spec fn Approval.is_from(self, person: Person) -> Bool {
+  @by.name == person.name or @by.uid == person.uid
+}
+
 // An entry, with the earlier approvals that it ended.
 pub data Event { entry: Entry, canceled: List<Approval> }
 
@@ -56,9 +60,7 @@ pub spec fn Change.allows(self, entry: Entry) -> Bool {
   match entry.action {
     :revised(terms) => terms != @terms
     :approved(_, values) => values.size > 0 and every value in values { @terms.has(value) }
-    :withdrew(role) => any given in @approvals {
-      given.role == role and (given.by.name == entry.by.name or given.by.uid == entry.by.uid)
-    }
+    :withdrew(role) => any given in @approvals { given.role == role and given.is_from(entry.by) }
   }
 }
 

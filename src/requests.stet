@@ -2,6 +2,7 @@
 import ./change { Action, Change, Entry }
 import ./order { Order, OrderNumber, approval_for, is_full_set, missing_roles }
 import ./policy { Person, Policy, Role }
+import ./rules
 import ./terms { Edits, Field, Name, Terms }
 
 // `seen` is the number of the revision that the approver read.
@@ -27,7 +28,14 @@ pub data ChangeState { change: Change, order: Order? }
 pub data Step { entry: Entry, after: ChangeState }
 
 pub fn propose(policy: Policy, name: Name, terms: Terms, by: Person, at: Moment) -> Step {
+  claim succeeds == policy.trades.has(terms.trade)
   claim if succeeds { result.after.order is none }
+  claim if succeeds {
+    result.entry == Entry { by, at, action: :revised(terms) }
+      and result.after.change.name == name
+      and result.after.change.terms == terms
+      and result.after.change.approvals.is_empty()
+  }
 
   check_trade(policy, terms)
   entry = Entry { by, at, action: :revised(terms) }
@@ -46,6 +54,8 @@ pub fn decide(
 ) -> Step {
   // Nothing follows an order, so there's no second one, and its values are final.
   claim if state.order is not none { fails Refusal.too_late(_) }
+
+  claim succeeds == (state.order is none and rules.is_fair(policy, state.change, request, by))
 
   // Whoever completes the set issues the order, and nobody else does.
   claim if succeeds {
@@ -79,6 +89,31 @@ pub fn decide(
     }
   }
 
+  // A request does what was asked, and nothing else.
+  claim if succeeds and request is :revise(edits) {
+    rules.is_revision(state.change, result.after.change, edits)
+  }
+
+  claim if succeeds and request is :approve(name, _) {
+    any role in policy.roles {
+      role.name == name and rules.is_approval(policy, state.change, result.after.change, role, by)
+    }
+  }
+
+  claim if succeeds and request is :withdraw(role) {
+    rules.is_withdrawal(state.change, result.after.change, role, by)
+  }
+
+  // The entry is the asker's, and goes at the end of this change's history.
+  claim if succeeds {
+    result.entry.by == by
+      and result.entry.at == at
+      and result.after.change.name == state.change.name
+      and result.after.change.history.last() is some(event)
+      and event.entry == result.entry
+      and result.after.change.history == state.change.history + [event]
+  }
+
   if state.order is some(issued) { fail Refusal.too_late(issued.number) }
   action = match request {
     :approve(role, seen) => approve(policy, state.change, by, role, seen)
@@ -109,6 +144,7 @@ fn revise(policy: Policy, change: Change, edits: Edits) -> Action {
 }
 
 fn approve(policy: Policy, change: Change, by: Person, role_name: Name, seen: Int) -> Action {
+  claim succeeds == rules.is_fair(policy, change, :approve(role_name, seen), by)
   claim if succeeds {
     1 <= seen <= change.revisions.size
       and result is :approved(approved_role, values)
@@ -137,11 +173,7 @@ fn approve(policy: Policy, change: Change, by: Person, role_name: Name, seen: In
 
 // A revision that slipped in ahead of an approval only stops it if it would have canceled it.
 fn check_seen(change: Change, role: Role, seen: Int) {
-  claim if succeeds {
-    1 <= seen <= change.revisions.size and every field in role.cares_about {
-      change.revisions[seen - 1].get(field) == change.terms.get(field)
-    }
-  }
+  claim succeeds == rules.is_unchanged_since(change, role, seen)
 
   if not (1 <= seen <= change.revisions.size) { fail Refusal.unknown_revision(seen) }
   for field in role.cares_about {
@@ -152,6 +184,8 @@ fn check_seen(change: Change, role: Role, seen: Int) {
 }
 
 fn check_no_other_role(policy: Policy, change: Change, role: Role, by: Person) {
+  claim fails == rules.fills_another_role(policy, change, role, by)
+
   for other in policy.needed_roles(change.terms) {
     given = approval_for(policy, change, other) else continue
     if other.name != role.name and given.by.is_same_as(by) { fail Refusal.second_role(other.name) }

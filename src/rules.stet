@@ -1,0 +1,115 @@
+// Which requests are granted, and what each does, as `requests.decide` is proved to have it. These
+// call none of the code that decides, so that a slip there can't change them too.
+import ./change { Change }
+import ./order { fills_role, is_full_set }
+import ./policy { Person, Policy, Role }
+import ./requests { Request }
+import ./terms { Edits, Name, Terms }
+
+spec fn is_revised(before: Terms, edits: Edits, after: Terms) -> Bool {
+  after.title == (edits.title else before.title)
+    and after.scope == (edits.scope else before.scope)
+    and after.trade == (edits.trade else before.trade)
+    and after.cost == (edits.cost else before.cost)
+    and after.days == (edits.days else before.days)
+}
+
+// The requests that an open change grants.
+pub spec fn is_fair(policy: Policy, change: Change, request: Request, by: Person) -> Bool {
+  match request {
+    :revise(edits) => policy.trades.has(edits.trade else change.terms.trade)
+      and not is_revised(change.terms, edits, change.terms)
+    :withdraw(role) => any given in change.approvals { given.role == role and given.is_from(by) }
+    :approve(name, seen) => any role in policy.roles {
+      role.name == name and may_approve(policy, change, role, by, seen)
+    }
+  }
+}
+
+spec fn may_approve(policy: Policy, change: Change, role: Role, by: Person, seen: Int) -> Bool {
+  policy.people.has(by)
+    and role.held_by.has(by.name)
+    and policy.trades.has(change.terms.trade)
+    and role.is_called_for(change.terms)
+    and is_unchanged_since(change, role, seen)
+    and not fills_another_role(policy, change, role, by)
+    and every given in change.approvals {
+      if fills_role(policy, change.terms, role, given) {
+        given.by == by and is_full_set(policy, change.terms, change.approvals)
+      }
+    }
+}
+
+pub spec fn is_unchanged_since(change: Change, role: Role, seen: Int) -> Bool {
+  1 <= seen <= change.revisions.size and every field in role.cares_about {
+    every terms in change.revisions[seen - 1..] { terms.get(field) == change.terms.get(field) }
+  }
+}
+
+pub spec fn fills_another_role(policy: Policy, change: Change, role: Role, by: Person) -> Bool {
+  any other in policy.roles {
+    other.name != role.name
+      and other.is_called_for(change.terms)
+      and any given in change.approvals {
+        given.is_from(by) and fills_role(policy, change.terms, other, given)
+      }
+  }
+}
+
+// It gives the values asked for, and keeps exactly those approvals whose fields it leaves alone.
+pub spec fn is_revision(before: Change, after: Change, edits: Edits) -> Bool {
+  is_revised(before.terms, edits, after.terms)
+    and after.revisions == before.revisions + [after.terms]
+    and every given in before.approvals {
+      after.approvals.has(given) == every value in given.values {
+        after.terms.get(value.field()) == before.terms.get(value.field())
+      }
+    }
+}
+
+// It ends the asker's approval in that role, and no other.
+pub spec fn is_withdrawal(before: Change, after: Change, role: Name, by: Person) -> Bool {
+  has_same_values(before, after) and every given in before.approvals {
+    after.approvals.has(given) == not (given.role == role and given.is_from(by))
+  }
+}
+
+// It fills the role, and records no field but those that the role cares about.
+pub spec fn is_approval(
+  policy: Policy,
+  before: Change,
+  after: Change,
+  role: Role,
+  by: Person,
+) -> Bool {
+  has_same_values(before, after)
+    and spares_others(policy, before, after, role, by)
+    and any given in after.approvals {
+      given.by == by
+        and fills_role(policy, after.terms, role, given)
+        and every value in given.values { role.cares_about.has(value.field()) }
+    }
+}
+
+// An approval ends someone else's only if that's in the same role, and no longer counts. It ends
+// the approver's own only if that fills no other role which is needed.
+spec fn spares_others(
+  policy: Policy,
+  before: Change,
+  after: Change,
+  role: Role,
+  by: Person,
+) -> Bool {
+  every given in before.approvals {
+    after.approvals.has(given)
+      or if given.is_from(by) {
+        not fills_another_role(policy, before, role, by)
+      } else {
+        given.role == role.name and not fills_role(policy, before.terms, role, given)
+      }
+  }
+}
+
+spec fn has_same_values(before: Change, after: Change) -> Bool {
+  after.terms == before.terms and after.revisions == before.revisions
+}
