@@ -3,6 +3,11 @@ import ./order { OrderNumber }
 import ./terms { Name }
 
 pub type OrderIndex { numbers: Map<Name, OrderNumber> }
+  // With no number used twice, these leave no room for a gap.
+  claim every _, number in @numbers { number <= @numbers.size }
+  claim every change, number in @numbers {
+    every other, other_number in @numbers { change == other or number != other_number }
+  }
 
 pub data BadIndex { problem: Text }
 
@@ -17,16 +22,55 @@ const receipt_prefix = ".issued-"
 pub fn receipt_file(number: OrderNumber) -> Text { "{receipt_prefix}{number.zero_pad(4)}" }
 
 fn parse_order_file(file: Str) -> (OrderNumber, Name)? {
+  claim every number: OrderNumber {
+    every change: Name {
+      (result == (number, change)) == (file == order_file(number, change))
+    }
+  }
+
   (digits, rest) = (try file.strip_suffix(".json")).cut('-')
   number = try OrderNumber.of(try digits.parse_digits(10))
   change = try Name.of(try rest)
   if file == order_file(number, change) { (number, change) } else { none }
 }
 
+fn sorted_orders(files: [Text]) -> List<(OrderNumber, Name)> {
+  claim every number: OrderNumber {
+    every change: Name {
+      result.has((number, change)) == files.has(order_file(number, change))
+    }
+  }
+
+  files.filter_map(file => parse_order_file(file)).sorted()
+}
+
+fn parse_receipt_file(file: Str) -> Int? {
+  claim every number: OrderNumber {
+    if file == receipt_file(number) { result == number }
+  }
+
+  file.strip_prefix(receipt_prefix)?.parse_digits(10)
+}
+
+// It has just the orders that are among these files, and no receipt there is for a later one.
+pub spec fn OrderIndex.covers(self, files: [Text]) -> Bool {
+  every number: OrderNumber {
+    (if files.has(receipt_file(number)) { number <= @numbers.size }) and every change: Name {
+      (@numbers.get(change) == number) == files.has(order_file(number, change))
+    }
+  }
+}
+
 // Fails at a gap, since the change whose order is gone would look open and could be issued again.
 pub fn OrderIndex.of(files: [Text]) -> OrderIndex {
+  claim if succeeds { result.covers(files) }
+
   var numbers = Map<Name, OrderNumber>()
-  for (number, change) in files.filter_map(file => parse_order_file(file)).sorted() {
+  orders = sorted_orders(files)
+  for position, (number, change) in orders {
+    invariant every name, used in numbers { used <= numbers.size and orders.has((used, name)) }
+    invariant every done in orders[..position] { numbers.get(done.1) == done.0 }
+
     expected = numbers.size + 1
     if number < expected {
       fail BadIndex { problem: "two orders are numbered {number}" }
@@ -38,7 +82,7 @@ pub fn OrderIndex.of(files: [Text]) -> OrderIndex {
   }
 
   for file in files {
-    if file.strip_prefix(receipt_prefix)?.parse_digits(10) is some(used) and used > numbers.size {
+    if parse_receipt_file(file) is some(used) and used > numbers.size {
       fail BadIndex { problem: "order {used} is missing" }
     }
   }
@@ -50,4 +94,10 @@ pub fn OrderIndex.number_of(self, change: Name) -> OrderNumber? { @numbers.get(c
 
 pub fn OrderIndex.latest_number(self) -> OrderNumber? { OrderNumber.of(@numbers.size) }
 
-pub fn OrderIndex.next_number(self) -> OrderNumber { @numbers.size + 1 }
+pub fn OrderIndex.next_number(self) -> OrderNumber {
+  claim every change: Name {
+    if @number_of(change) is some(used) { used < result }
+  }
+
+  @numbers.size + 1
+}

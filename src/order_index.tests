@@ -20,3 +20,23 @@ test "a gap or a repeat is noticed" {
     problem: "a has two orders",
   }
 }
+
+test "a folder is accepted just when its orders count up from 1, each for its own change" {
+  var files = List<Text>(), numbers = List<Int>(), changes = Set<Text>()
+  for change in ["b", "a-1", "1-a"] {
+    for number in reverse 1..4 {
+      if each(false, true) {
+        files.push("000{number}-{change}.json")
+        numbers.push(number)
+        changes.add(change)
+      }
+    }
+  }
+
+  count = files.size
+  if changes.size == count and numbers.sorted() == List.filled_by(count, at => at + 1) {
+    expect OrderIndex.of(files).next_number() == count + 1
+  } else {
+    expect OrderIndex.of(files) fails BadIndex { .. }
+  }
+}
