@@ -11,7 +11,7 @@ import io
 import json { Json }
 import unix { Process }
 import ./change { Change, Entry }
-import ./order { Order, OrderNumber }
+import ./order { Order, OrderNumber, is_full_set }
 import ./order_index { OrderIndex, order_file, receipt_file }
 import ./policy { Person, Policy }
 import ./requests { ChangeState, Request, Step }
@@ -77,6 +77,8 @@ pub fn Job.open_to_read(path: Path) -> Job {
 }
 
 fn Job.open_to_edit(path: Path) -> Job {
+  claim before Job.load(_, _) { io.Folder.lock(shared: false) returned _ }
+
   top = io.Folder.open_to_edit(path)
   job = Job.load(top, top.lock(wait: lock_wait))
 
@@ -91,6 +93,20 @@ fn Job.leave_receipt(self, number: OrderNumber) {
 }
 
 fn Job.load(top: io.Folder, take lock: io.Lock) -> Job {
+  claim before Policy.parse(source) {
+    last io.Folder.read(_, file, _) returned contents and file == policy_file and source == contents
+  }
+
+  claim if succeeds {
+    last Policy.parse returned parsed and identical(parsed, result.policy)
+  }
+
+  claim if succeeds {
+    last io.Folder.list_names(listed, _) returned files
+      and listed.name == result.orders.name
+      and result.index.covers(files)
+  }
+
   policy = Policy.parse(top.read(policy_file))
   changes = top.subfolder(changes_folder)
   changes.sync()  // See `durable_names`.
@@ -109,6 +125,10 @@ fn durable_names(folder: io.Folder) -> List<Text> {
 
 // The kernel says who is asking, except in a practice job.
 fn Job.identify(self, acting_as: Name?) -> Person {
+  claim if succeeds { @policy.people.has(result) }
+  claim if succeeds and acting_as is some(name) { @policy.practice and result.name == name }
+  claim if succeeds and acting_as is none { last Process.user returned uid and result.uid == uid }
+
   if acting_as is some(name) {
     if not @policy.practice { fail JobError.not_a_practice_job }
     return @policy.people.first_where(person => person.name == name)
@@ -172,6 +192,11 @@ fn Job.read_folder(self, name: Name, is_practice: Bool) -> Change {
 }
 
 pub fn Job.read_change(self, name: Name) -> ChangeState {
+  // An issued change is never read as open.
+  claim if succeeds {
+    result.change.name == name and result.order?.number == @index.number_of(name)
+  }
+
   state = @read_state(name, @policy.practice)
 
   // An order that says it's real is held to that, whatever the policy says now.
@@ -203,6 +228,17 @@ pub fn Job.change_names(self) -> List<Name> {
 }
 
 fn Job.save(self, step: Step) {
+  // Nothing is saved for a change that has an order, and a new order takes the next number.
+  proved require @index.number_of(step.after.change.name) is none
+  proved require if step.after.order is some(order) {
+    order.number == @index.next_number() and order.change == step.after.change.name
+  }
+
+  // An order has all that the job's policy calls for, and is real only if the job is.
+  proved require if step.after.order is some(order) {
+    is_full_set(@policy, order.terms, order.approvals) and order.is_practice == @policy.practice
+  }
+
   name = step.after.change.name
   position = step.after.change.history.size
   saved = SavedEntry { change: name, position, entry: step.entry, order: step.after.order }
@@ -221,6 +257,14 @@ fn Job.save(self, step: Step) {
 pub data Outcome { policy: Policy, step: Step }
 
 pub fn propose(path: Path, name: Name, terms: Terms, acting_as: Name?) -> Outcome {
+  claim before Job.save(_, saved) {
+    saved.after.change.name == name
+      and saved.entry.action == :revised(terms)
+      and last Job.identify(_, named) returned person
+      and named == acting_as
+      and saved.entry.by == person
+  }
+
   job = Job.open_to_edit(path)
   by = job.identify(acting_as)
   if job.changes.exists(name) or job.index.number_of(name) is not none {
@@ -236,13 +280,27 @@ pub fn propose(path: Path, name: Name, terms: Terms, acting_as: Name?) -> Outcom
 pub fn submit(path: Path, name: Name, request: Request, acting_as: Name?) -> Outcome {
   // What's saved is what was decided about the change as it was just read, and it's saved once.
   claim before requests.decide(_, decided, asked, _, _, _) {
-    asked == request and last Job.read_change returned found and identical(found, decided)
+    asked == request
+      and decided.change.name == name
+      and last Job.read_change returned found
+      and identical(found, decided)
+  }
+
+  claim before requests.decide(policy, _, _, _, _, number) {
+    any Job.load(_, _) returned opened {
+      identical(policy, opened.policy) and number == opened.index.next_number()
+    }
+  }
+
+  claim before requests.decide(_, _, _, asker, _, _) {
+    last Job.identify(_, named) returned person and named == acting_as and asker == person
   }
 
   claim before Job.save(_, saved) {
     last requests.decide returned decided and identical(decided, saved)
   }
 
+  claim Job.load.calls.size <= 1
   claim Job.save.calls.size <= 1
   claim if succeeds { Job.save returned _ }
 

@@ -66,6 +66,7 @@ pub fn decide(
 
   claim if succeeds and result.after.order is some(issued) {
     issued.number == number
+      and issued.is_practice == policy.practice
       and issued.change == state.change.name
       and issued.terms == result.after.change.terms
       and is_full_set(policy, issued.terms, issued.approvals)
