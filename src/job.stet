@@ -157,6 +157,11 @@ fn read_entry(
   position: Int,
   is_practice: Bool,
 ) -> SavedEntry {
+  claim if succeeds { result.change == change and result.position == position }
+  claim if succeeds and not is_practice {
+    last shared_files.read_authored returned authored and authored.author == result.entry.by.uid
+  }
+
   found = shared_files.read_authored(folder, file)
   saved = json.decode_saved<SavedEntry>(found.contents) catch e { fail damage(folder, file, "{e}") }
   if saved.change != change or saved.position != position {
@@ -196,6 +201,17 @@ pub fn Job.read_change(self, name: Name) -> ChangeState {
   claim if succeeds {
     result.change.name == name and result.order?.number == @index.number_of(name)
   }
+
+  // An order is only believed if its history bears it out.
+  claim if succeeds and result.order is some(order) {
+    order.terms == result.change.terms
+      and (every approval in order.approvals { result.change.approvals.has(approval) })
+      and result.change.history.last() is some(issuing)
+      and issuing.entry.action is not :withdrew(_)
+  }
+
+  // In a real job, no entry is excused from having its author checked.
+  claim before read_entry(_, _, _, _, is_practice) { @policy.practice or not is_practice }
 
   state = @read_state(name, @policy.practice)
 
@@ -237,6 +253,13 @@ fn Job.save(self, step: Step) {
   // An order has all that the job's policy calls for, and is real only if the job is.
   proved require if step.after.order is some(order) {
     is_full_set(@policy, order.terms, order.approvals) and order.is_practice == @policy.practice
+  }
+
+  // An order is saved under the name that the next command's index looks for.
+  claim if succeeds and step.after.order is some(order) {
+    any shared_files.publish(folder, file, _, _) returned _ {
+      folder.name == @orders.name and file == order_file(order.number, order.change)
+    }
   }
 
   name = step.after.change.name

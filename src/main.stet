@@ -45,6 +45,15 @@ Arguments is cli.Cli {
 // No other command saves an entry or an order.
 claim never uses Job.save except [job.propose, job.submit]
 
+claim never uses files except [
+  files.read,
+  job.init,
+  Job.open_to_read,
+  Job.open_to_edit,
+  job.durable_names,
+  Job.save,
+]
+
 const refused: u8 = 1
 const bad_input: u8 = 2
 const file_trouble: u8 = 3

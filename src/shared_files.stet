@@ -14,6 +14,11 @@ const shared_folder_mode = 0o3775
 fn draft_name() -> Text { ".draft-{Process.user()}" }
 
 pub fn publish(folder: io.Folder, name: Str, contents: [u8], is_editable: Bool = false) {
+  // The file is on the disk before it has its name, and nothing but a draft is removed.
+  claim before io.Folder.rename_new(_, _, to, _, _) { to == name and io.File.sync returned _ }
+  claim if succeeds { io.Folder.rename_new returned _ }
+  claim before io.Folder.remove_tree(_, removed, _) { removed.starts_with(".draft-") }
+
   draft = draft_name()
   mode = if is_editable { 0o644 } else { 0o444 }
   folder.remove_tree(draft, durable: false)
