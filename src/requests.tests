@@ -1,6 +1,6 @@
 import random
+import ./model { Model, Rulebook }
 import ./samples { doors, person, proposed, school, school_json }
-import ./terms { Line, Money }
 
 type Desk { policy: Policy, state: ChangeState }
 
@@ -9,8 +9,10 @@ fn desk_with(edits: Edits) -> Desk {
   Desk { policy: school(), state: ChangeState { change, order: none } }
 }
 
-fn Desk.ask(edit self, name: Str, request: Request) {
-  @state = decide(@policy, @state, request, person(name), Moment.epoch(), 7).after
+fn Desk.ask(edit self, name: Str, request: Request) { @ask_as(person(name), request) }
+
+fn Desk.ask_as(edit self, by: Person, request: Request) {
+  @state = decide(@policy, @state, request, by, Moment.epoch(), 7).after
 }
 
 fn Desk.edit_policy(edit self, replacing: Str, by: Str) {
@@ -99,117 +101,21 @@ test "a change whose trade has been renamed has to be revised first" {
   expect desk.ask("ann", :approve("manager", 1)) fails :unknown_trade(_)
 }
 
-// A plain model of SPEC.md for the example policy, except that the manager ignores the days. It
-// tracks which fields were touched and when, where the code compares recorded values.
-table Seat  | holders: Str | fields: Str {
-  manager   | "ann bob"    | "scope trade cost"
-  architect | "bob"        | "scope"
-  inspector | "cho"        | "scope trade"
-  principal | "dee"        | "days"
-  board     | "dee eli"    | "cost days"
-}
-
-type Model {
-  terms: Terms,
-  touched: List<Text> = [""],  // the field that each revision changed
-  signed: Map<Seat, Text> = Map(),
-  is_issued: Bool = false,
-}
-
-fn Model.needs(self, seat: Seat) -> Bool {
-  match seat {
-    :manager | :architect => true
-    :inspector => @terms.trade == "fire"
-    :principal => @terms.days.abs() >= 5
-    :board => @terms.cost.abs() >= 25_000 or @terms.days.abs() >= 30
-  }
-}
-
-fn Model.settle(edit self) {
-  @is_issued = Seat.all.all(seat => not @needs(seat) or @signed.has(seat))
-}
-
-fn Model.approve(edit self, name: Str, seat: Seat, seen: Int) -> Bool {
-  if @is_issued or not seat.holders.contains(name) or not @needs(seat) { return false }
-  if @signed.any((other, signer) => other == seat or (signer == name and @needs(other))) {
-    return false
-  }
-
-  if @touched[seen..].any(field => seat.fields.contains(field)) { return false }
-
-  @signed.retain((_, signer) => signer != name)
-  @signed[seat] = name
-  @settle()
-  true
-}
-
-fn Model.revise(edit self, field: Str, terms: Terms) -> Bool {
-  if @is_issued or terms == @terms { return false }
-  @terms = terms
-  @touched.push(field)
-  @signed.retain((seat, _) => not seat.fields.contains(field))
-  @settle()
-  true
-}
-
-fn Model.withdraw(edit self, name: Str, seat: Seat) -> Bool {
-  if @is_issued or @signed.get(seat) != name { return false }
-  @signed.retain((other, _) => other != seat)
-  true
-}
-
-// Makes up a request and applies it to the model. Returns it, and whether the model granted it.
-fn Model.play(edit self, edit rng: random.Rng, name: Str, seat: Seat) -> (Request, Bool) {
-  pick = rng.below(3)
-  match rng.below(16) {
-    0 => {
-      scope: Line = if pick == 0 { "Widen one" } else { "Widen both" }
-      (:revise(Edits { scope }), @revise("scope", Terms { ..@terms, scope }))
-    }
-    1 => {
-      trade: Name = if pick == 0 { "general" } else { "fire" }
-      (:revise(Edits { trade }), @revise("trade", Terms { ..@terms, trade }))
-    }
-    2 => {
-      cost = Money.units([2_499_999, 2_500_000, -2_500_000][pick])
-      (:revise(Edits { cost }), @revise("cost", Terms { ..@terms, cost }))
-    }
-    3 | 4 => {
-      days = [4, 5, -30][pick]
-      (:revise(Edits { days }), @revise("days", Terms { ..@terms, days }))
-    }
-    5 | 6 => (:withdraw(role_name(seat)), @withdraw(name, seat))
-    else => {
-      seen = max(1, @touched.size - pick)
-      (:approve(role_name(seat), seen), @approve(name, seat, seen))
-    }
-  }
-}
-
-fn role_name(seat: Seat) -> Name { Name.of(seat.name) else panic("each seat has a plain name") }
-
-test "requests are granted, and orders issued, as in a plain model" (seed: u32) {
+test "requests are granted, and orders issued, as in a plain model" (seed: u32, is_amended: Bool) {
   var rng = random.new(seed), desk = desk_with(Edits { days: 5 })
-  var model = Model { terms: Terms { ..doors(), days: 5 } }
-  desk.edit_policy(`"trade", "cost", "days"`, `"trade", "cost"`)
+  var book = Rulebook(), model = Model(desk.state.change.terms)
+  desk.policy = Policy.parse(book.policy_json())
 
   for _ in 0..80 {
-    seat = Seat.all[rng.below(5)]
-    names = "{seat.holders} {seat.holders} fay".words().map(name => "{name}")
-    name = names[rng.below(names.size)]
-    (request, should_be_granted) = model.play(edit rng, name, seat)
-    var was_granted = true
-    desk.ask(name, request) catch _ { was_granted = false }
-    expect was_granted == should_be_granted
-
-    expect desk.state.change.terms == model.terms
-    expect desk.state.change.approvals.map(given => "{given.role} {given.by.name}")
-      == model.signed.map((signed, signer) => "{signed.name} {signer}")
-    expect (desk.state.order is not none) == model.is_issued
-    if desk.state.order is some(order) {
-      expect order.terms == model.terms
-      expect order.approvals.map(given => given.role)
-        == Seat.all.filter(needed => model.needs(needed)).map(role_name)
+    if is_amended and rng.below(5) == 0 {
+      book.amend(edit rng)
+      desk.policy = Policy.parse(book.policy_json())
     }
+
+    move = model.play(edit rng, book)
+    var was_granted = true
+    desk.ask_as(move.by, move.request) catch _ { was_granted = false }
+    expect was_granted == move.is_granted
+    model.expect_to_match(desk.state)
   }
 }
