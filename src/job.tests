@@ -1,16 +1,21 @@
 // A real job, shared by several accounts, some of whose owners meddle with its files.
 import file_details
+import random
 import system { FakeDisk }
 import unix { FakeProcess }
 import ./change { Action, Approval }
+import ./model { Model, Move, Rulebook }
 import ./reports
+import ./requests { Refusal }
 import ./samples { doors, entry, person, school_json }
 
 with Process = FakeProcess.new(), Fs, Disk, FileInfo, FileControl = FakeDisk.new()
 
-fn log_in(name: Str) {
-  Process.own_user = person(name).uid
-  Fs.user = person(name).uid
+fn log_in(name: Str) { use_account(person(name).uid) }
+
+fn use_account(uid: Int) {
+  Process.own_user = uid
+  Fs.user = uid
 }
 
 fn ask(name: Str, request: Request, change: Name = "doors") -> ChangeState {
@@ -213,4 +218,42 @@ test "a change isn't issued again when its order has been taken away" {
   (number, change): (OrderNumber, Name) = each((1, "doors"), (2, "roof"))
   io.remove("job/orders/{order_file(number, change)}")
   expect ask("bob", :approve("architect", 1), change) fails Damage { path: "job/orders", .. }
+}
+
+fn try_move(change: Name, move: Move) -> ChangeState? {
+  use_account(move.by.uid)
+  outcome = submit("job", change, move.request, none) catch Refusal(_) { return none }
+  outcome.step.after
+}
+
+test "a job's files agree with a plain model after every command" (seed: u32) {
+  set_time_limit(300s)
+  changes: [Name; 3] = ["doors", "doors-2", "1-doors"]
+  var rng = random.new(seed), book = Rulebook(), issued = List<Name>()
+  var models = changes.map(_ => Model(doors()))
+  log_in("fay")
+  _ = init("job", book.policy_json())
+  var states = changes.map(change => propose("job", change, doors(), none).step.after)
+
+  for _ in 0..240 {
+    if rng.below(8) == 0 {
+      book.amend(edit rng)
+      Fs.files["job/policy.json"] = book.policy_json().into_bytes()
+    }
+
+    at = rng.below(changes.size)
+    move = models[at].play(edit rng, book)
+    granted = try_move(changes[at], move)
+    expect (granted is not none) == move.is_granted
+    if granted is some(after) { states[at] = after }
+    if models[at].is_issued { issued.push_unique(changes[at]) }
+
+    found = state_of(changes[at])
+    models[at].expect_to_match(found)
+    expect found == states[at]
+    expect found.order?.number == issued.find(changes[at]).map(earlier => earlier + 1)
+    if issued.size == changes.size { break }
+  }
+
+  expect changes.map(state_of) == states
 }
