@@ -355,3 +355,73 @@ test "a full disk is reported, and uses up no number" with scenarios {
     expect run_command(Writer.other_order.arguments).stdout.starts_with("CHANGE ORDER 1 ")
   })
 }
+
+// Runs a command while something else, such as a backup, holds the job's lock for this long.
+fn run_while_locked(command: Str, held_for: Duration, is_shared: Bool = false) -> CommandResult {
+  (_, result) = tasks.all(
+    () => main_host().run_function(() => {
+      _lock = io.lock("job/", shared: is_shared) catch e { panic("{e}") }
+      _ = tasks.sleep(held_for)
+    }),
+    () => {
+      _ = tasks.sleep(100ms)
+      run_command(command)
+    },
+  )
+
+  result
+}
+
+test "a command waits 30 seconds for a busy job, and then gives up with nothing done"
+    with scenarios {
+  command = each(
+    Writer.last_approval.arguments,
+    Writer.proposal.arguments,
+    "job status doors",
+    "job init school.json",
+  )
+  with_last_approvals_due(() => {
+    before = ok("list")
+    expect run_while_locked(command, 31s)
+      == CommandResult { exit_code: 3, stderr: "approvals: job: it's busy\n" }
+    expect ok("list") == before
+    expect run_while_locked(command, 29s).exit_code == 0
+  })
+}
+
+test "readers share a job, but keep writers out" with scenarios {
+  with_last_approvals_due(() => {
+    expect run_while_locked("job list", 31s, is_shared: true).exit_code == 0
+    expect run_while_locked(Writer.last_approval.arguments, 31s, is_shared: true).exit_code == 3
+  })
+}
+
+// Returns whether that left an order without its receipt.
+fn kill_issuer_at(operation: Int) -> Bool {
+  _ = sim.pause_at_file_operation(
+    operation,
+    1m,
+    () => run_command(Writer.last_approval.arguments),
+    issuer => sim.kill(issuer),
+  )
+
+  mode_of("job/orders/0001-doors.json") is not none and mode_of("job/orders/.issued-0001") is none
+}
+
+test "the next writer leaves the receipt that a killed issuer didn't" with scenarios {
+  with_last_approvals_due(() => {
+    // Each try gets one file operation further, until one is killed just after saving the order.
+    var operation = 1
+    while not kill_issuer_at(operation) {
+      expect mode_of("job/orders/.issued-0001") is none
+      operation += 1
+    }
+
+    (next, exit_code) = each((Writer.proposal, 0), (Writer.new_cost, 1))
+    expect run_command(next.arguments).exit_code == exit_code
+    power_loss()
+
+    main_host().run_function(() => io.remove("job/orders/0001-doors.json") catch e { panic("{e}") })
+    expect_failure(as_architect, 3, "job/orders can't be trusted: order 1 is missing")
+  })
+}
