@@ -155,6 +155,26 @@ test "a revision cancels some approvals and calls for others, and the last issue
   })
 }
 
+test "a refusal says why, and saves nothing" with scenarios {
+  refusals: List<(Str, Str)> = [
+    ("fay revise doors --trade fyre", "the policy has no trade named fyre"),
+    ("fay revise doors --days 0", "that revision would change nothing"),
+    ("ann approve doors mayor --revision 1", "the policy has no role named mayor"),
+    ("bob approve doors architect --revision 2", "this change has no revision 2"),
+    ("fay approve doors architect --revision 1", "you don't hold the role architect"),
+    ("eli approve doors board --revision 1", "this change doesn't need the role board"),
+    ("bob approve doors manager --revision 1", "ann has already approved as manager"),
+    ("bob withdraw doors manager", "you have no approval as manager to withdraw"),
+  ]
+
+  with_job(() => {
+    _ = ok(as_manager)
+    history = ok("history doors")
+    for (command, message) in refusals { expect_failure("--as {command}", 1, message) }
+    expect ok("history doors") == history
+  })
+}
+
 test "status says when someone has to withdraw" with scenarios {
   with_job(() => {
     expect ok("--as bob approve doors manager --revision 1")
@@ -342,6 +362,16 @@ test "an order that anyone has seen survives a power cut, even if its issuer was
     seen = ok("status doors")
     power_loss()
     expect ok("status doors") == seen
+  })
+}
+
+test "a proposal or a revision that anyone has seen survives a power cut" with scenarios {
+  writer = each(Writer.proposal, :new_cost)
+  with_last_approvals_due(() => {
+    _ = simulate(only: [:crash], () => run_command(writer.arguments))
+    seen = ok("list")
+    power_loss()
+    expect ok("list") == seen
   })
 }
 
