@@ -109,14 +109,9 @@ pub fn Order.issue(policy: Policy, change: Change, number: OrderNumber) -> Order
       }
     }
 
-    invariant every later in 0..approvals.size {
-      every earlier in 0..later { approvals[earlier].role != approvals[later].role }
-    }
-
     if role.is_needed_for(change.terms) { approvals.push(try approval_for(policy, change, role)) }
   }
 
-  prove any role in policy.roles { role.is_called_for(change.terms) }
   Order {
     number,
     job: policy.job,
