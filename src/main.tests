@@ -155,6 +155,24 @@ test "a revision cancels some approvals and calls for others, and the last issue
   })
 }
 
+test "an order dates each approval, and names a reviser who issued it" with scenarios {
+  with_job(() => {
+    write_file("job/policy.json", school_json.replace(`"trade", "cost", "days"`, `"cost"`))
+    for command in ["--as fay revise doors --days 5", as_architect, as_manager] {
+      _ = ok(command)
+      _ = tasks.sleep(24h)
+    }
+
+    expect ok("--as fay revise doors --days 4").cut_text("Approved by\n").1 == """
+        manager    ann (uid 1001)  2027-03-03  scope, cost
+        architect  bob (uid 1002)  2027-03-02  scope
+
+      Issued by fay (uid 1006) on 2027-03-04.
+
+      """
+  })
+}
+
 test "a refusal says why, and saves nothing" with scenarios {
   refusals: List<(Str, Str)> = [
     ("fay revise doors --trade fyre", "the policy has no trade named fyre"),

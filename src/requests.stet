@@ -55,6 +55,7 @@ pub fn decide(
   // Nothing follows an order, so there's no second one, and its values are final.
   claim if state.order is not none { fails Refusal.too_late(_) }
 
+  // Every fair request is granted, and no other.
   claim succeeds == (state.order is none and rules.is_fair(policy, state.change, request, by))
 
   // Whoever completes the set issues the order, and nobody else does.
@@ -84,6 +85,7 @@ pub fn decide(
       state.change.approvals.has(approval)
         or (request is :approve(role, seen)
           and approval.by == by
+          and approval.at == at
           and approval.role == role
           and 1 <= seen <= state.change.revisions.size
           and approval.matches(state.change.revisions[seen - 1]))
