@@ -37,6 +37,10 @@
 - An issued order ignores later policy edits. But `status`, `history` and `list` show it as in doubt,
   and still exit with 0, if it would now lack a role, or is a real order in a practice job.
 - A practice job or order can't be turned into a real one, since its files have the wrong owners.
+- A history is damaged if it has an entry that no command makes: a revision that changes nothing, an
+  approval of no values or of other values, or a withdrawal of nothing.
+- If an issuer is killed before leaving its receipt, the next request or proposal leaves it, even if
+  that's refused. `status`, `history` and `list` write nothing.
 - Orders are numbered from 1 across the job. While one is missing, the job can't be used.
 - An issued change's folder may be archived, and its name stays taken. `status` needs the folder.
 - Other files may be kept in a change's folder, unless they're named like entries, as 0007.json is.

@@ -60,28 +60,53 @@ turns by an flock on the job's folder, and each takes effect by one rename that 
 anything. So back a job up under `flock`, and keep the files' owners.
 
 The folders are sticky, so a file can be removed only by its author, the folder's owner or root.
-Those people are trusted not to do that by hand: the loss of an open change's latest entries can't
-be detected, nor can that of the latest order together with its hidden receipt.
+Those people are trusted not to remove or rewrite one by hand. The loss of an open change's latest
+entries can't be detected, nor can that of the latest order together with its hidden receipt. Nor
+can an author's rewrite of their own entry, unless a later entry or the order contradicts it.
+
+Anyone in the group can also write an entry or an order by hand, under their own uid. An order is
+refused as damage if it has no approvals, repeats a role or a person, or doesn't follow from its
+change's history. If it only lacks what today's policy calls for, it may be from before an edit, so
+`status`, `history` and `list` show it as in doubt. Ask the job's owner before you act on one.
 
 ## How sure it is
 
-Proved, for every policy, history and request:
-- An order's approvals match its final values, and no name or account fills two of its roles.
+Proved of what's decided, for every policy, history and request:
+- Every order, whether issued or read back, has an approval, its approvals match its final values,
+  and no name or account fills two of its roles.
+- A role is needed exactly when one of its conditions is met.
 - An approval or a revision that's granted issues the order exactly when every needed role has been
   approved, by someone who holds it, on every field that it cares about.
-- A change that's found to have an order refuses every request as too late.
-- A revision keeps exactly those approvals whose fields it leaves alone.
-- A new approval is in the name of whoever asked, and only of values in the revision that they named.
-- Approving, revising and withdrawing each save once at most, and pass the save just what was decided
-  about the change as it was read. Writing and reading the files themselves is only tested.
+- A change that has an order refuses every request as too late. An open one grants just the requests
+  that [src/rules.stet](src/rules.stet) calls fair.
+- A revision gives the values that were asked for, and keeps exactly those approvals whose fields it
+  leaves alone.
+- An approval or a withdrawal changes no value, and ends no approval of anyone else's that counts.
+- A new approval is in the name of whoever asked, and records just its role's fields, with the values
+  that they had in the revision that was named.
+
+Proved of each command, given what the kernel and the files tell it:
+- It saves no entry for a change that has a file in `orders/`. A new order takes the next number,
+  which no order or receipt there has, and is saved under the name that later commands look for.
+- Outside a practice job, whoever asks is the person in the policy who has the process's uid.
+- Approving, revising and withdrawing are decided for that person, by the policy and the change as
+  they were read once the job was locked. Each saves once at most, and passes the save just what was
+  decided.
+
+The proofs stop at one command. They don't show that it never panics, that the lock keeps other
+commands out, or that a file holds what was saved. So a change gets one order, and a number is used
+once, only as long as the lock and the files work as they do in the tests.
 
 Only tested:
-- Which roles are needed, and that fair requests are granted, against a plain model.
-- Races, finding a change's order, and numbering. Pairs of commands are interleaved at each file
-  operation on a simulated machine, and real processes are raced and killed.
-- Kills, power cuts and failing disks, on the simulated machine.
-- Who is asking, and the printed text. Several accounts have only been simulated. The built program
-  has been run under one, with its files' modes checked.
+- Reading the command line and the policy's JSON, and writing a history and reading it back. Requests
+  are compared with a plain model, in memory and through a job's files, while the policy is edited.
+- Races, and the wait for a busy job. Pairs of commands are interleaved at each file operation on a
+  simulated machine, and real processes are raced and killed.
+- Kills, power cuts and failing disks, and the receipt of a killed issuer, on the simulated machine.
+- The printed text, including the warning on an order that's in doubt.
+- Files' owners and modes. Several accounts have only been simulated. The built program has been run
+  under one, with its files' modes checked.
 
-Checked on every read: who owns each entry of a real job, that it's in its own place, that an order
-agrees with its change's history, and that order numbers have no gap or repeat.
+Checked on every read: who owns each entry of a real job or a real order, that it's in its own place
+and could have followed the ones before it, that an order keeps the first rule above and agrees with
+its change's history, and that order numbers have no gap or repeat.
