@@ -67,6 +67,7 @@ pub spec fn Change.allows(self, entry: Entry) -> Bool {
 pub fn Change.add(edit self, entry: Entry) {
   claim succeeds == (old self).allows(entry)
   claim if fails { self == old self }
+  claim if succeeds { @history.last() is some(event) and event.entry == entry }
   claim @name == old @name
   claim @terms == if entry.action is :revised(terms) { terms } else { old @terms }
 

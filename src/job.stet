@@ -196,19 +196,21 @@ fn Job.read_folder(self, name: Name, is_practice: Bool) -> Change {
   change
 }
 
+// The order has the change's final values and approvals from it, and no withdrawal issued it.
+spec fn is_borne_out(order: Order, change: Change) -> Bool {
+  order.terms == change.terms
+    and (every approval in order.approvals { change.approvals.has(approval) })
+    and change.history.last() is some(issuing)
+    and issuing.entry.action is not :withdrew(_)
+}
+
 pub fn Job.read_change(self, name: Name) -> ChangeState {
   // An issued change is never read as open.
   claim if succeeds {
     result.change.name == name and result.order?.number == @index.number_of(name)
   }
 
-  // An order is only believed if its history bears it out.
-  claim if succeeds and result.order is some(order) {
-    order.terms == result.change.terms
-      and (every approval in order.approvals { result.change.approvals.has(approval) })
-      and result.change.history.last() is some(issuing)
-      and issuing.entry.action is not :withdrew(_)
-  }
+  claim if succeeds and result.order is some(order) { is_borne_out(order, result.change) }
 
   // In a real job, no entry is excused from having its author checked.
   claim before read_entry(_, _, _, _, is_practice) { @policy.practice or not is_practice }
@@ -224,6 +226,8 @@ pub fn Job.read_change(self, name: Name) -> ChangeState {
 }
 
 fn Job.read_state(self, name: Name, is_practice: Bool) -> ChangeState {
+  claim if succeeds and result.order is some(order) { is_borne_out(order, result.change) }
+
   var change = @read_folder(name, is_practice)
   number = @index.number_of(name) else return ChangeState { change, order: none }
 
