@@ -240,6 +240,16 @@ test "a practice order can't be made real, by editing it or the policy" with sce
   })
 }
 
+test "init doesn't reopen issued changes by replacing a lost orders folder" with scenarios {
+  with_job(() => {
+    _ = ok(as_manager)
+    _ = ok(as_architect)
+    main_host().run_function(() => io.rename("job/orders", "moved") catch e { panic("{e}") })
+    expect_failure("init school.json", 3, "job/orders can't be trusted: it has gone missing")
+    expect_failure(as_architect, 3, "job/orders: no such file or folder")
+  })
+}
+
 test "list shows where each change stands, even beside a damaged one" with scenarios {
   with_job(() => {
     _ = ok("--as fay propose roof {doors.replace("1900.5", "-25000")}")
