@@ -30,10 +30,12 @@ fn status_of(change: Name) -> Text {
   reports.status(job.policy, job.read_change(change))
 }
 
+fn real_json() -> List<u8> { school_json.replace(`"practice": true,`, "") }
+
 // Leaves a change that lacks only the architect.
 fn start(change: Name) {
   log_in("fay")
-  _ = init("job", school_json.replace(`"practice": true,`, ""))
+  _ = init("job", real_json())
   _ = propose("job", change, doors(), none)
   _ = ask("ann", :approve("manager", 1), change)
 }
@@ -218,6 +220,28 @@ test "a change isn't issued again when its order has been taken away" {
   (number, change): (OrderNumber, Name) = each((1, "doors"), (2, "roof"))
   io.remove("job/orders/{order_file(number, change)}")
   expect ask("bob", :approve("architect", 1), change) fails Damage { path: "job/orders", .. }
+}
+
+test "whatever is lost, a job that's set up again issues no change or number twice" {
+  _ = issue("doors")
+  parts: List<Text> = [
+    "policy.json", "changes", "changes/doors", "orders", "orders/0001-doors.json",
+    "orders/.issued-0001",
+  ]
+
+  lost = parts.filter(_ => each(false, true))
+  for part in lost { io.Folder.open_to_edit("job").remove_tree(part) }
+
+  // These leave nothing to tell that there was an order, as README.md says.
+  if lost.has("orders") and lost.has("changes") { return }
+  if not lost.has("orders") and lost.count(part => part.starts_with("orders/")) == 2 { return }
+
+  if lost.has("orders") or lost.has("orders/0001-doors.json") {
+    expect issue(each("roof", "doors")) fails Damage { path: "job/orders", .. }
+  } else {
+    expect issue("doors") fails :name_is_taken(_)
+    expect issue("roof").order?.number == 2
+  }
 }
 
 fn try_move(change: Name, move: Move) -> ChangeState? {
