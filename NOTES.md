@@ -41,7 +41,8 @@
   approval of no values or of other values, or a withdrawal of nothing.
 - If an issuer is killed before leaving its receipt, the next request or proposal leaves it, even if
   that's refused. `status`, `history` and `list` write nothing.
-- Orders are numbered from 1 across the job. While one is missing, the job can't be used.
+- Orders are numbered from 1 across the job. While one is missing, the job can't be used, and `init`
+  won't replace a lost `orders/`.
 - An issued change's folder may be archived, and its name stays taken. `status` needs the folder.
 - Other files may be kept in a change's folder, unless they're named like entries, as 0007.json is.
 - A command waits 30 seconds for its turn, and then says that the job is busy.

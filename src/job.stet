@@ -61,9 +61,14 @@ pub fn init(path: Path, policy_source: [u8]) -> Policy {
   has_policy = top.exists(policy_file)
   if has_policy and top.read(policy_file) != policy_source { fail JobError.already_a_job }
 
+  // orders/ is made first, so here it's been lost. An empty one would reopen the issued changes.
+  if top.exists(changes_folder) and not top.exists(orders_folder) {
+    fail damage(top, orders_folder, "it has gone missing")
+  }
+
   shared_files.protect(top)
-  shared_files.make_shared_folder(top, changes_folder)
   shared_files.make_shared_folder(top, orders_folder)
+  shared_files.make_shared_folder(top, changes_folder)
   if not has_policy {
     shared_files.publish(top, policy_file, policy_source, is_editable: true)
   }
