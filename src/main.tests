@@ -383,6 +383,17 @@ test "whatever fails, init can be run again" with scenarios {
   })
 }
 
+test "a job that anyone has used survives a power cut, even if init was killed" with scenarios {
+  with_machine(() => {
+    _ = simulate(only: [:crash], () => run_command("job init school.json"))
+    if mode_of("job/policy.json") is none { return }
+
+    seen = ok("--as fay propose doors {doors}")
+    power_loss()
+    expect ok("status doors") == seen
+  })
+}
+
 test "an order that anyone has seen survives a power cut, even if its issuer was killed"
     with scenarios {
   with_last_approvals_due(() => {
