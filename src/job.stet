@@ -112,9 +112,10 @@ fn Job.load(top: io.Folder, take lock: io.Lock) -> Job {
       and result.index.covers(files)
   }
 
+  top.sync()  // See `durable_names`.
   policy = Policy.parse(top.read(policy_file))
   changes = top.subfolder(changes_folder)
-  changes.sync()  // See `durable_names`.
+  changes.sync()
   orders = top.subfolder(orders_folder)
   names = durable_names(orders)
   index = OrderIndex.of(names) catch e { fail Damage { path: orders.name, problem: e.problem } }
