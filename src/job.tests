@@ -64,6 +64,16 @@ test "a real order is still real once its job is used for practice" {
   expect status_of("doors").contains("Note: by today's policy, this is a practice job.")
 }
 
+test "an approval that was practice doesn't count for real, though its own account gave it" {
+  log_in("fay")
+  _ = init("job", school_json)
+  _ = propose("job", "doors", doors(), none)
+  _ = ask("ann", :approve("manager", 1))
+
+  Fs.files["job/policy.json"] = real_json()
+  expect ask("bob", :approve("architect", 1)) fails Damage { problem: "it was only practice", .. }
+}
+
 test "nobody can act as someone else" {
   start("doors")
   expect submit("job", "doors", :approve("architect", 1), "bob") fails :not_a_practice_job
