@@ -8,6 +8,7 @@ import ./model { Model, Move, Rulebook }
 import ./reports
 import ./requests { Refusal }
 import ./samples { doors, entry, person, school_json }
+import ./terms { Edits }
 
 with Process = FakeProcess.new(), Fs, Disk, FileInfo, FileControl = FakeDisk.new()
 
@@ -72,6 +73,41 @@ test "an approval that was practice doesn't count for real, though its own accou
 
   Fs.files["job/policy.json"] = real_json()
   expect ask("bob", :approve("architect", 1)) fails Damage { problem: "it was only practice", .. }
+}
+
+// Edits the policy to make the job a practice one or a real one, and returns whether it's real.
+fn choose_mode() -> Bool {
+  is_real = each(true, false)
+  Fs.files["job/policy.json"] = if is_real { real_json() } else { school_json }
+  is_real
+}
+
+test "a change shows a real order just when every step toward it was real" {
+  log_in("fay")
+  _ = init("job", school_json)
+  var was_real: List<Bool> = [choose_mode()]
+  _ = propose("job", "doors", doors(), none)
+
+  steps: List<(Str, Request)> = [
+    ("fay", :revise(Edits { days: 1 })),
+    ("ann", :approve("manager", 2)),
+    ("bob", :approve("architect", 2)),
+  ]
+
+  for (name, request) in steps {
+    was_real.push(choose_mode())
+    _ = ask(name, request) catch Damage(_) { break }
+  }
+
+  // The issuer may take the stamp off, since the order's file is theirs.
+  order = "job/orders/0001-doors.json"
+  if Fs.files.has(order) and each(false, true) {
+    rewrite(order, "true,\n    \"change\"", "false,\n    \"change\"")
+  }
+
+  _ = choose_mode()
+  is_shown_as_real = (state_of("doors").order?.is_practice == false) catch Damage(_) { false }
+  expect is_shown_as_real == was_real.all(is_real => is_real)
 }
 
 test "nobody can act as someone else" {
