@@ -36,7 +36,8 @@
 - If an edit to the policy completes a set, any of its approvers issues it by approving again.
 - An issued order ignores later policy edits. But `status`, `history` and `list` show it as in doubt,
   and still exit with 0, if it would now lack a role, or is a real order in a practice job.
-- A practice job or order can't be turned into a real one, since its files have the wrong owners.
+- Practice never counts for real, whichever account did it. In a real job, a change that has a
+  practice entry is damaged.
 - A history is damaged if it has an entry that no command makes: a revision that changes nothing, an
   approval of no values or of other values, or a withdrawal of nothing.
 - If an issuer is killed before leaving its receipt, the next request or proposal leaves it, even if

@@ -40,7 +40,13 @@ pub data Damage { path: Text, problem: Text }
 pub data SaveFailed { cause: io.Error }
 
 // An entry says where it belongs, so that it's no good under another name.
-data SavedEntry { change: Name, position: Int, entry: Entry, order: Order? }
+data SavedEntry {
+  is_practice: Bool = false,
+  change: Name,
+  position: Int,
+  entry: Entry,
+  order: Order?,
+}
 
 SavedEntry is Json { is_saved = true }
 
@@ -164,6 +170,7 @@ fn read_entry(
   is_practice: Bool,
 ) -> SavedEntry {
   claim if succeeds { result.change == change and result.position == position }
+  claim if succeeds and not is_practice { not result.is_practice }
   claim if succeeds and not is_practice {
     last shared_files.read_authored returned authored and authored.author == result.entry.by.uid
   }
@@ -177,6 +184,8 @@ fn read_entry(
   if not is_practice and found.author != saved.entry.by.uid {
     fail damage(folder, file, "someone other than {saved.entry.by.name} could have written it")
   }
+
+  if not is_practice and saved.is_practice { fail damage(folder, file, "it was only practice") }
 
   saved
 }
@@ -274,7 +283,14 @@ fn Job.save(self, step: Step) {
 
   name = step.after.change.name
   position = step.after.change.history.size
-  saved = SavedEntry { change: name, position, entry: step.entry, order: step.after.order }
+  saved = SavedEntry {
+    is_practice: @policy.practice,
+    change: name,
+    position,
+    entry: step.entry,
+    order: step.after.order,
+  }
+
   contents = "{json.pretty(json.encode(saved))}\n"
   if step.after.order is some(order) {
     shared_files.publish(@orders, order_file(order.number, name), contents)
