@@ -139,6 +139,19 @@ test "an approval is no good in another change, or later in its own" {
   expect state_of(to) fails Damage { .. }
 }
 
+test "the approvals of an issued change don't give a second order in another job" {
+  _ = issue("doors")
+  io.rename("job", "maple")
+  log_in("fay")
+  _ = init("job", real_json().replace("Maple", "Oak"))
+
+  io.rename("maple/changes/doors", "job/changes/doors")
+  expect ask("bob", :approve("architect", 1)) fails Damage {
+    problem: "it belongs to another job",
+    ..,
+  }
+}
+
 test "an order that was altered isn't shown" {
   _ = issue("doors")
   (before, after) = each(
