@@ -152,6 +152,29 @@ test "the approvals of an issued change don't give a second order in another job
   }
 }
 
+// The file that a change's entry at this position is in, if the third one issued it.
+fn place(job: Str, change: Name, position: Int) -> Path {
+  if position < 3 { return "./{job}/changes/{change}/{entry_file(position)}" }
+  "./{job}/orders/{order_file(if change == "doors" { 1 } else { 2 }, change)}"
+}
+
+test "an entry is believed only where it was made, however alike the jobs are" {
+  changes: [Name; 2] = ["doors", "roof"]
+  for change in changes { _ = issue(change) }
+  io.rename("job", "twin")
+  for change in changes { _ = issue(change) }
+
+  from = (each("job", "twin"), changes[each(0, 1)], each(1..=3))
+  position = each(1..=3)
+  file_details.make_hard_link(place(from.0, from.1, from.2), "moved")  // It keeps its owner.
+  io.rename("moved", place("job", "doors", position))
+  if from == ("job", "doors", position) {
+    expect state_of("doors").order?.number == 1
+  } else {
+    expect state_of("doors") fails Damage { .. }
+  }
+}
+
 test "an order that was altered isn't shown" {
   _ = issue("doors")
   (before, after) = each(
