@@ -38,6 +38,8 @@
   and still exit with 0, if it would now lack a role, or is a real order in a practice job.
 - Practice never counts for real, whichever account did it. In a real job, a change that has a
   practice entry is damaged.
+- A change can't be moved to another job, since its entries name the `id` that `init` gave their own.
+  A job from an earlier build gets one when `init` is run again, which covers its later entries.
 - A history is damaged if it has an entry that no command makes: a revision that changes nothing, an
   approval of no values or of other values, or a withdrawal of nothing.
 - If an issuer is killed before leaving its receipt, the next request or proposal leaves it, even if

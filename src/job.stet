@@ -1,6 +1,7 @@
 // A job's folder:
 //
 //     policy.json
+//     id                        random text, which tells this job's entries from another's
 //     changes/NAME/0001.json    a file for each entry, which is never changed
 //     orders/0001-NAME.json     a change's last entry, together with its order
 //     orders/.issued-0001       a receipt, which is added afterward
@@ -10,6 +11,7 @@
 import io
 import json { Json }
 import unix { Process }
+import uuid
 import ./change { Change, Entry }
 import ./order { Order, OrderNumber, is_full_set }
 import ./order_index { OrderIndex, order_file, receipt_file }
@@ -19,6 +21,7 @@ import ./shared_files
 import ./terms { Name, Terms }
 
 const policy_file = "policy.json"
+const id_file = "id"
 const changes_folder = "changes"
 const orders_folder = "orders"
 
@@ -41,6 +44,7 @@ pub data SaveFailed { cause: io.Error }
 
 // An entry says where it belongs, so that it's no good under another name.
 data SavedEntry {
+  job_id: Text? = none,
   is_practice: Bool = false,
   change: Name,
   position: Int,
@@ -53,6 +57,7 @@ SavedEntry is Json { is_saved = true }
 // One command's turn at a job. The kernel ends it when this is dropped, or the process dies.
 pub type Job {
   pub readonly policy: Policy,
+  id: Text?,  // A job that was set up before there were ids has none, until `init` is run again.
   changes: io.Folder,
   orders: io.Folder,
   index: OrderIndex,
@@ -68,13 +73,17 @@ pub fn init(path: Path, policy_source: [u8]) -> Policy {
   if has_policy and top.read(policy_file) != policy_source { fail JobError.already_a_job }
 
   // orders/ is made first, so here it's been lost. An empty one would reopen the issued changes.
-  if top.exists(changes_folder) and not top.exists(orders_folder) {
+  if (top.exists(changes_folder) or top.exists(id_file)) and not top.exists(orders_folder) {
     fail damage(top, orders_folder, "it has gone missing")
   }
 
   shared_files.protect(top)
   shared_files.make_shared_folder(top, orders_folder)
   shared_files.make_shared_folder(top, changes_folder)
+  if not top.exists(id_file) {
+    shared_files.publish(top, id_file, "{uuid.v4(Random.bytes(16))}\n")
+  }
+
   if not has_policy {
     shared_files.publish(top, policy_file, policy_source, is_editable: true)
   }
@@ -120,12 +129,13 @@ fn Job.load(top: io.Folder, take lock: io.Lock) -> Job {
 
   top.sync()  // See `durable_names`.
   policy = Policy.parse(top.read(policy_file))
+  id: Text? = if top.exists(id_file) { top.read_text(id_file).trim() } else { none }
   changes = top.subfolder(changes_folder)
   changes.sync()
   orders = top.subfolder(orders_folder)
   names = durable_names(orders)
   index = OrderIndex.of(names) catch e { fail Damage { path: orders.name, problem: e.problem } }
-  Job { policy, changes, orders, index, lock }
+  Job { policy, id, changes, orders, index, lock }
 }
 
 // A command that was killed may have left a name that a power cut could still take back. So sync
@@ -162,7 +172,8 @@ fn damage(folder: io.Folder, file: Str, problem: Str) -> Damage {
   Damage { path: folder.name_of(file), problem }
 }
 
-fn read_entry(
+fn Job.read_entry(
+  self,
   folder: io.Folder,
   file: Str,
   change: Name,
@@ -170,6 +181,7 @@ fn read_entry(
   is_practice: Bool,
 ) -> SavedEntry {
   claim if succeeds { result.change == change and result.position == position }
+  claim if succeeds { result.job_id is none or result.job_id == @id }
   claim if succeeds and not is_practice { not result.is_practice }
   claim if succeeds and not is_practice {
     last shared_files.read_authored returned authored and authored.author == result.entry.by.uid
@@ -177,6 +189,10 @@ fn read_entry(
 
   found = shared_files.read_authored(folder, file)
   saved = json.decode_saved<SavedEntry>(found.contents) catch e { fail damage(folder, file, "{e}") }
+  if saved.job_id is not none and saved.job_id != @id {
+    fail damage(folder, file, "it belongs to another job")
+  }
+
   if saved.change != change or saved.position != position {
     fail damage(folder, file, "it isn't entry {position} of {change}")
   }
@@ -197,14 +213,14 @@ fn Job.read_folder(self, name: Name, is_practice: Bool) -> Change {
   folder = @changes.subfolder(name)
   entry_count = durable_names(folder).count(is_entry_file)
 
-  proposal = read_entry(folder, entry_file(1), name, 1, is_practice).entry
+  proposal = @read_entry(folder, entry_file(1), name, 1, is_practice).entry
   var change = Change.new(name, proposal) catch _ {
     fail damage(folder, entry_file(1), "it isn't a proposal")
   }
 
   for position in 2..=entry_count {
     file = entry_file(position)
-    entry = read_entry(folder, file, name, position, is_practice).entry
+    entry = @read_entry(folder, file, name, position, is_practice).entry
     change.add(entry) catch _ { fail damage(folder, file, out_of_sequence) }
   }
 
@@ -228,7 +244,7 @@ pub fn Job.read_change(self, name: Name) -> ChangeState {
   claim if succeeds and result.order is some(order) { is_borne_out(order, result.change) }
 
   // In a real job, no entry is excused from having its author checked.
-  claim before read_entry(_, _, _, _, is_practice) { @policy.practice or not is_practice }
+  claim before Job.read_entry(_, _, _, _, _, is_practice) { @policy.practice or not is_practice }
 
   state = @read_state(name, @policy.practice)
 
@@ -247,7 +263,7 @@ fn Job.read_state(self, name: Name, is_practice: Bool) -> ChangeState {
   number = @index.number_of(name) else return ChangeState { change, order: none }
 
   file = order_file(number, name)
-  saved = read_entry(@orders, file, name, change.history.size + 1, is_practice)
+  saved = @read_entry(@orders, file, name, change.history.size + 1, is_practice)
   change.add(saved.entry) catch _ { fail damage(@orders, file, out_of_sequence) }
   order = saved.order else fail damage(@orders, file, "it holds no order")
   if order.number != number or not order.is_backed_by(change) or not order.can_follow(saved.entry) {
@@ -284,6 +300,7 @@ fn Job.save(self, step: Step) {
   name = step.after.change.name
   position = step.after.change.history.size
   saved = SavedEntry {
+    job_id: @id,
     is_practice: @policy.practice,
     change: name,
     position,

@@ -175,6 +175,20 @@ test "an entry is believed only where it was made, however alike the jobs are" {
   }
 }
 
+test "a job from before there were ids carries on, and gets one from init" {
+  log_in("fay")
+  _ = init("job", real_json())
+  io.remove("job/id")
+  _ = propose("job", "doors", doors(), none)
+
+  _ = init("job", real_json())
+  _ = ask("ann", :approve("manager", 1))
+  expect ask("bob", :approve("architect", 1)).order?.number == 1
+
+  io.remove("job/id")
+  expect state_of("doors") fails Damage { path: "job/changes/doors/0002.json", .. }
+}
+
 test "an order that was altered isn't shown" {
   _ = issue("doors")
   (before, after) = each(
@@ -314,8 +328,7 @@ test "whatever is lost, a job that's set up again issues no change or number twi
   lost = parts.filter(_ => each(false, true))
   for part in lost { io.Folder.open_to_edit("job").remove_tree(part) }
 
-  // These leave nothing to tell that there was an order, as README.md says.
-  if lost.has("orders") and lost.has("changes") { return }
+  // This leaves nothing to tell that there was an order, as README.md says.
   if not lost.has("orders") and lost.count(part => part.starts_with("orders/")) == 2 { return }
 
   if lost.has("orders") or lost.has("orders/0001-doors.json") {
