@@ -131,6 +131,22 @@ test "an approval that someone else could have written isn't believed" {
   }
 }
 
+fn give(path: Path, uid: Int) {
+  use_account(0)
+  file_details.chown(path, uid, none)
+}
+
+test "a policy that a member left in the job's folder isn't taken as its owner's" {
+  log_in("fay")
+  io.make_folders("job")
+  io.save("job/policy.json", real_json())
+  give("job/policy.json", person("bob").uid)
+
+  log_in("fay")
+  expect init("job", real_json()) fails Damage { path: "job/policy.json", .. }
+  expect propose("job", "doors", doors(), none) fails Damage { path: "job/policy.json", .. }
+}
+
 test "an approval is no good in another change, or later in its own" {
   start("doors")
   start("roof")
