@@ -147,6 +147,29 @@ test "a policy that a member left in the job's folder isn't taken as its owner's
   expect propose("job", "doors", doors(), none) fails Damage { path: "job/policy.json", .. }
 }
 
+test "a real job is used just when nobody but its owner or root controls its parts" {
+  start("doors")
+  job = io.Folder.open_to_edit("job")
+  part = each("", "policy.json", "id", "changes", "orders")
+  is_folder = job.stat(part)?.kind == :folder
+  owner = if part == "" { person("fay").uid } else { each(person("fay").uid, 0, person("bob").uid) }
+  (mode, is_safe) = each(
+    (0o755, true),
+    (0o775, false),
+    (0o757, false),
+    (0o1775, is_folder),  // Others can add to a sticky folder, but can't replace what's there.
+  )
+
+  use_account(0)
+  file_details.set_metadata(job, part, mode: mode, user: owner)
+  if is_safe and owner != person("bob").uid {
+    expect state_of("doors").order is none
+  } else {
+    expect state_of("doors") fails Damage { .. }
+    expect ask("bob", :approve("architect", 1)) fails Damage { .. }
+  }
+}
+
 test "an approval is no good in another change, or later in its own" {
   start("doors")
   start("roof")
