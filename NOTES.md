@@ -36,6 +36,8 @@
 - If an edit to the policy completes a set, any of its approvers issues it by approving again.
 - An issued order ignores later policy edits. But `status`, `history` and `list` show it as in doubt,
   and still exit with 0, if it would now lack a role, or is a real order in a practice job.
+- A real job can't be used while anyone but its folder's owner or root could rewrite its policy or
+  its id, or replace what's in that folder, `changes/` or `orders/`. Mend the owner or the mode.
 - Practice never counts for real, whichever account did it. In a real job, a change that has a
   practice entry is damaged.
 - A change can't be moved to another job, since its entries name the `id` that `init` gave their own.

@@ -8,6 +8,7 @@
 //
 // A command takes effect by adding one name, while it holds the job's lock. So the last approval,
 // the order and the use of its number all happen in one rename, which a crash can't divide.
+import file_details
 import io
 import json { Json }
 import unix { Process }
@@ -24,6 +25,8 @@ const policy_file = "policy.json"
 const id_file = "id"
 const changes_folder = "changes"
 const orders_folder = "orders"
+
+const root_uid = 0
 
 // A turn takes milliseconds, so a wait this long means that its holder has been suspended.
 const lock_wait = 30s
@@ -88,7 +91,20 @@ pub fn init(path: Path, policy_source: [u8]) -> Policy {
     shared_files.publish(top, policy_file, policy_source, is_editable: true)
   }
 
+  if not policy.practice { check_keepers(top) }
   policy
+}
+
+// Whoever controls one of these could choose the approvers, or take an order back.
+fn check_keepers(top: io.Folder) {
+  owner = file_details.metadata_of(top).user
+  for name in ["", policy_file, id_file, changes_folder, orders_folder] {
+    metadata = file_details.metadata_in(top, name) else continue
+    keeper = shared_files.keeper(metadata)
+    if keeper != owner and keeper != root_uid {
+      fail damage(top, name, "someone other than the job's owner could have changed it")
+    }
+  }
 }
 
 pub fn Job.open_to_read(path: Path) -> Job {
@@ -127,8 +143,12 @@ fn Job.load(top: io.Folder, take lock: io.Lock) -> Job {
       and result.index.covers(files)
   }
 
+  claim if succeeds and not result.policy.practice { check_keepers returned _ }
+
   top.sync()  // See `durable_names`.
   policy = Policy.parse(top.read(policy_file))
+  if not policy.practice { check_keepers(top) }
+
   id: Text? = if top.exists(id_file) { top.read_text(id_file).trim() } else { none }
   changes = top.subfolder(changes_folder)
   changes.sync()

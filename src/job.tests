@@ -147,6 +147,13 @@ test "a policy that a member left in the job's folder isn't taken as its owner's
   expect propose("job", "doors", doors(), none) fails Damage { path: "job/policy.json", .. }
 }
 
+test "init mends the mode of a folder that it had only just made" {
+  log_in("fay")
+  io.make_folders("job/orders")
+  file_details.chmod("job/orders", 0o775)
+  expect issue("doors").order?.number == 1
+}
+
 test "a real job is used just when nobody but its owner or root controls its parts" {
   start("doors")
   job = io.Folder.open_to_edit("job")

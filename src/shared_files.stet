@@ -2,7 +2,7 @@
 // nothing, and gets its mode whatever the caller's umask. Callers hold the job's lock.
 import file_details
 import io
-import unix { Process }
+import unix { Metadata, Process }
 
 const sticky = 0o1000
 const writable_by_others = 0o022
@@ -47,20 +47,25 @@ pub fn publish_folder(parent: io.Folder, name: Str, first_name: Str, contents: [
   parent.rename_new(draft, name)
 }
 
+// The account that can rewrite a file, or replace what's in a folder. It's none if others can too.
+pub fn keeper(metadata: Metadata) -> Int? {
+  is_sticky_folder = metadata.kind is :folder and (metadata.mode & sticky) != 0
+  if is_sticky_folder or (metadata.mode & writable_by_others) == 0 { metadata.user } else { none }
+}
+
 // `author` is the account that owns the file, or none if others could have written to it.
 pub data Authored { contents: List<u8>, author: Int? }
 
 pub fn read_authored(folder: io.Folder, name: Str) -> Authored {
   file = folder.open(name)
-  metadata = file_details.metadata_of(file)
-  author = if (metadata.mode & writable_by_others) == 0 { some(metadata.user) } else { none }
+  author = keeper(file_details.metadata_of(file))
   Authored { contents: file.read_all(), author }
 }
 
 // Keeps those who may write in a folder from replacing what its owner has put there.
 pub fn protect(folder: io.Folder) {
-  mode = file_details.metadata_of(folder).mode
-  if (mode & writable_by_others) != 0 and (mode & sticky) == 0 {
-    file_details.set_metadata(folder, mode: mode | sticky)
+  metadata = file_details.metadata_of(folder)
+  if keeper(metadata) is none {
+    file_details.set_metadata(folder, mode: metadata.mode | sticky)
   }
 }

@@ -24,6 +24,13 @@ expect_mode 3775 job/orders
 expect_mode 3775 job/changes/doors
 expect_mode 444 job/changes/doors/0001.json
 
+# A policy that the group could have edited isn't believed.
+chmod g+w job/policy.json
+code=0
+"$PROGRAM" job status doors || code=$?
+[ $code = 3 ]
+chmod g-w job/policy.json
+
 # A command waits for flock(1), so a backup can hold the job still.
 exec 9< job
 flock 9
