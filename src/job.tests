@@ -251,8 +251,13 @@ test "an order that was altered isn't shown" {
 
 // Writes an entry of doors under its author's own account, as the program never would have.
 fn write_entry(name: Str, position: Int, action: Action) {
-  log_in(name)
-  saved = SavedEntry { change: "doors", position, entry: entry(name, action), order: none }
+  write_entry_as(person(name), position, action)
+}
+
+fn write_entry_as(by: Person, position: Int, action: Action) {
+  use_account(by.uid)
+  written = Entry { by, at: Moment.epoch(), action }
+  saved = SavedEntry { change: "doors", position, entry: written, order: none }
   io.remove("job/changes/doors/{entry_file(position)}")
   io.save_new("job/changes/doors/{entry_file(position)}", json.encode(saved))
 }
@@ -325,6 +330,20 @@ test "an order that only another policy could have given is shown as in doubt" {
 
   write_order(name, as_architect(), roles)
   expect status_of("doors").contains("still need approval as {lacking}.\nEither")
+}
+
+fn history_of(change: Name) -> Text {
+  job = Job.open_to_read("job")
+  reports.history(job.policy, job.read_change(change))
+}
+
+test "an approval that's written in someone else's name isn't shown without a warning" {
+  start("doors")
+  write_entry_as(Person { name: "eli", uid: person("fay").uid }, 3, :approved("board", [:days(0)]))
+  expect history_of("doors").ends_with("  Note: today's policy doesn't list eli (uid 1006).\n")
+
+  write_order("bob", as_architect(), "manager architect board")
+  expect status_of("doors").contains("eli (uid 1006) doesn't count as board.\nEither")
 }
 
 test "an order that no policy could have given isn't believed" {
