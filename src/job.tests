@@ -346,6 +346,19 @@ test "an approval that's written in someone else's name isn't shown without a wa
   expect status_of("doors").contains("eli (uid 1006) doesn't count as board.\nEither")
 }
 
+test "history warns of just those entries whose name and account don't go together" {
+  start("doors")
+  name: Name = each("ann", "fay", "joe")
+  by = Person { name, uid: each(1001, 1006, 1007) }
+  action: Action =
+    each(:revised(Terms { ..doors(), days: 1 }), as_architect(), :withdrew("manager"))
+  if action is :withdrew(_) and not by.is_same_as(person("ann")) { return }  // That's damage.
+
+  write_entry_as(by, 3, action)
+  is_listed = by == person("ann") or by == person("fay")
+  expect history_of("doors").count("Note:") == if is_listed { 0 } else { 1 }
+}
+
 test "an order that no policy could have given isn't believed" {
   start("doors")
   write_entry("dee", 3, :approved("principal", [:days(0)]))

@@ -2,7 +2,7 @@
 import time
 import unicode
 import ./change { Change, Event }
-import ./order { Order, approval_for, is_full_set, missing_roles }
+import ./order { Order, approval_for, fills_role, is_full_set, missing_roles }
 import ./policy { Person, Policy, Role }
 import ./requests { ChangeState }
 import ./terms { Field, Terms, Value }
@@ -95,11 +95,23 @@ fn order_text(order: Order, change: Change) -> Text {
     """
 }
 
+// The policy bears out all that the order shows, and calls for nothing more.
+spec fn vouches_for(policy: Policy, order: Order, issuer: Person) -> Bool {
+  order.job == policy.job
+    and order.is_practice == policy.practice
+    and policy.trades.has(order.terms.trade)
+    and policy.people.has(issuer)
+    and is_full_set(policy, order.terms, order.approvals)
+    and every given in order.approvals {
+      any role in policy.roles { fills_role(policy, order.terms, role, given) }
+    }
+}
+
 // Earlier policies aren't kept, so an order that one of them gave can't be told from a forgery.
-fn doubts(policy: Policy, order: Order) -> List<Text> {
-  claim result.is_empty()
-    == (is_full_set(policy, order.terms, order.approvals)
-      and (order.is_practice or not policy.practice))
+fn doubts(policy: Policy, order: Order, change: Change) -> List<Text> {
+  claim if change.history.last() is some(issuing) {
+    result.is_empty() == vouches_for(policy, order, issuing.entry.by)
+  }
 
   var lines = order.unfilled_roles(policy)
     .map(role => "Note: by today's policy, this would still need approval as {role.name}.\n")
@@ -116,7 +128,7 @@ fn doubts(policy: Policy, order: Order) -> List<Text> {
 
 pub fn status(policy: Policy, state: ChangeState) -> Text {
   order = state.order else return open_status(policy, state.change)
-  order_text(order, state.change) + doubts(policy, order).join("")
+  order_text(order, state.change) + doubts(policy, order, state.change).join("")
 }
 
 fn cancellations(event: Event) -> List<Text> {
@@ -132,7 +144,12 @@ pub fn outcome(policy: Policy, state: ChangeState) -> Text {
 pub fn summary(policy: Policy, state: ChangeState) -> List<Text> {
   missing = missing_roles(policy, state.change).map(role => role.name)
   progress = if state.order is some(order) {
-    warning = if doubts(policy, order).is_empty() { "" } else { " (in doubt, status says why)" }
+    warning = if doubts(policy, order, state.change).is_empty() {
+      ""
+    } else {
+      " (in doubt, status says why)"
+    }
+
     "order {order.number}{warning}"
   } else if missing.is_empty() {
     "ready to issue"
@@ -170,7 +187,7 @@ pub fn history(policy: Policy, state: ChangeState) -> Text {
   }
 
   if state.order is some(order) {
-    text.add("  That issued order {order.number}.\n{doubts(policy, order).join("")}")
+    text.add("  That issued order {order.number}.\n{doubts(policy, order, state.change).join("")}")
   }
 
   text
