@@ -35,7 +35,9 @@
   the role, or the role cares about a field that it didn't record.
 - If an edit to the policy completes a set, any of its approvers issues it by approving again.
 - An issued order ignores later policy edits. But `status`, `history` and `list` show it as in doubt,
-  and still exit with 0, if it would now lack a role, or is a real order in a practice job.
+  and still exit with 0, if it would now lack a role, or today's policy doesn't bear out one of its
+  approvals, its issuer, its trade, its job's name, or whether it's practice.
+- `history` notes each entry whose name and uid aren't together in today's policy.
 - A real job can't be used while anyone but its folder's owner or root could rewrite its policy or
   its id, or replace what's in that folder, `changes/` or `orders/`. Mend the owner or the mode.
 - Practice never counts for real, whichever account did it. In a real job, a change that has a

@@ -211,6 +211,7 @@ test "an order outlasts an edit to the policy" with scenarios {
     write_file("job/policy.json", school_json.replace("25000", "100").replace("Maple", "Oak"))
     doubts = """
       Note: by today's policy, this would still need approval as board.
+      Note: by today's policy, this job is Oak Street School.
       Either the policy has been edited since, or this order was written by hand.
 
       """
@@ -218,6 +219,21 @@ test "an order outlasts an edit to the policy" with scenarios {
     expect ok("status doors") == order + doubts
     expect ok("history doors") == history + doubts
     expect ok("list") == "doors  Gym doors  1,900.50  order 1 (in doubt, status says why)\n"
+  })
+}
+
+test "an order's notes say what today's policy doesn't bear out" with scenarios {
+  (before, after, note) = each(
+    (`"general", `, "", "today's policy doesn't list the trade general"),
+    ("1002", "2002", "today's policy doesn't list bob (uid 1002)"),
+    (`["ann", "bob"]`, `["bob"]`, "by today's policy, ann (uid 1001) doesn't count as manager"),
+  )
+
+  with_job(() => {
+    _ = ok(as_manager)
+    _ = ok(as_architect)
+    rewrite("job/policy.json", before, after)
+    expect ok("status doors").contains("\nNote: {note}.\n")
   })
 }
 

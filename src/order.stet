@@ -147,6 +147,15 @@ pub fn Order.unfilled_roles(self, policy: Policy) -> List<Role> {
   policy.needed_roles(@terms).filter(role => not @fills(policy, role))
 }
 
+// The order's approvals that wouldn't count under this policy, even if their roles were needed.
+pub fn Order.unbacked_approvals(self, policy: Policy) -> List<Approval> {
+  claim result.is_empty() == every given in @approvals {
+    any role in policy.roles { fills_role(policy, @terms, role, given) }
+  }
+
+  @approvals.filter(given => not policy.roles.any(role => counts_for(policy, role, given)))
+}
+
 fn Order.fills(self, policy: Policy, role: Role) -> Bool {
   claim result == any approval in @approvals { fills_role(policy, @terms, role, approval) }
 

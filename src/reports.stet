@@ -95,6 +95,11 @@ fn order_text(order: Order, change: Change) -> Text {
     """
 }
 
+// A file's owner shows whose account wrote it, but only the policy says whose name goes with that.
+fn unlisted_note(person: Person) -> Text {
+  "Note: today's policy doesn't list {person_text(person)}.\n"
+}
+
 // The policy bears out all that the order shows, and calls for nothing more.
 spec fn vouches_for(policy: Policy, order: Order, issuer: Person) -> Bool {
   order.job == policy.job
@@ -113,11 +118,27 @@ fn doubts(policy: Policy, order: Order, change: Change) -> List<Text> {
     result.is_empty() == vouches_for(policy, order, issuing.entry.by)
   }
 
-  var lines = order.unfilled_roles(policy)
+  var lines = order.unbacked_approvals(policy).map(given => {
+    "Note: by today's policy, {person_text(given.by)} doesn't count as {given.role}.\n"
+  })
+
+  lines += order.unfilled_roles(policy)
     .map(role => "Note: by today's policy, this would still need approval as {role.name}.\n")
-  if policy.practice and not order.is_practice {
-    lines.push("Note: by today's policy, this is a practice job.\n")
+  if order.job != policy.job {
+    lines.push("Note: by today's policy, this job is {policy.job}.\n")
   }
+
+  if order.is_practice != policy.practice {
+    kind = if policy.practice { "practice" } else { "real" }
+    lines.push("Note: by today's policy, this is a {kind} job.\n")
+  }
+
+  if not policy.trades.has(order.terms.trade) {
+    lines.push("Note: today's policy doesn't list the trade {order.terms.trade}.\n")
+  }
+
+  issuer = last_event(change).entry.by
+  if not policy.people.has(issuer) { lines.push(unlisted_note(issuer)) }
 
   if not lines.is_empty() {
     lines.push("Either the policy has been edited since, or this order was written by hand.\n")
@@ -184,6 +205,7 @@ pub fn history(policy: Policy, state: ChangeState) -> Text {
     }
 
     for line in cancellations(event) { text.add("  {line}") }
+    if not policy.people.has(event.entry.by) { text.add("  {unlisted_note(event.entry.by)}") }
   }
 
   if state.order is some(order) {
