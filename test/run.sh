@@ -60,3 +60,13 @@ for change in linked piped; do
   "$PROGRAM" job revise $change --days 1 || code=$?
   [ $code = 3 ]
 done
+
+# A huge file, which costs its maker no space, spoils only its own change.
+mkdir job/changes/huge
+truncate -s 200G job/changes/huge/0001.json
+code=0
+"$PROGRAM" job list > list || code=$?
+rm job/changes/huge/0001.json
+[ $code = 3 ]
+grep "^doors .* order 1$" list
+grep "^huge .* can't be read" list
