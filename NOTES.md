@@ -51,6 +51,7 @@
 - Orders are numbered from 1 across the job. While one is missing, the job can't be used, and `init`
   won't replace a lost `orders/`.
 - An issued change's folder may be archived, and its name stays taken. `status` needs the folder.
+- An entry or an order of more than 64 MB is neither saved nor read.
 - Other files may be kept in a change's folder, unless they're named like entries, as 0007.json is.
 - A command waits 30 seconds for its turn, and then says that the job is busy.
 - Dates and times are in UTC.

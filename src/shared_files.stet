@@ -10,6 +10,9 @@ const writable_by_others = 0o022
 // The group may add files, which join that group (setgid), but not remove each other's (sticky).
 const shared_folder_mode = 0o3775
 
+// Linux allows a title or a scope 128 KB, so this holds an order with the longest for 100 roles.
+const max_file_bytes = 64 * 1024 * 1024
+
 // Each account has its own, since it couldn't remove one that another left in a sticky folder.
 fn draft_name() -> Text { ".draft-{Process.user()}" }
 
@@ -19,6 +22,10 @@ pub fn publish(folder: io.Folder, name: Str, contents: [u8], is_editable: Bool =
   claim if succeeds { io.Folder.rename_new returned _ }
   claim before io.Folder.remove_tree(_, removed, _) { removed.starts_with(".draft-") }
 
+  // Nothing is saved that couldn't be read back.
+  claim if succeeds { contents.size <= max_file_bytes }
+
+  if contents.size > max_file_bytes { fail folder.error(name, :too_large) }
   draft = draft_name()
   mode = if is_editable { 0o644 } else { 0o444 }
   folder.remove_tree(draft, durable: false)
@@ -59,7 +66,7 @@ pub data Authored { contents: List<u8>, author: Int? }
 pub fn read_authored(folder: io.Folder, name: Str) -> Authored {
   file = folder.open(name)
   author = keeper(file_details.metadata_of(file))
-  Authored { contents: file.read_all(), author }
+  Authored { contents: file.read_all(max_file_bytes), author }
 }
 
 // Keeps those who may write in a folder from replacing what its owner has put there.
