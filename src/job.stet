@@ -247,9 +247,11 @@ fn Job.read_folder(self, name: Name, is_practice: Bool) -> Change {
   change
 }
 
-// The order has the change's final values and approvals from it, and no withdrawal issued it.
+// The order is of the change's last revision, with approvals from it, and no withdrawal issued it.
 spec fn is_borne_out(order: Order, change: Change) -> Bool {
-  order.terms == change.terms
+  order.change == change.name
+    and order.revision == change.revisions.size
+    and order.terms == change.terms
     and (every approval in order.approvals { change.approvals.has(approval) })
     and change.history.last() is some(issuing)
     and issuing.entry.action is not :withdrew(_)
@@ -343,6 +345,7 @@ fn Job.save(self, step: Step) {
 pub data Outcome { policy: Policy, step: Step }
 
 pub fn propose(path: Path, name: Name, terms: Terms, acting_as: Name?) -> Outcome {
+  claim before Job.save(_, _) { Job.open_to_edit returned _ }
   claim before Job.save(_, saved) {
     saved.after.change.name == name
       and saved.entry.action == :revised(terms)
@@ -386,6 +389,7 @@ pub fn submit(path: Path, name: Name, request: Request, acting_as: Name?) -> Out
     last requests.decide returned decided and identical(decided, saved)
   }
 
+  claim before Job.read_change(_, _) { Job.open_to_edit returned _ }
   claim Job.load.calls.size <= 1
   claim Job.save.calls.size <= 1
   claim if succeeds { Job.save returned _ }

@@ -242,6 +242,7 @@ test "an order that was altered isn't shown" {
     ("Gym doors", "Pool"),
     (`"ann"`, `"eli"`),
     (`"number": 1`, `"number": 2`),
+    (`"revision": 1`, `"revision": 2`),
     ("}", ""),
   )
 
