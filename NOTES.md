@@ -1,6 +1,19 @@
 # Notes
 
 ## Open questions
+- **May proposers, authors and issuers be trusted with their own files?** They are now, and rules 1,
+  2 and 6 rest on it. A proposer owns the change's folder, so they can delete someone's withdrawal,
+  and the approval then goes on the order. An issuer can delete the latest order and its receipt, and
+  the number is used again. Stopping both takes files that another account owns, such as by a setuid
+  program, or copies that are kept elsewhere.
+- **Should an approval name the values that were read?** It names a revision's number. If the author
+  rewrites that revision, or a proposer deletes a change and proposes it again, the approval is of
+  values that its approver never saw. `status` could show a fingerprint of the values instead, which
+  approvers would have to copy.
+- **May a member be trusted not to stall the job?** Any of them can hold its lock, or plant a file
+  that makes a change or the whole job count as damaged until it's removed. One that's named like
+  another's draft, as `.draft-1001` is, would stop just that person from saving there. Without a
+  server or a setuid program, every member needs the rights that allow this.
 - **Should earlier policies be kept?** Anyone in the job's group can write an order by hand, with
   their own approval in a role that they don't hold. That looks just like an order from before a
   policy edit, so it's shown as in doubt, and still closes its change and uses a number. To refuse
@@ -40,17 +53,19 @@
 - `history` notes each entry whose name and uid aren't together in today's policy.
 - A real job can't be used while anyone but its folder's owner or root could rewrite its policy or
   its id, or replace what's in that folder, `changes/` or `orders/`. Mend the owner or the mode.
-- Practice never counts for real, whichever account did it. In a real job, a change that has a
-  practice entry is damaged.
+- Practice doesn't count for real, whichever account did it. In a real job, a change that has a
+  practice entry is damaged. Earlier builds didn't mark those, so theirs go by their owners alone.
 - A change can't be moved to another job, since its entries name the `id` that `init` gave their own.
   A job from an earlier build gets one when `init` is run again, which covers its later entries.
+  A lost `id` has to be put back, from a backup or from any entry's `job_id`.
 - A history is damaged if it has an entry that no command makes: a revision that changes nothing, an
   approval of no values or of other values, or a withdrawal of nothing.
 - If an issuer is killed before leaving its receipt, the next request or proposal leaves it, even if
   that's refused. `status`, `history` and `list` write nothing.
 - Orders are numbered from 1 across the job. While one is missing, the job can't be used, and `init`
   won't replace a lost `orders/`.
-- An issued change's folder may be archived, and its name stays taken. `status` needs the folder.
+- An issued change's folder may be archived, and its name stays taken. It leaves `list`, and other
+  commands say that there's no such change.
 - An entry or an order of more than 64 MB is neither saved nor read.
 - Other files may be kept in a change's folder, unless they're named like entries, as 0007.json is.
 - A command waits 30 seconds for its turn, and then says that the job is busy.

@@ -48,26 +48,31 @@ files are unreadable, damaged or busy, or can't be saved. After a 3, `status` sh
 Copy [examples/policy.json](examples/policy.json), remove `"practice": true`, and list each person's
 own uid. `--as` then stops working, and the kernel says who is asking. Make an empty folder whose
 group has all of those people in it, with mode 750, and run `init` on that folder. Its owner can
-edit its policy.json at any time.
+edit its policy.json at any time, and has to keep it from being writable by anyone else.
 
 A role is `needed` when any of its conditions is met: `"always"`, `{"trade": …}`,
 `{"cost_at_least": …}` or `{"days_at_least": …}`. It `cares_about` some of `title`, `scope`,
 `trade`, `cost` and `days`. A field that no needed role cares about can be revised without approval.
 
-Each revision or approval is a read-only file in `changes/NAME/`, which is believed only if the
-person that it names owns it. The last one is saved with its order, in `orders/`. Commands take
-turns by an flock on the job's folder, and each takes effect by one rename that can't replace
-anything. So back a job up under `flock`, and keep the files' owners.
+Each revision or approval is a read-only file in `changes/NAME/`, which is believed only in the place
+where it was made, and only if the uid that it gives owns it. The last one is saved with its order,
+in `orders/`. Commands take turns by an flock on the job's folder, and each takes effect by one
+rename that can't replace anything. So back the whole folder up under `flock`, and keep the files'
+owners and modes.
 
 The folders are sticky, so a file can be removed only by its author, the folder's owner or root.
-Those people are trusted not to remove or rewrite one by hand. The loss of an open change's latest
-entries can't be detected, nor can that of the latest order together with its hidden receipt. Nor
-can an author's rewrite of their own entry, unless a later entry or the order contradicts it.
+**A change's folder is owned by whoever proposed it.** Those people are trusted not to remove or
+rewrite a file by hand, because these can't be detected:
+- The loss of an open change's latest entries. So a proposer can undo someone else's withdrawal.
+- An author's rewrite of their own entry, unless a later entry or the order contradicts it. So the
+  values can be swapped between your reading a revision and approving it.
+- The loss of the latest order together with its hidden receipt, both of which its issuer owns.
 
-Anyone in the group can also write an entry or an order by hand, under their own uid. An order is
-refused as damage if it has no approvals, repeats a role or a person, or doesn't follow from its
-change's history. If it only lacks what today's policy calls for, it may be from before an edit, so
-`status`, `history` and `list` show it as in doubt. Ask the job's owner before you act on one.
+Anyone in the group can also write an entry or an order by hand, under their own uid but any name.
+`history` notes a name and a uid that today's policy doesn't pair. An order is refused as damage if
+it has no approvals, repeats a role or a person, or doesn't follow from its change's history. If it
+only disagrees with today's policy, it may be from before an edit, so `status`, `history` and `list`
+show it as in doubt. Ask the job's owner before you act on one.
 
 ## How sure it is
 
@@ -84,6 +89,8 @@ Proved of what's decided, for every policy, history and request:
 - An approval or a withdrawal changes no value, and ends no approval of anyone else's that counts.
 - A new approval is in the name of whoever asked, and records just its role's fields, with the values
   that they had in the revision that was named.
+- An order is free of doubt exactly when it has every needed role, and today's policy bears out each
+  of its approvals, its issuer, its trade, its job's name and whether it's practice.
 
 Proved of each command, given what the kernel and the files tell it:
 - It saves no entry for a change that has a file in `orders/`. A new order takes the next number,
@@ -103,10 +110,14 @@ Only tested:
 - Races, and the wait for a busy job. Pairs of commands are interleaved at each file operation on a
   simulated machine, and real processes are raced and killed.
 - Kills, power cuts and failing disks, and the receipt of a killed issuer, on the simulated machine.
-- The printed text, including the warning on an order that's in doubt.
+- The printed text, including the warnings on an order that's in doubt and in a history.
+- Setting a job up, again after a loss too, and marking each entry with its job and as practice.
 - Files' owners and modes. Several accounts have only been simulated. The built program has been run
   under one, with its files' modes checked.
 
-Checked on every read: who owns each entry of a real job or a real order, that it's in its own place
-and could have followed the ones before it, that an order keeps the first rule above and agrees with
-its change's history, and that order numbers have no gap or repeat.
+Checked on every read:
+- Who controls a real job's policy and folders.
+- Who owns each entry of a real job or a real order, and that it isn't marked as practice.
+- That each entry is in its own job, change and position, and could have followed the ones before it.
+- That an order keeps the first rule above, and agrees with its change's history.
+- That order numbers have no gap or repeat.
