@@ -65,7 +65,7 @@ test "status shows a proposal, and who has to approve it" with scenarios {
     write_file("job/changes/doors/quote.json", "not an entry")
     expect mode_of("job/changes/doors") == 0o3775
     expect ok("status doors") == """
-      doors, revision 1
+      doors, revision 1, fingerprint 4eb69ed99a8e745de511d6ef986e3f13
         title  Gym doors
         scope  Widen both
         trade  general
@@ -104,7 +104,7 @@ test "a revision cancels some approvals and calls for others, and the last issue
     _ = ok("--as ann approve doors manager --revision 2")
     expect ok("--as fay revise doors --cost 30000") == """
       Canceled: ann's approval as manager.
-      doors, revision 3
+      doors, revision 3, fingerprint 5a61ee76e3769d6efdc778604712f435
         title  Gym doors
         scope  Widen both
         trade  general

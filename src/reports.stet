@@ -7,15 +7,6 @@ import ./policy { Person, Policy, Role }
 import ./requests { ChangeState }
 import ./terms { Field, Terms, Value }
 
-fn value_text(value: Value) -> Text {
-  match value {
-    :title(text) | :scope(text) => text
-    :trade(trade) => trade
-    :cost(cost) => cost.text().with_commas()
-    :days(days) => "{days}"
-  }
-}
-
 fn time_text(at: Moment) -> Text { "{time.format_ms(at).cut('.').0}Z" }
 
 fn person_text(person: Person) -> Text { "{person.name} (uid {person.uid})" }
@@ -32,7 +23,7 @@ fn indented_table(rows: [List<Text>]) -> Text {
 
 fn values_table(values: [Value]) -> Text {
   var rows = List<List<Text>>()
-  for value in values { rows.push([value.field().name, value_text(value)]) }
+  for value in values { rows.push([value.field().name, value.printed()]) }
   indented_table(rows)
 }
 
@@ -67,8 +58,8 @@ fn open_status(policy: Policy, change: Change) -> Text {
     ""
   }
 
-  "{change.name}, revision {change.revisions.size}\n{terms_table(change.terms)}"
-    + "\nApprovals\n{indented_table(rows)}{advice}"
+  "{change.name}, revision {change.revisions.size}, fingerprint {change.terms.fingerprint()}\n"
+    + "{terms_table(change.terms)}\nApprovals\n{indented_table(rows)}{advice}"
 }
 
 fn order_text(order: Order, change: Change) -> Text {
@@ -179,7 +170,7 @@ pub fn summary(policy: Policy, state: ChangeState) -> List<Text> {
   }
 
   terms = state.change.terms
-  [state.change.name, terms.title, value_text(:cost(terms.cost)), progress]
+  [state.change.name, terms.title, terms.get(:cost).printed(), progress]
 }
 
 pub fn list(summaries: [List<Text>]) -> Text {

@@ -1,5 +1,7 @@
 // What a change asks for, and the fields of it that an approval can record.
 import json { Json }
+import sha256 { Sha256 }
+import ./digest
 
 // A change's name goes into its order's file name, which Linux limits to 255 bytes.
 const max_name_bytes = 200
@@ -40,6 +42,24 @@ pub fn Value.field(self) -> Field {
     :cost(_) => :cost
     :days(_) => :days
   }
+}
+
+// Fingerprints are made from this too, so that anyone can work one out from what's printed.
+pub fn Value.printed(self) -> Text {
+  match self {
+    :title(text) | :scope(text) => text
+    :trade(trade) => trade
+    :cost(cost) => cost.text().with_commas()
+    :days(days) => "{days}"
+  }
+}
+
+// What an approver quotes to say which values they read. No value has a newline, so none can run
+// into the next.
+pub fn Terms.fingerprint(self) -> Text {
+  var hash = Sha256()
+  for field in Field.all { hash.add("{@get(field).printed()}\n") }
+  digest.short(hash)
 }
 
 pub fn Terms.get(self, field: Field) -> Value {

@@ -20,3 +20,16 @@ test "terms that agree on every field are the same" (terms: Terms, edits: Edits)
   other = terms.edited(edits)
   expect Field.all.all(field => other.has(terms.get(field))) == (other == terms)
 }
+
+test "a fingerprint is what sha256sum gives for the printed values" {
+  doors = Terms { title: "Gym doors", scope: "Widen both", trade: "general", cost: 24_000, days: 0 }
+  expect doors.fingerprint() == "f017726a107ade43801e3d316e58319a"
+
+  credit = Terms { ..doors, title: " Café ", cost: -123_456.5, days: -1000 }
+  expect credit.fingerprint() == "1b37c7957d1ee55f8c53dfd4944dff9c"
+}
+
+test "other values have another fingerprint" (terms: Terms, edits: Edits) {
+  other = terms.edited(edits)
+  expect (other.fingerprint() == terms.fingerprint()) == (other == terms)
+}
