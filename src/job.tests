@@ -110,6 +110,25 @@ test "a change shows a real order just when every step toward it was real" {
   expect is_shown_as_real == was_real.all(is_real => is_real)
 }
 
+// Removes a change's folder, and all else in changes/ that belongs to its proposer.
+fn remove_all_of(proposer: Str) {
+  changes = io.Folder.open_to_edit("job/changes")
+  for name in changes.list_names() {
+    if file_details.metadata_in(changes, name)?.user == person(proposer).uid {
+      changes.remove_tree(name)
+    }
+  }
+}
+
+test "an approval of what was read doesn't go on another proposal of the same name" {
+  log_in("fay")
+  _ = init("job", real_json())
+  _ = propose("job", "doors", doors(), none)
+  remove_all_of("fay")
+  _ = propose("job", "doors", Terms { ..doors(), cost: 24_000 }, none)
+  expect ask("ann", :approve("manager", 1)) fails Refusal(_)
+}
+
 test "nobody can act as someone else" {
   start("doors")
   expect submit("job", "doors", :approve("architect", 1), "bob") fails :not_a_practice_job
