@@ -7,7 +7,7 @@ import ./change { Action, Approval }
 import ./model { Model, Move, Rulebook }
 import ./reports
 import ./requests { Refusal }
-import ./samples { doors, entry, person, school_json }
+import ./samples { doors, entry, person, reading, school_json }
 import ./terms { Edits }
 
 with Process = FakeProcess.new(), Fs, Disk, FileInfo, FileControl = FakeDisk.new()
@@ -24,6 +24,9 @@ fn ask(name: Str, request: Request, change: Name = "doors") -> ChangeState {
   submit("job", change, request, none).step.after
 }
 
+// An approval of the sample terms, as they were proposed.
+fn approve(role: Name) -> Request { :approve(role, reading(1, doors())) }
+
 fn state_of(change: Name) -> ChangeState { Job.open_to_read("job").read_change(change) }
 
 fn status_of(change: Name) -> Text {
@@ -38,12 +41,12 @@ fn start(change: Name) {
   log_in("fay")
   _ = init("job", real_json())
   _ = propose("job", change, doors(), none)
-  _ = ask("ann", :approve("manager", 1), change)
+  _ = ask("ann", approve("manager"), change)
 }
 
 fn issue(change: Name) -> ChangeState {
   start(change)
-  ask("bob", :approve("architect", 1), change)
+  ask("bob", approve("architect"), change)
 }
 
 fn rewrite(path: Str, replacing: Str, by: Str) {
@@ -69,10 +72,10 @@ test "an approval that was practice doesn't count for real, though its own accou
   log_in("fay")
   _ = init("job", school_json)
   _ = propose("job", "doors", doors(), none)
-  _ = ask("ann", :approve("manager", 1))
+  _ = ask("ann", approve("manager"))
 
   Fs.files["job/policy.json"] = real_json()
-  expect ask("bob", :approve("architect", 1)) fails Damage { problem: "it was only practice", .. }
+  expect ask("bob", approve("architect")) fails Damage { problem: "it was only practice", .. }
 }
 
 // Edits the policy to make the job a practice one or a real one, and returns whether it's real.
@@ -90,8 +93,8 @@ test "a change shows a real order just when every step toward it was real" {
 
   steps: List<(Str, Request)> = [
     ("fay", :revise(Edits { days: 1 })),
-    ("ann", :approve("manager", 2)),
-    ("bob", :approve("architect", 2)),
+    ("ann", :approve("manager", reading(2, Terms { ..doors(), days: 1 }))),
+    ("bob", :approve("architect", reading(2, Terms { ..doors(), days: 1 }))),
   ]
 
   for (name, request) in steps {
@@ -126,12 +129,12 @@ test "an approval of what was read doesn't go on another proposal of the same na
   _ = propose("job", "doors", doors(), none)
   remove_all_of("fay")
   _ = propose("job", "doors", Terms { ..doors(), cost: 24_000 }, none)
-  expect ask("ann", :approve("manager", 1)) fails Refusal(_)
+  expect ask("ann", approve("manager")) fails Refusal(_)
 }
 
 test "nobody can act as someone else" {
   start("doors")
-  expect submit("job", "doors", :approve("architect", 1), "bob") fails :not_a_practice_job
+  expect submit("job", "doors", approve("architect"), "bob") fails :not_a_practice_job
 }
 
 test "an approval that someone else could have written isn't believed" {
@@ -144,7 +147,7 @@ test "an approval that someone else could have written isn't believed" {
     file_details.chown(approval, person("fay").uid, none)
   }
 
-  expect ask("bob", :approve("architect", 1)) fails Damage {
+  expect ask("bob", approve("architect")) fails Damage {
     problem: "someone other than ann could have written it",
     ..,
   }
@@ -192,7 +195,7 @@ test "a real job is used just when nobody but its owner or root controls its par
     expect state_of("doors").order is none
   } else {
     expect state_of("doors") fails Damage { .. }
-    expect ask("bob", :approve("architect", 1)) fails Damage { .. }
+    expect ask("bob", approve("architect")) fails Damage { .. }
   }
 }
 
@@ -211,10 +214,7 @@ test "the approvals of an issued change don't give a second order in another job
   _ = init("job", real_json().replace("Maple", "Oak"))
 
   io.rename("maple/changes/doors", "job/changes/doors")
-  expect ask("bob", :approve("architect", 1)) fails Damage {
-    problem: "it belongs to another job",
-    ..,
-  }
+  expect ask("bob", approve("architect")) fails Damage { problem: "it belongs to another job", .. }
 }
 
 // The file that a change's entry at this position is in, if the third one issued it.
@@ -247,8 +247,8 @@ test "a job from before there were ids carries on, and gets one from init" {
   _ = propose("job", "doors", doors(), none)
 
   _ = init("job", real_json())
-  _ = ask("ann", :approve("manager", 1))
-  expect ask("bob", :approve("architect", 1)).order?.number == 1
+  _ = ask("ann", approve("manager"))
+  expect ask("bob", approve("architect")).order?.number == 1
 
   io.remove("job/id")
   expect state_of("doors") fails Damage { path: "job/changes/doors/0002.json", .. }
@@ -413,7 +413,7 @@ test "a change isn't issued again when its order has been taken away" {
   _ = issue("roof")
   (number, change): (OrderNumber, Name) = each((1, "doors"), (2, "roof"))
   io.remove("job/orders/{order_file(number, change)}")
-  expect ask("bob", :approve("architect", 1), change) fails Damage { path: "job/orders", .. }
+  expect ask("bob", approve("architect"), change) fails Damage { path: "job/orders", .. }
 }
 
 test "whatever is lost, a job that's set up again issues no change or number twice" {

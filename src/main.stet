@@ -6,7 +6,7 @@ import ./job { Damage, Job, JobError, SaveFailed }
 import ./policy { InvalidPolicy }
 import ./refusals
 import ./reports
-import ./requests { Refusal, Request }
+import ./requests { Reading, Refusal, Request }
 import ./terms { Edits, Line, Money, Name, Terms }
 
 // Gathers approvals for changes to a building job, and issues their orders.
@@ -32,10 +32,6 @@ data Proposal {
   trade: Name,  // one of the policy's trades
   cost: Money,  // such as 1250.50, or negative for a credit
   days: Int,    // days added to the schedule, or negative for days saved
-}
-
-data Reading {
-  revision: Int,  // the revision that you read, as status shows it
 }
 
 Arguments is cli.Cli {
@@ -90,7 +86,7 @@ fn run(path: Path, command: Command, acting_as: Name?) -> Output {
       reports.outcome(outcome.policy, outcome.step.after)
     }
     :revise(change, edits) => submit(path, change, :revise(edits), acting_as)
-    :approve(change, role, seen) => submit(path, change, :approve(role, seen.revision), acting_as)
+    :approve(change, role, seen) => submit(path, change, :approve(role, seen), acting_as)
     :withdraw(change, role) => submit(path, change, :withdraw(role), acting_as)
     :status(change) => {
       opened = Job.open_to_read(path)

@@ -4,7 +4,7 @@ import json
 import random { Rng }
 import ./change { Approval }
 import ./policy { Person }
-import ./requests { ChangeState, Request }
+import ./requests { ChangeState, Reading, Request }
 import ./terms { Edits, Line, Money, Name, Terms }
 
 const names: List<Name> = ["ann", "bob", "cho", "dee", "eli", "fay"]
@@ -113,13 +113,14 @@ fn Signature.is_by(self, person: Person) -> Bool {
 // One change.
 pub type Model {
   terms: Terms,
+  shown: List<Terms>,                // each revision's values
   touched: List<List<Text>> = [[]],  // the fields that each revision changed
   signed: List<Signature> = [],
   pub readonly is_issued: Bool = false,
   ordered: List<Signature> = [],
 }
 
-pub fn Model.new(terms: Terms) -> Model { Model { terms } }
+pub fn Model.new(terms: Terms) -> Model { Model { terms, shown: [terms] } }
 
 fn Model.occupant(self, book: Rulebook, seat: Seat) -> Signature? {
   @signed.first_where(given => {
@@ -174,6 +175,7 @@ fn Model.revise(edit self, book: Rulebook, terms: Terms) -> Bool {
   if terms.days != @terms.days { fields.push("days") }
 
   @terms = terms
+  @shown.push(terms)
   @touched.push(fields)
   @signed.retain(given => not given.fields.any(field => fields.has(field)))
   @settle(book)
@@ -239,7 +241,16 @@ pub fn Model.play(edit self, edit rng: Rng, book: Rulebook) -> Move {
     4 | 5 => Move { by, request: :withdraw(seat.role), is_granted: @withdraw(by, seat) }
     else => {
       seen = max(1, @touched.size - pick(edit rng, [0, 0, 1, 2]))
-      Move { by, request: :approve(seat.role, seen), is_granted: @approve(book, by, seat, seen) }
+      quoted: Terms? = match rng.below(16) {
+        0 => none
+        1 => pick(edit rng, @shown)
+        2 => make_up_edits(edit rng, @shown[seen - 1]).1
+        else => @shown[seen - 1]
+      }
+
+      reading = Reading { revision: seen, fingerprint: quoted?.fingerprint() }
+      is_granted = quoted == @shown[seen - 1] and @approve(book, by, seat, seen)
+      Move { by, request: :approve(seat.role, reading), is_granted }
     }
   }
 }

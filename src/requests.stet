@@ -5,8 +5,13 @@ import ./policy { Person, Policy, Role }
 import ./rules
 import ./terms { Edits, Field, Name, Terms }
 
-// `seen` is the number of the revision that the approver read.
-pub type Request = approve(role: Name, seen: Int) | revise(Edits) | withdraw(role: Name)
+// What an approver read. A revision's number isn't enough, since its author can replace its file.
+pub data Reading {
+  revision: Int,              // the revision that you read, as status shows it
+  fingerprint: Text? = none,  // that revision's fingerprint, which a real job requires
+}
+
+pub type Request = approve(role: Name, seen: Reading) | revise(Edits) | withdraw(role: Name)
 
 pub type Refusal =
   | too_late(OrderNumber)
@@ -87,8 +92,18 @@ pub fn decide(
           and approval.by == by
           and approval.at == at
           and approval.role == role
-          and 1 <= seen <= state.change.revisions.size
-          and approval.matches(state.change.revisions[seen - 1]))
+          and 1 <= seen.revision <= state.change.revisions.size
+          and approval.matches(state.change.revisions[seen.revision - 1]))
+    }
+  }
+
+  // In a real job, the approver has quoted the fingerprint of values that include all of those.
+  claim if succeeds and not policy.practice {
+    every approval in result.after.change.approvals {
+      state.change.approvals.has(approval)
+        or (request is :approve(_, seen) and any terms in state.change.revisions {
+          seen.fingerprint == terms.fingerprint() and approval.matches(terms)
+        })
     }
   }
 
@@ -146,13 +161,13 @@ fn revise(policy: Policy, change: Change, edits: Edits) -> Action {
   :revised(terms)
 }
 
-fn approve(policy: Policy, change: Change, by: Person, role_name: Name, seen: Int) -> Action {
+fn approve(policy: Policy, change: Change, by: Person, role_name: Name, seen: Reading) -> Action {
   claim succeeds == rules.is_fair(policy, change, :approve(role_name, seen), by)
   claim if succeeds {
-    1 <= seen <= change.revisions.size
+    1 <= seen.revision <= change.revisions.size
       and result is :approved(approved_role, values)
       and approved_role == role_name
-      and every value in values { change.revisions[seen - 1].has(value) }
+      and every value in values { change.revisions[seen.revision - 1].has(value) }
   }
 
   role = policy.roles.first_where(listed => listed.name == role_name)
@@ -160,7 +175,7 @@ fn approve(policy: Policy, change: Change, by: Person, role_name: Name, seen: In
   if not policy.gives_role(by, role) { fail Refusal.not_your_role(role.name) }
   check_trade(policy, change.terms)
   if not role.is_needed_for(change.terms) { fail Refusal.role_not_needed(role.name) }
-  check_seen(change, role, seen)
+  check_seen(change, role, seen.revision)
   check_no_other_role(policy, change, role, by)
 
   // An edit to the policy can complete a set with nobody there to issue it. Any of its approvers

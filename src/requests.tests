@@ -15,54 +15,57 @@ fn Desk.ask_as(edit self, by: Person, request: Request) {
   @state = decide(@policy, @state, request, by, Moment.epoch(), 7).after
 }
 
+// This gives no fingerprint, which a practice job allows.
+fn approval(role: Name, revision: Int) -> Request { :approve(role, Reading { revision }) }
+
 fn Desk.edit_policy(edit self, replacing: Str, by: Str) {
   @policy = Policy.parse(school_json.replace(replacing, by))
 }
 
 test "the last approver issues the order, and then everything is too late" {
   var desk = desk_with(Edits {})
-  desk.ask("ann", :approve("manager", 1))
+  desk.ask("ann", approval("manager", 1))
   expect desk.state.order is none
 
-  desk.ask("bob", :approve("architect", 1))
+  desk.ask("bob", approval("architect", 1))
   expect desk.state.order?.number == 7
 
-  late: Request = each(:revise(Edits { cost: 1 }), :approve("manager", 1), :withdraw("manager"))
+  late: Request = each(:revise(Edits { cost: 1 }), approval("manager", 1), :withdraw("manager"))
   expect desk.ask("ann", late) fails :too_late(7)
 }
 
 test "requests that make no sense are refused" {
   var desk = desk_with(Edits {})
-  expect desk.ask("ann", :approve("mayor", 1)) fails :unknown_role(_)
-  expect desk.ask("ann", :approve("architect", 1)) fails :not_your_role(_)
-  expect desk.ask("eli", :approve("board", 1)) fails :role_not_needed(_)
-  expect desk.ask("ann", :approve("manager", each(Int.min_value(), 0, 2))) fails :unknown_revision(
+  expect desk.ask("ann", approval("mayor", 1)) fails :unknown_role(_)
+  expect desk.ask("ann", approval("architect", 1)) fails :not_your_role(_)
+  expect desk.ask("eli", approval("board", 1)) fails :role_not_needed(_)
+  expect desk.ask("ann", approval("manager", each(Int.min_value(), 0, 2))) fails :unknown_revision(
     _
   )
   expect desk.ask("ann", :revise(Edits { cost: 900 })) fails :nothing_revised
   expect desk.ask("ann", :revise(Edits { trade: "fyre" })) fails :unknown_trade(_)
 
-  desk.ask("ann", :approve("manager", 1))
-  expect desk.ask(each("ann", "bob"), :approve("manager", 1)) fails :role_is_filled(_, _)
+  desk.ask("ann", approval("manager", 1))
+  expect desk.ask(each("ann", "bob"), approval("manager", 1)) fails :role_is_filled(_, _)
   expect desk.ask("bob", :withdraw("manager")) fails :nothing_to_withdraw(_)
 }
 
 test "someone with two roles has to withdraw from one to fill the other" {
   var desk = desk_with(Edits {})
-  desk.ask("bob", :approve("manager", 1))
-  expect desk.ask("bob", :approve("architect", 1)) fails :second_role(_)
+  desk.ask("bob", approval("manager", 1))
+  expect desk.ask("bob", approval("architect", 1)) fails :second_role(_)
 
   desk.ask("bob", :withdraw("manager"))
-  desk.ask("bob", :approve("architect", 1))
+  desk.ask("bob", approval("architect", 1))
   expect desk.state.order is none
 }
 
 test "a role that's no longer needed doesn't tie up its approver" {
   var desk = desk_with(Edits { cost: 30_000, days: 5 })
   desk.edit_policy(`["cost", "days"]`, `["scope"]`)
-  desk.ask("dee", :approve("board", 1))
+  desk.ask("dee", approval("board", 1))
   desk.ask("fay", :revise(Edits { cost: 100 }))
-  desk.ask("dee", :approve("principal", 2))
+  desk.ask("dee", approval("principal", 2))
   desk.ask("fay", :revise(Edits { cost: 30_000 }))
   expect missing_roles(desk.policy, desk.state.change).any(role => role.name == "board")
 }
@@ -70,35 +73,35 @@ test "a role that's no longer needed doesn't tie up its approver" {
 test "a revision that comes first stops only the approvals that it would have canceled" {
   var desk = desk_with(Edits {})
   desk.ask("fay", :revise(Edits { cost: 9000 }))
-  expect desk.ask("ann", :approve("manager", 1)) fails :revised_since_seen(:cost)
-  desk.ask("bob", :approve("architect", 1))
+  expect desk.ask("ann", approval("manager", 1)) fails :revised_since_seen(:cost)
+  desk.ask("bob", approval("architect", 1))
 
   desk.ask("fay", :revise(Edits { cost: 900 }))
-  expect desk.ask("ann", :approve("manager", 1)) fails :revised_since_seen(:cost)
+  expect desk.ask("ann", approval("manager", 1)) fails :revised_since_seen(:cost)
 }
 
 test "a revision that drops the last missing role issues the order" {
   var desk = desk_with(Edits { days: 5 })
   desk.edit_policy(`"trade", "cost", "days"`, `"trade", "cost"`)
-  desk.ask("ann", :approve("manager", 1))
-  desk.ask("bob", :approve("architect", 1))
+  desk.ask("ann", approval("manager", 1))
+  desk.ask("bob", approval("architect", 1))
   desk.ask("fay", :revise(Edits { days: 4 }))
   expect desk.state.order is some(order) and order.terms.days == 4 and order.revision == 2
 }
 
 test "a set that a policy edit completes is issued by approving again" {
   var desk = desk_with(Edits { days: 5 })
-  desk.ask("ann", :approve("manager", 1))
-  desk.ask("bob", :approve("architect", 1))
+  desk.ask("ann", approval("manager", 1))
+  desk.ask("bob", approval("architect", 1))
   desk.edit_policy(`"days_at_least": 5`, `"days_at_least": 6`)
-  desk.ask("ann", :approve("manager", 1))
+  desk.ask("ann", approval("manager", 1))
   expect desk.state.order is not none
 }
 
 test "a change whose trade has been renamed has to be revised first" {
   var desk = desk_with(Edits { trade: "fire" })
   desk.edit_policy("fire", "fire-safety")
-  expect desk.ask("ann", :approve("manager", 1)) fails :unknown_trade(_)
+  expect desk.ask("ann", approval("manager", 1)) fails :unknown_trade(_)
 }
 
 test "requests are granted, and orders issued, as in a plain model" (seed: u32, is_amended: Bool) {

@@ -21,7 +21,7 @@ pub spec fn is_fair(policy: Policy, change: Change, request: Request, by: Person
       and not is_revised(change.terms, edits, change.terms)
     :withdraw(role) => any given in change.approvals { given.role == role and given.is_from(by) }
     :approve(name, seen) => any role in policy.roles {
-      role.name == name and may_approve(policy, change, role, by, seen)
+      role.name == name and may_approve(policy, change, role, by, seen.revision)
     }
   }
 }

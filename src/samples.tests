@@ -1,6 +1,7 @@
 // The job, people and terms that the tests share.
 import ./change { Action, Change, Entry }
 import ./policy { Person, Policy }
+import ./requests { Reading }
 import ./terms { Terms }
 
 pub const school_json: [u8] = embed "../examples/policy.json"
@@ -22,3 +23,7 @@ pub fn entry(name: Str, action: Action) -> Entry {
 }
 
 pub fn proposed(terms: Terms) -> Change { Change.new("doors", entry("fay", :revised(terms))) }
+
+pub fn reading(revision: Int, terms: Terms) -> Reading {
+  Reading { revision, fingerprint: terms.fingerprint() }
+}
