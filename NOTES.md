@@ -25,6 +25,8 @@ None.
 - Cost and day limits count both ways, so a credit of 25,000 needs what a charge of 25,000 does.
 - A change has one trade, which has to be in the policy. A cost has two decimal places at most.
 - Names have up to 200 of a-z, 0-9, - and _, and don't start with -. A title or a scope is one line.
+- A fingerprint is checked after "too late", and before the role. One that's malformed, or in
+  capitals, is refused like any other wrong one.
 - A revision that changes nothing is refused. Going back to old values revives no approval.
 - An approval whose role is no longer needed is kept in case it's needed again, but is left off the
   order. It's canceled if its approver fills another role.

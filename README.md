@@ -40,6 +40,11 @@ The last command prints the order:
 your approval is refused. `status CHANGE` shows who is still needed, or the order. There are also
 `withdraw CHANGE ROLE`, `history CHANGE` and `list`.
 
+An open change's first line ends with a fingerprint of its values. Copy it when you read them, and
+give it to `approve` as `--fingerprint F`, which is refused if that revision's values have been
+swapped since. A real job requires it, and a practice job checks it if it's given. It's the first 32
+hex digits of the SHA-256 of the five values as they're printed, each followed by a newline.
+
 It exits with 1 if a request is refused, with 2 for a bad command line or policy, and with 3 if the
 files are unreadable, damaged or busy, or can't be saved. After a 3, `status` shows what was saved.
 
@@ -64,8 +69,7 @@ The folders are sticky, so a file can be removed only by its author, the folder'
 **A change's folder is owned by whoever proposed it.** Those people are trusted not to remove or
 rewrite a file by hand, because these can't be detected:
 - The loss of an open change's latest entries. So a proposer can undo someone else's withdrawal.
-- An author's rewrite of their own entry, unless a later entry or the order contradicts it. So the
-  values can be swapped between your reading a revision and approving it.
+- An author's rewrite of their own entry, unless a later entry or the order contradicts it.
 - The loss of the latest order together with its hidden receipt, both of which its issuer owns.
 
 Anyone in the group can also write an entry or an order by hand, under their own uid but any name.
@@ -88,7 +92,8 @@ Proved of what's decided, for every policy, history and request:
   leaves alone.
 - An approval or a withdrawal changes no value, and ends no approval of anyone else's that counts.
 - A new approval is in the name of whoever asked, and records just its role's fields, with the values
-  that they had in the revision that was named.
+  that they had in the revision that was named. In a real job, they quoted that revision's
+  fingerprint. How a fingerprint is worked out is only tested.
 - An order is free of doubt exactly when it has every needed role, and today's policy bears out each
   of its approvals, its issuer, its trade, its job's name and whether it's practice.
 

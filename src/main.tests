@@ -193,6 +193,45 @@ test "a refusal says why, and saves nothing" with scenarios {
   })
 }
 
+const doors_fingerprint = "4eb69ed99a8e745de511d6ef986e3f13"
+
+test "a practice job checks a fingerprint that's given, and doesn't tell the right one"
+    with scenarios {
+  with_job(() => {
+    wrong = each("87059e28b911b5be91922ec804aa7343", doors_fingerprint[..31], "''", "nonsense")
+    expect_failure(
+      "{as_manager} --fingerprint {wrong}",
+      1,
+      "this change has no revision 1 with that fingerprint, so read it again",
+    )
+
+    _ = ok("--as fay revise doors --title Doors")
+    _ = ok("{as_manager} --fingerprint {doors_fingerprint}")
+  })
+}
+
+test "a real job needs a fingerprint, unless it's too late anyway" with scenarios {
+  with_machine(() => {
+    // Commands run as root here, so that's ann, and she's the only approver.
+    rewrite("school.json", `"practice": true,`, "")
+    rewrite("school.json", "1001", "0")
+    rewrite(
+      "school.json",
+      "[\"scope\"],\n      \"needed\": [\"always\"]",
+      `["scope"], "needed": []`,
+    )
+    _ = ok("init school.json")
+    _ = ok("propose doors {doors}")
+
+    approval = "approve doors manager --revision 1"
+    expect_failure(approval, 1, "a real job needs the --fingerprint of the revision that you read")
+    expect ok("{approval} --fingerprint {doors_fingerprint}").starts_with("CHANGE ORDER 1\n")
+    for option in ["", " --fingerprint 0"] {
+      expect_failure(approval + option, 1, "too late: this change has been issued as order 1")
+    }
+  })
+}
+
 test "status says when someone has to withdraw" with scenarios {
   with_job(() => {
     expect ok("--as bob approve doors manager --revision 1")

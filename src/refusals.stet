@@ -8,6 +8,11 @@ pub fn of_request(refusal: Refusal) -> Text {
     :unknown_trade(trade) => "the policy has no trade named {trade}"
     :unknown_role(role) => "the policy has no role named {role}"
     :unknown_revision(revision) => "this change has no revision {revision}"
+    :missing_fingerprint => "a real job needs the --fingerprint of the revision that you read"
+    // Giving the right one here would invite a retry without a second look.
+    :wrong_fingerprint(revision) => {
+      "this change has no revision {revision} with that fingerprint, so read it again"
+    }
     :not_your_role(role) => "you don't hold the role {role}"
     :role_not_needed(role) => "this change doesn't need the role {role}"
     :revised_since_seen(field) => "a later revision changed the {field.name}, so read it first"

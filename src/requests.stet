@@ -18,6 +18,8 @@ pub type Refusal =
   | unknown_trade(Name)
   | unknown_role(Name)
   | unknown_revision(Int)
+  | missing_fingerprint
+  | wrong_fingerprint(revision: Int)
   | not_your_role(Name)
   | role_not_needed(Name)
   | revised_since_seen(Field)
@@ -170,6 +172,7 @@ fn approve(policy: Policy, change: Change, by: Person, role_name: Name, seen: Re
       and every value in values { change.revisions[seen.revision - 1].has(value) }
   }
 
+  check_fingerprint(policy, change, seen)
   role = policy.roles.first_where(listed => listed.name == role_name)
     else fail Refusal.unknown_role(role_name)
   if not policy.gives_role(by, role) { fail Refusal.not_your_role(role.name) }
@@ -187,6 +190,19 @@ fn approve(policy: Policy, change: Change, by: Person, role_name: Name, seen: Re
   }
 
   :approved(role.name, role.values_in(change.terms))
+}
+
+fn check_fingerprint(policy: Policy, change: Change, seen: Reading) {
+  claim succeeds == rules.is_confirmed(policy, change, seen)
+
+  if seen.fingerprint is some(quoted) {
+    is_known = 1 <= seen.revision <= change.revisions.size
+    if not is_known or change.revisions[seen.revision - 1].fingerprint() != quoted {
+      fail Refusal.wrong_fingerprint(seen.revision)
+    }
+  } else if not policy.practice {
+    fail Refusal.missing_fingerprint
+  }
 }
 
 // A revision that slipped in ahead of an approval only stops it if it would have canceled it.

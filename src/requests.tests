@@ -1,6 +1,6 @@
 import random
 import ./model { Model, Rulebook }
-import ./samples { doors, person, proposed, school, school_json }
+import ./samples { doors, person, proposed, reading, school, school_json }
 
 type Desk { policy: Policy, state: ChangeState }
 
@@ -48,6 +48,13 @@ test "requests that make no sense are refused" {
   desk.ask("ann", approval("manager", 1))
   expect desk.ask(each("ann", "bob"), approval("manager", 1)) fails :role_is_filled(_, _)
   expect desk.ask("bob", :withdraw("manager")) fails :nothing_to_withdraw(_)
+}
+
+test "a fingerprint is no good with another revision's number" {
+  var desk = desk_with(Edits {})
+  desk.ask("fay", :revise(Edits { title: "Doors" }))
+  seen = reading(each(Int.min_value(), 0, 2, 3), doors())
+  expect desk.ask("ann", :approve("manager", seen)) fails :wrong_fingerprint(_)
 }
 
 test "someone with two roles has to withdraw from one to fill the other" {

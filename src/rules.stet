@@ -3,7 +3,7 @@
 import ./change { Change }
 import ./order { fills_role, is_full_set }
 import ./policy { Person, Policy, Role }
-import ./requests { Request }
+import ./requests { Reading, Request }
 import ./terms { Edits, Name, Terms }
 
 spec fn is_revised(before: Terms, edits: Edits, after: Terms) -> Bool {
@@ -20,10 +20,17 @@ pub spec fn is_fair(policy: Policy, change: Change, request: Request, by: Person
     :revise(edits) => policy.trades.has(edits.trade else change.terms.trade)
       and not is_revised(change.terms, edits, change.terms)
     :withdraw(role) => any given in change.approvals { given.role == role and given.is_from(by) }
-    :approve(name, seen) => any role in policy.roles {
+    :approve(name, seen) => is_confirmed(policy, change, seen) and any role in policy.roles {
       role.name == name and may_approve(policy, change, role, by, seen.revision)
     }
   }
+}
+
+// The fingerprint is that of the revision which is named. Only a practice job does without one.
+pub spec fn is_confirmed(policy: Policy, change: Change, seen: Reading) -> Bool {
+  quoted = seen.fingerprint else return policy.practice
+  1 <= seen.revision <= change.revisions.size
+    and quoted == change.revisions[seen.revision - 1].fingerprint()
 }
 
 spec fn may_approve(policy: Policy, change: Change, role: Role, by: Person, seen: Int) -> Bool {

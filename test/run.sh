@@ -12,6 +12,8 @@ expect_mode() {
   [ "$(stat -c %a "$2")" = "$1" ] || { echo "$2 has mode $(stat -c %a "$2"), not $1"; exit 1; }
 }
 
+fingerprint() { printf '%s\n' "$@" | sha256sum | cut -c -32; }
+
 # A strict umask mustn't lock the others out, and a loose folder mustn't let them swap the policy.
 umask 077
 mkdir -m 770 job
@@ -34,7 +36,8 @@ chmod g-w job/policy.json
 # A command waits for flock(1), so a backup can hold the job still.
 exec 9< job
 flock 9
-"$PROGRAM" job approve doors manager --revision 1 > order 9<&- &
+"$PROGRAM" job approve doors manager --revision 1 \
+  --fingerprint "$(fingerprint Doors Widen general -12.50 -1)" > order 9<&- &
 sleep 0.3
 [ -z "$(ls -A job/orders)" ]
 exec 9<&-
@@ -48,7 +51,8 @@ grep -F "Issued by me (uid $(id -u))" order
 name=$(printf '%0200d' 0)
 "$PROGRAM" job propose "$name" --title Long --scope Long --trade general \
   --cost -92233720368547758.07 --days 9223372036854775807
-"$PROGRAM" job approve "$name" manager --revision 1 > order
+"$PROGRAM" job approve "$name" manager --revision 1 --fingerprint \
+  "$(fingerprint Long Long general -92,233,720,368,547,758.07 9223372036854775807)" > order
 "$PROGRAM" job status "$name" | diff order -
 
 # A planted link or pipe is refused, and isn't followed or waited for.
