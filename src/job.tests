@@ -305,6 +305,16 @@ test "a history has to begin with a proposal, and have no gap" {
   expect state_of("doors") fails Damage { problem: "it isn't a proposal", .. }
 }
 
+test "a proposer can't bring an approval back by removing its withdrawal" {
+  start("roof")
+  _ = ask("ann", :withdraw("manager"), "roof")
+  io.remove("job/changes/roof/0003.json")
+  expect ask("bob", approve("architect"), "roof") fails Damage {
+    path: "job/changes/roof/0003.json",
+    ..,
+  }
+}
+
 // Writes an order for doors by hand, with this last entry and the approvals of these roles.
 fn write_order(name: Str, action: Action, roles: Str) {
   var change = state_of("doors").change
