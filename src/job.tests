@@ -113,13 +113,12 @@ test "a change shows a real order just when every step toward it was real" {
   expect is_shown_as_real == was_real.all(is_real => is_real)
 }
 
-// Removes a change's folder, and all else in changes/ that belongs to its proposer.
-fn remove_all_of(proposer: Str) {
+// Removes the files in changes/ that fay owns, as its sticky bit lets her.
+fn cover_tracks() {
   changes = io.Folder.open_to_edit("job/changes")
   for name in changes.list_names() {
-    if file_details.metadata_in(changes, name)?.user == person(proposer).uid {
-      changes.remove_tree(name)
-    }
+    metadata = file_details.metadata_in(changes, name) else continue
+    if metadata.kind is :file and metadata.user == person("fay").uid { changes.remove(name) }
   }
 }
 
@@ -127,7 +126,8 @@ test "an approval of what was read doesn't go on another proposal of the same na
   log_in("fay")
   _ = init("job", real_json())
   _ = propose("job", "doors", doors(), none)
-  remove_all_of("fay")
+  io.remove_tree("job/changes/doors")
+  cover_tracks()
   _ = propose("job", "doors", Terms { ..doors(), cost: 24_000 }, none)
   expect ask("ann", approve("manager")) fails Refusal(_)
 }
@@ -315,6 +315,67 @@ test "a proposer can't bring an approval back by removing its withdrawal" {
   }
 }
 
+test "a change is damaged while others' entries are gone or replaced, until they're put back" {
+  start("doors")
+  start("roof")
+  later: List<(Str, Request)> = [
+    ("fay", :revise(Edits { title: "Doors" })),
+    ("ann", :withdraw("manager")),
+    ("bob", approve("architect")),
+    ("cho", :revise(Edits { scope: "Widen one" })),
+  ]
+
+  for (name, request) in later[..each(0, 2, 3, 4)] { _ = ask(name, request) }
+  before = state_of("doors")
+
+  // fay takes any of the entries, and may fill their places with revisions of her own.
+  taken = List.filled_by(before.change.history.size, at => at + 1).filter(_ => each(false, true))
+  is_replaced = each(false, true)
+  for position in taken {
+    io.rename("job/changes/doors/{entry_file(position)}", "./{position}")
+    revised = Terms { ..doors(), title: "Doors {position}" }
+    if is_replaced { write_entry("fay", position, :revised(revised)) }
+  }
+
+  cover_tracks()
+  is_readable = (state_of("doors").order is none) catch failure {
+    expect failure is Damage(_) | io.Error(_)
+    false
+  }
+
+  expect is_readable == taken.is_empty()
+  expect ask("bob", approve("architect"), "roof").order?.number == 1
+
+  for position in taken {
+    io.rename("./{position}", "job/changes/doors/{entry_file(position)}")
+  }
+
+  expect state_of("doors") == before
+}
+
+test "an approval stays gone once its approver is told that there's none to withdraw" {
+  start("doors")
+  if each(true, false) {
+    write_entry("ann", 3, :withdrew("manager"))  // Her first try was killed just after this.
+  } else {
+    _ = ask("fay", :revise(Edits { cost: 1 }))
+  }
+
+  expect ask("ann", :withdraw("manager")) fails :nothing_to_withdraw(_)
+  io.remove("job/changes/doors/0003.json")
+  cover_tracks()
+  expect ask("bob", approve("architect")) fails Damage { .. }
+}
+
+test "an open change's name stays taken when its folder goes" {
+  start("doors")
+  io.remove_tree("job/changes/doors")
+  cover_tracks()
+  expect propose("job", "doors", doors(), none) fails :name_is_taken(_)
+  expect state_of("doors") fails :unknown_change(_)
+  expect Job.open_to_read("job").change_names().is_empty()
+}
+
 // Writes an order for doors by hand, with this last entry and the approvals of these roles.
 fn write_order(name: Str, action: Action, roles: Str) {
   var change = state_of("doors").change
@@ -349,6 +410,17 @@ test "an order that's written by hand just as it would have been issued is belie
   write_order("bob", as_architect(), "manager architect")
   status = status_of("doors")
   expect status.starts_with("CHANGE ORDER 1\n") and not status.contains("Note")
+}
+
+test "an order that's written by hand can't take a withdrawal's place" {
+  start("doors")
+  write_order("bob", as_architect(), "manager architect")
+  io.rename("job/orders/0001-doors.json", "ready")
+  _ = ask("ann", :withdraw("manager"))
+
+  io.remove("job/changes/doors/0003.json")
+  io.rename("ready", "job/orders/0001-doors.json")
+  expect state_of("doors") fails Damage { path: "job/changes/doors/0003.json", .. }
 }
 
 test "an order that only another policy could have given is shown as in doubt" {
