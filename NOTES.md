@@ -53,7 +53,10 @@ None.
 - Orders are numbered from 1 across the job. While one is missing, the job can't be used, and `init`
   won't replace a lost `orders/`.
 - An issued change's folder may be archived, and its name stays taken. It leaves `list`, and other
-  commands say that there's no such change.
+  commands say that there's no such change. The same goes for an open change whose folder is gone,
+  as long as it has a receipt.
+- Entries from an earlier build have no receipts, and are covered once their change gets another.
+- A withdrawal that finds no approval to withdraw still leaves a receipt, so that stays true.
 - An entry or an order of more than 64 MB is neither saved nor read.
 - Other files may be kept in a change's folder, unless they're named like entries, as 0007.json is.
 - A command waits 30 seconds for its turn, and then says that the job is busy.

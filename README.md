@@ -65,11 +65,16 @@ in `orders/`. Commands take turns by an flock on the job's folder, and each take
 rename that can't replace anything. So back the whole folder up under `flock`, and keep the files'
 owners and modes.
 
-The folders are sticky, so a file can be removed only by its author, the folder's owner or root.
-**A change's folder is owned by whoever proposed it.** Those people are trusted not to remove or
-rewrite a file by hand, because these can't be detected:
-- The loss of an open change's latest entries. So a proposer can undo someone else's withdrawal.
-- An author's rewrite of their own entry, unless a later entry or the order contradicts it.
+The folders are sticky, so a file can be removed only by its author, the folder's owner or root. But
+a change's folder is owned by whoever proposed it. So before a command reports success, it leaves a
+hidden receipt in `changes/`, which covers its own entry and all those before it. If one of them is
+removed or replaced, that change is damaged until it's put back. **If your `withdraw` is killed or
+exits with 3, run it again,** even if `status` shows it. That leaves the receipt.
+
+The job's owner and root can remove any file, so a contractor shouldn't be either. Nor can these be
+detected, and people are trusted not to do them:
+- An author's removal or rewrite of their own latest entry, together with its receipt, before anyone
+  else has added to the change.
 - The loss of the latest order together with its hidden receipt, both of which its issuer owns.
 
 Anyone in the group can also write an entry or an order by hand, under their own uid but any name.
@@ -104,6 +109,7 @@ Proved of each command, given what the kernel and the files tell it:
 - Approving, revising and withdrawing are decided for that person, by the policy and the change as
   they were read once the job was locked. Each saves once at most, and passes the save just what was
   decided.
+- An entry that issues no order gets a receipt, after it's saved and before the command succeeds.
 
 The proofs stop at one command. They don't show that it never panics, that the lock keeps other
 commands out, or that a file holds what was saved. So a change gets one order, and a number is used
@@ -117,6 +123,7 @@ Only tested:
 - Kills, power cuts and failing disks, and the receipt of a killed issuer, on the simulated machine.
 - The printed text, including the warnings on an order that's in doubt and in a history.
 - Setting a job up, again after a loss too, and marking each entry with its job and as practice.
+- That receipts show up any entry which is removed or replaced, and keep a change's name taken.
 - Files' owners and modes. Several accounts have only been simulated. The built program has been run
   under one, with its files' modes checked.
 
@@ -124,5 +131,6 @@ Checked on every read:
 - Who controls a real job's policy and folders.
 - Who owns each entry of a real job or a real order, and that it isn't marked as practice.
 - That each entry is in its own job, change and position, and could have followed the ones before it.
+- That a change's history is still what each of its receipts says it was.
 - That an order keeps the first rule above, and agrees with its change's history.
 - That order numbers have no gap or repeat.

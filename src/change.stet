@@ -1,12 +1,13 @@
 // A change's history, and the terms and approvals that it adds up to. None of this reads the
 // policy, so an edit to the policy can't alter what happened.
+import json { Json }
 import ./policy { Person }
 import ./terms { Name, Terms, Value }
 
 pub type Action = revised(Terms) | approved(role: Name, values: List<Value>) | withdrew(role: Name)
 
 // Something that a person did. A change's first entry is its proposal, which is revision 1.
-pub data Entry { by: Person, at: Moment, action: Action }
+pub data Entry is Json { by: Person, at: Moment, action: Action }
 
 pub data Approval { role: Name, by: Person, at: Moment, values: List<Value> }
 

@@ -3,6 +3,7 @@
 //     policy.json
 //     id                        random text, which tells this job's entries from another's
 //     changes/NAME/0001.json    a file for each entry, which is never changed
+//     changes/.NAME.0001.…      a receipt for that entry, which is added afterward
 //     orders/0001-NAME.json     a change's last entry, together with its order
 //     orders/.issued-0001       a receipt, which is added afterward
 //
@@ -17,6 +18,7 @@ import ./change { Change, Entry }
 import ./order { Order, OrderNumber, is_full_set }
 import ./order_index { OrderIndex, order_file, receipt_file }
 import ./policy { Person, Policy }
+import ./receipts { Receipt, first_unmet }
 import ./requests { ChangeState, Request, Step }
 import ./shared_files
 import ./terms { Name, Terms }
@@ -64,6 +66,7 @@ pub type Job {
   changes: io.Folder,
   orders: io.Folder,
   index: OrderIndex,
+  receipts: Map<Name, List<Receipt>>,
   lock: io.Lock,
 }
 
@@ -119,13 +122,23 @@ fn Job.open_to_edit(path: Path) -> Job {
   job = Job.load(top, top.lock(wait: lock_wait))
 
   // The latest issuer may have been killed before leaving one.
-  if job.index.latest_number() is some(number) { job.leave_receipt(number) }
+  if job.index.latest_number() is some(number) { job.leave_order_receipt(number) }
   job
 }
 
-fn Job.leave_receipt(self, number: OrderNumber) {
+fn Job.leave_order_receipt(self, number: OrderNumber) {
   file = receipt_file(number)
   if not @orders.exists(file) { shared_files.publish(@orders, file, []) }
+}
+
+fn Job.leave_receipt(self, change: Change) {
+  uid = Process.user()
+  file = Receipt.of(change, uid).file()
+
+  // If another member has planted this name, so as to remove it later, then publishing fails.
+  if file_details.metadata_in(@changes, file)?.user != uid {
+    shared_files.publish(@changes, file, [])
+  }
 }
 
 fn Job.load(top: io.Folder, take lock: io.Lock) -> Job {
@@ -151,11 +164,13 @@ fn Job.load(top: io.Folder, take lock: io.Lock) -> Job {
 
   id: Text? = if top.exists(id_file) { top.read_text(id_file).trim() } else { none }
   changes = top.subfolder(changes_folder)
-  changes.sync()
+  receipts = durable_names(changes)
+    .filter_map(file => Receipt.parse(file))
+    .group_by(receipt => receipt.change)
   orders = top.subfolder(orders_folder)
   names = durable_names(orders)
   index = OrderIndex.of(names) catch e { fail Damage { path: orders.name, problem: e.problem } }
-  Job { policy, id, changes, orders, index, lock }
+  Job { policy, id, changes, orders, index, receipts, lock }
 }
 
 // A command that was killed may have left a name that a power cut could still take back. So sync
@@ -229,6 +244,10 @@ fn Job.read_entry(
 const out_of_sequence = "it can't have followed the entries before it"
 
 fn Job.read_folder(self, name: Name, is_practice: Bool) -> Change {
+  claim if succeeds {
+    any Job.check_receipts(_, _, checked) returned _ { checked == result }
+  }
+
   if not @changes.exists(name) { fail JobError.unknown_change(name) }
   folder = @changes.subfolder(name)
   entry_count = durable_names(folder).count(is_entry_file)
@@ -244,7 +263,24 @@ fn Job.read_folder(self, name: Name, is_practice: Bool) -> Change {
     change.add(entry) catch _ { fail damage(folder, file, out_of_sequence) }
   }
 
+  @check_receipts(folder, change)
   change
+}
+
+fn Job.check_receipts(self, folder: io.Folder, change: Change) {
+  left = @receipts.get(change.name) else return
+  unmet = first_unmet(left, change) else return
+  problem = if unmet.position > change.history.size {
+    "it has gone missing"
+  } else {
+    "it or an earlier entry has been replaced"
+  }
+
+  fail damage(
+    folder,
+    entry_file(unmet.position),
+    "{problem}, as {@changes.name_of(unmet.file())} shows",
+  )
 }
 
 // The order is of the change's last revision, with approvals from it, and no withdrawal issued it.
@@ -296,8 +332,9 @@ fn Job.read_state(self, name: Name, is_practice: Bool) -> ChangeState {
 }
 
 pub fn Job.change_names(self) -> List<Name> {
-  @changes.list()
-    .filter_map(entry => if entry.stat.kind is :folder { Name.of(entry.name) } else { none })
+  @changes.list_names()
+    .filter_map(name => Name.of(name))
+    .filter(name => @changes.stat(name)?.kind == :folder)
 }
 
 fn Job.save(self, step: Step) {
@@ -319,6 +356,15 @@ fn Job.save(self, step: Step) {
     }
   }
 
+  // Any other entry gets a receipt, but only once it's saved, so that a kill leaves no damage.
+  claim if succeeds and step.after.order is none {
+    any Job.leave_receipt(_, change) returned _ { change == step.after.change }
+  }
+
+  claim before Job.leave_receipt(_, _) {
+    shared_files.publish returned _ or shared_files.publish_folder returned _
+  }
+
   name = step.after.change.name
   position = step.after.change.history.size
   saved = SavedEntry {
@@ -333,12 +379,17 @@ fn Job.save(self, step: Step) {
   contents = "{json.pretty(json.encode(saved))}\n"
   if step.after.order is some(order) {
     shared_files.publish(@orders, order_file(order.number, name), contents)
-    @leave_receipt(order.number)
-  } else if position == 1 {
+    @leave_order_receipt(order.number)
+    return
+  }
+
+  if position == 1 {
     shared_files.publish_folder(@changes, name, entry_file(position), contents)
   } else {
     shared_files.publish(@changes.subfolder(name), entry_file(position), contents)
   }
+
+  @leave_receipt(step.after.change)
 }
 
 // A step that has been saved, with the policy that it was judged by.
@@ -356,7 +407,7 @@ pub fn propose(path: Path, name: Name, terms: Terms, acting_as: Name?) -> Outcom
 
   job = Job.open_to_edit(path)
   by = job.identify(acting_as)
-  if job.changes.exists(name) or job.index.number_of(name) is not none {
+  if job.changes.exists(name) or job.receipts.has(name) or job.index.number_of(name) is not none {
     fail JobError.name_is_taken(name)
   }
 
@@ -398,7 +449,14 @@ pub fn submit(path: Path, name: Name, request: Request, acting_as: Name?) -> Out
   by = job.identify(acting_as)
   state = job.read_change(name)
 
-  step = requests.decide(job.policy, state, request, by, Clock.now(), job.index.next_number())
+  number = job.index.next_number()
+  step = requests.decide(job.policy, state, request, by, Clock.now(), number) catch refusal {
+    // They'll rely on this as on a withdrawal, but the entry that ended their approval may be
+    // someone else's, or from a command that was killed before it left a receipt.
+    if refusal is :nothing_to_withdraw(_) { job.leave_receipt(state.change) }
+    fail refusal
+  }
+
   job.save(step) catch cause { fail SaveFailed { cause } }
   Outcome { policy: job.policy, step }
 }

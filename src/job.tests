@@ -367,6 +367,14 @@ test "an approval stays gone once its approver is told that there's none to with
   expect ask("bob", approve("architect")) fails Damage { .. }
 }
 
+test "a receipt that another member planted isn't relied on" {
+  start("doors")
+  write_entry("ann", 3, :withdrew("manager"))
+  log_in("fay")
+  io.save_new("job/changes/{Receipt.of(state_of("doors").change, person("ann").uid).file()}", [])
+  expect ask("ann", :withdraw("manager")) fails io.Error { reason: :exists, .. }
+}
+
 test "an open change's name stays taken when its folder goes" {
   start("doors")
   io.remove_tree("job/changes/doors")
@@ -479,7 +487,8 @@ test "an order that no policy could have given isn't believed" {
 
 test "an entry that's moved among the orders doesn't become one" {
   start("doors")
-  io.rename("job/changes/doors/0002.json", "job/orders/0001-doors.json")
+  write_entry("bob", 3, as_architect())  // It has no receipt, which would give the move away first.
+  io.rename("job/changes/doors/0003.json", "job/orders/0001-doors.json")
   expect state_of("doors") fails Damage { problem: "it holds no order", .. }
 }
 

@@ -48,6 +48,7 @@ claim never uses files except [
   Job.open_to_edit,
   job.durable_names,
   Job.save,
+  Job.leave_receipt,
 ]
 
 const refused: u8 = 1

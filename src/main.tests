@@ -28,6 +28,10 @@ fn mode_of(path: Path) -> Int? {
   main_host().run_function(() => file_details.metadata(path, follow: false)?.mode catch _ { none })
 }
 
+fn move_file(from: Path, to: Path) {
+  main_host().run_function(() => io.rename(from, to) catch e { panic("{e}") })
+}
+
 test "init makes folders that a group can share, and replaces no policy" with scenarios {
   with_machine(() => {
     expect ok("init school.json") == "Set up Maple Street School.\n"
@@ -299,7 +303,7 @@ test "init doesn't reopen issued changes by replacing a lost orders folder" with
   with_job(() => {
     _ = ok(as_manager)
     _ = ok(as_architect)
-    main_host().run_function(() => io.rename("job/orders", "moved") catch e { panic("{e}") })
+    move_file("job/orders", "moved")
     expect_failure("init school.json", 3, "job/orders can't be trusted: it has gone missing")
     expect_failure(as_architect, 3, "job/orders: no such file or folder")
   })
@@ -374,6 +378,24 @@ fn with_last_approvals_due(scene: fn()) {
   })
 }
 
+test "a withdrawal that's removed is missed, even after a power cut" with scenarios {
+  with_last_approvals_due(() => {
+    _ = ok("--as ann withdraw roof manager")
+    power_loss()
+    withdrawn = ok("status roof")
+    move_file("job/changes/roof/0003.json", "taken")
+
+    refused = run_command("job --as bob approve roof architect --revision 1")
+    expect refused.exit_code == 3
+    expect refused.stderr.contains("roof/0003.json can't be trusted: it has gone missing")
+    expect refused.stderr.contains("job/changes/.roof.0003.")
+    expect ok(as_architect).starts_with("CHANGE ORDER 1 ")
+
+    move_file("taken", "job/changes/roof/0003.json")
+    expect ok("status roof") == withdrawn
+  })
+}
+
 table Writer    | arguments: Str {
   last_approval | "job --as bob approve doors architect --revision 1"
   other_order   | "job --as bob approve roof architect --revision 1"
@@ -424,7 +446,7 @@ test "a revision that races the last approval comes first or is too late" with s
 
 test "whatever fails, a command happens completely or not at all" with scenarios {
   set_time_limit(300s)
-  writer = each(Writer.last_approval, :new_cost, :proposal)
+  writer = each(Writer.last_approval, :new_cost, :proposal, :withdrawal)
   with_last_approvals_due(() => check_all_or_nothing(writer.arguments, reads: reads))
 }
 
