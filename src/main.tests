@@ -309,6 +309,17 @@ test "init doesn't reopen issued changes by replacing a lost orders folder" with
   })
 }
 
+test "a stray receipt that stops the job is named" with scenarios {
+  with_job(() => {
+    write_file("job/orders/.issued-7", "")
+    expect_failure(
+      "list",
+      3,
+      "job/orders can't be trusted: order 7 is missing, though .issued-7 is there",
+    )
+  })
+}
+
 test "list shows where each change stands, even beside a damaged one" with scenarios {
   with_job(() => {
     _ = ok("--as fay propose roof {doors.replace("1900.5", "-25000")}")
