@@ -320,6 +320,39 @@ test "a stray receipt that stops the job is named" with scenarios {
   })
 }
 
+test "any file that stops a command is named, and so is one that it clashes with" with scenarios {
+  strays: List<(Str, Str?)> = [
+    ("orders/.issued-0002", none),
+    ("orders/0003-roof.json", none),
+    ("orders/0002-roof.json", none),
+    ("orders/0001-attic.json", "0001-doors.json"),
+    ("orders/0001-roof.json", "0001-doors.json"),
+    ("orders/0002-doors.json", "0001-doors.json"),
+    ("changes/.roof.0001.0.x", "roof/0001.json"),
+    ("changes/.roof.0009.0.x", none),
+    ("changes/roof/0000.json", none),
+    ("changes/roof/0002.json", none),
+    ("changes/roof/0007.json", none),
+    ("changes/doors/0003.json", "0001-doors.json"),
+    ("changes/doors/0004.json", none),
+  ]
+
+  (stray, other) = strays[each(0..strays.size)]
+  with_job(() => {
+    _ = ok("--as fay propose roof {doors}")
+    _ = ok(as_manager)
+    _ = ok(as_architect)
+
+    // This would do as the third entry of doors.
+    approval = read_file("job/changes/doors/0002.json") else panic("ann has approved")
+    write_file("job/{stray}", approval.replace(`"position": 2`, `"position": 3`))
+    stopped = run_command("job status {if stray.contains("doors") { "doors" } else { "roof" }}")
+    expect stopped.exit_code == 3
+    expect stray.cut_last('/').1 is some(name) and stopped.stderr.contains(name)
+    if other is some(clashing) { expect stopped.stderr.contains(clashing) }
+  })
+}
+
 test "list shows where each change stands, even beside a damaged one" with scenarios {
   with_job(() => {
     _ = ok("--as fay propose roof {doors.replace("1900.5", "-25000")}")
