@@ -79,8 +79,10 @@ pub fn init(path: Path, policy_source: [u8]) -> Policy {
   if has_policy and top.read(policy_file) != policy_source { fail JobError.already_a_job }
 
   // orders/ is made first, so here it's been lost. An empty one would reopen the issued changes.
-  if (top.exists(changes_folder) or top.exists(id_file)) and not top.exists(orders_folder) {
-    fail damage(top, orders_folder, "it has gone missing")
+  for later in [changes_folder, id_file] {
+    if top.exists(later) and not top.exists(orders_folder) {
+      fail damage(top, orders_folder, "it has gone missing, though {top.name_of(later)} is there")
+    }
   }
 
   shared_files.protect(top)
@@ -199,8 +201,20 @@ fn Job.identify(self, acting_as: Name?) -> Person {
 fn entry_file(position: Int) -> Text { "{position.zero_pad(4)}.json" }
 
 // Other files, such as drawings and quotes, may be kept beside the entries.
-fn is_entry_file(name: Str) -> Bool {
-  name.strip_suffix(".json")?.parse_digits(10) is some(position) and name == entry_file(position)
+fn parse_entry_file(name: Str) -> Int? {
+  position = try name.strip_suffix(".json")?.parse_digits(10)
+  if name == entry_file(position) { position } else { none }
+}
+
+fn count_entries(folder: io.Folder) -> Int {
+  positions = durable_names(folder).filter_map(name => parse_entry_file(name)).sorted()
+  for earlier, position in positions {
+    if position != earlier + 1 {
+      fail damage(folder, entry_file(position), "{entry_file(earlier + 1)} should have come next")
+    }
+  }
+
+  positions.size
 }
 
 fn damage(folder: io.Folder, file: Str, problem: Str) -> Damage {
@@ -229,7 +243,9 @@ fn Job.read_entry(
   }
 
   if saved.change != change or saved.position != position {
-    fail damage(folder, file, "it isn't entry {position} of {change}")
+    previous = @changes.name_of("{change}/{entry_file(position - 1)}")
+    place = if position > 1 { ", which would follow {previous}" } else { "" }
+    fail damage(folder, file, "it isn't entry {position} of {change}{place}")
   }
 
   if not is_practice and found.author != saved.entry.by.uid {
@@ -250,7 +266,7 @@ fn Job.read_folder(self, name: Name, is_practice: Bool) -> Change {
 
   if not @changes.exists(name) { fail JobError.unknown_change(name) }
   folder = @changes.subfolder(name)
-  entry_count = durable_names(folder).count(is_entry_file)
+  entry_count = count_entries(folder)
 
   proposal = @read_entry(folder, entry_file(1), name, 1, is_practice).entry
   var change = Change.new(name, proposal) catch _ {

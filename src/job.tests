@@ -299,8 +299,12 @@ test "an entry that no command could have made isn't believed" {
 test "a history has to begin with a proposal, and have no gap" {
   start("doors")
   write_entry("ann", 4, :withdrew("manager"))
-  expect state_of("doors") fails io.Error { reason: :missing, .. }
+  expect state_of("doors") fails Damage {
+    path: "job/changes/doors/0004.json",
+    problem: "0003.json should have come next",
+  }
 
+  io.remove("job/changes/doors/0004.json")
   write_entry("fay", 1, :withdrew("manager"))
   expect state_of("doors") fails Damage { problem: "it isn't a proposal", .. }
 }
@@ -373,6 +377,15 @@ test "a receipt that another member planted isn't relied on" {
   log_in("fay")
   io.save_new("job/changes/{Receipt.of(state_of("doors").change, person("ann").uid).file()}", [])
   expect ask("ann", :withdraw("manager")) fails io.Error { reason: :exists, .. }
+}
+
+test "a planted draft that stops someone from saving is named" {
+  start("doors")
+  io.save_new("job/changes/doors/.draft-1001", [])
+  Fs.denied = ["job/changes/doors/.draft-1001"]
+  expect ask("ann", :withdraw("manager")) fails SaveFailed {
+    cause: io.Error { path: "job/changes/doors/.draft-1001", .. },
+  }
 }
 
 test "an open change's name stays taken when its folder goes" {

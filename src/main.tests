@@ -304,7 +304,11 @@ test "init doesn't reopen issued changes by replacing a lost orders folder" with
     _ = ok(as_manager)
     _ = ok(as_architect)
     move_file("job/orders", "moved")
-    expect_failure("init school.json", 3, "job/orders can't be trusted: it has gone missing")
+    expect_failure(
+      "init school.json",
+      3,
+      "job/orders can't be trusted: it has gone missing, though job/changes is there",
+    )
     expect_failure(as_architect, 3, "job/orders: no such file or folder")
   })
 }
@@ -612,6 +616,10 @@ test "the next writer leaves the receipt that a killed issuer didn't" with scena
     power_loss()
 
     main_host().run_function(() => io.remove("job/orders/0001-doors.json") catch e { panic("{e}") })
-    expect_failure(as_architect, 3, "job/orders can't be trusted: order 1 is missing")
+    expect_failure(
+      as_architect,
+      3,
+      "job/orders can't be trusted: order 1 is missing, though .issued-0001 is there",
+    )
   })
 }

@@ -61,6 +61,11 @@ pub spec fn OrderIndex.covers(self, files: [Text]) -> Bool {
   }
 }
 
+// The order may have been lost, or the file that points to it may be a stray.
+fn missing_order(number: Int, file: Str) -> BadIndex {
+  BadIndex { problem: "order {number} is missing, though {file} is there" }
+}
+
 // Fails at a gap, since the change whose order is gone would look open and could be issued again.
 pub fn OrderIndex.of(files: [Text]) -> OrderIndex {
   claim if succeeds { result.covers(files) }
@@ -72,18 +77,23 @@ pub fn OrderIndex.of(files: [Text]) -> OrderIndex {
     invariant every done in orders[..position] { numbers.get(done.1) == done.0 }
 
     expected = numbers.size + 1
+    file = order_file(number, change)
     if number < expected {
-      fail BadIndex { problem: "two orders are numbered {number}" }
+      rival = order_file(number, orders[position - 1].1)
+      fail BadIndex { problem: "two orders are numbered {number}: {rival} and {file}" }
     }
 
-    if number > expected { fail BadIndex { problem: "order {expected} is missing" } }
-    if numbers.has(change) { fail BadIndex { problem: "{change} has two orders" } }
+    if number > expected { fail missing_order(expected, file) }
+    if numbers.get(change) is some(earlier) {
+      fail BadIndex { problem: "{change} has two orders: {order_file(earlier, change)} and {file}" }
+    }
+
     numbers[change] = number
   }
 
   for file in files {
     if parse_receipt_file(file) is some(used) and used > numbers.size {
-      fail BadIndex { problem: "order {used} is missing" }
+      fail missing_order(used, file)
     }
   }
 

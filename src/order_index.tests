@@ -10,14 +10,20 @@ test "numbers go on past four digits" {
 }
 
 test "a gap or a repeat is noticed" {
-  expect OrderIndex.of([".issued-0001"]) fails BadIndex { problem: "order 1 is missing" }
-  expect OrderIndex.of(["0002-a.json"]) fails BadIndex { problem: "order 1 is missing" }
+  expect OrderIndex.of([".issued-0001"]) fails BadIndex {
+    problem: "order 1 is missing, though .issued-0001 is there",
+  }
+
+  expect OrderIndex.of(["0002-a.json"]) fails BadIndex {
+    problem: "order 1 is missing, though 0002-a.json is there",
+  }
+
   expect OrderIndex.of(["0001-a.json", "0001-b.json"]) fails BadIndex {
-    problem: "two orders are numbered 1",
+    problem: "two orders are numbered 1: 0001-a.json and 0001-b.json",
   }
 
   expect OrderIndex.of(["0001-a.json", "0002-a.json"]) fails BadIndex {
-    problem: "a has two orders",
+    problem: "a has two orders: 0001-a.json and 0002-a.json",
   }
 }
 
