@@ -1,6 +1,7 @@
 // A job's folder:
 //
 //     policy.json
+//     kept-policies/            the policies that it has replaced (see policy_files.stet)
 //     id                        random text, which tells this job's entries from another's
 //     changes/NAME/0001.json    a file for each entry, which is never changed
 //     changes/.NAME.0001.…      a receipt for that entry, which is added afterward
@@ -15,15 +16,16 @@ import json { Json }
 import unix { Process }
 import uuid
 import ./change { Change, Entry }
+import ./kept_policies { KeptPolicy }
 import ./order { Order, OrderNumber, is_full_set }
 import ./order_index { OrderIndex, order_file, receipt_file }
 import ./policy { Person, Policy }
+import ./policy_files { policy_file }
 import ./receipts { Receipt, first_unmet }
 import ./requests { ChangeState, Request, Step }
 import ./shared_files
 import ./terms { Name, Terms }
 
-const policy_file = "policy.json"
 const id_file = "id"
 const changes_folder = "changes"
 const orders_folder = "orders"
@@ -62,6 +64,7 @@ SavedEntry is Json { is_saved = true }
 // One command's turn at a job. The kernel ends it when this is dropped, or the process dies.
 pub type Job {
   pub readonly policy: Policy,
+  pub readonly kept: List<KeptPolicy>,
   id: Text?,  // A job that was set up before there were ids has none, until `init` is run again.
   changes: io.Folder,
   orders: io.Folder,
@@ -102,14 +105,20 @@ pub fn init(path: Path, policy_source: [u8]) -> Policy {
 
 // Whoever controls one of these could choose the approvers, or take an order back.
 fn check_keepers(top: io.Folder) {
-  owner = file_details.metadata_of(top).user
   for name in ["", policy_file, id_file, changes_folder, orders_folder] {
     metadata = file_details.metadata_in(top, name) else continue
-    keeper = shared_files.keeper(metadata)
-    if keeper != owner and keeper != root_uid {
-      fail damage(top, name, "someone other than the job's owner could have changed it")
-    }
+    check_is_owner(top, name, shared_files.keeper(metadata))
   }
+}
+
+pub fn check_is_owner(top: io.Folder, name: Str, keeper: Int?) {
+  if not is_owner_or_root(top, keeper) {
+    fail damage(top, name, "someone other than the job's owner could have changed it")
+  }
+}
+
+fn is_owner_or_root(top: io.Folder, uid: Int?) -> Bool {
+  uid == root_uid or uid == file_details.metadata_of(top).user
 }
 
 pub fn Job.open_to_read(path: Path) -> Job {
@@ -144,24 +153,20 @@ fn Job.leave_receipt(self, change: Change) {
 }
 
 fn Job.load(top: io.Folder, take lock: io.Lock) -> Job {
-  claim before Policy.parse(source) {
-    last io.Folder.read(_, file, _) returned contents and file == policy_file and source == contents
+  claim if succeeds {
+    last policy_files.read_current returned current and identical(current.policy, result.policy)
   }
 
   claim if succeeds {
-    last Policy.parse returned parsed and identical(parsed, result.policy)
-  }
-
-  claim if succeeds {
-    last io.Folder.list_names(listed, _) returned files
-      and listed.name == result.orders.name
-      and result.index.covers(files)
+    any io.Folder.list_names(listed, _) returned files {
+      listed.name == result.orders.name and result.index.covers(files)
+    }
   }
 
   claim if succeeds and not result.policy.practice { check_keepers returned _ }
 
   top.sync()  // See `durable_names`.
-  policy = Policy.parse(top.read(policy_file))
+  policy = policy_files.read_current(top).policy
   if not policy.practice { check_keepers(top) }
 
   id: Text? = if top.exists(id_file) { top.read_text(id_file).trim() } else { none }
@@ -172,12 +177,13 @@ fn Job.load(top: io.Folder, take lock: io.Lock) -> Job {
   orders = top.subfolder(orders_folder)
   names = durable_names(orders)
   index = OrderIndex.of(names) catch e { fail Damage { path: orders.name, problem: e.problem } }
-  Job { policy, id, changes, orders, index, receipts, lock }
+  kept = policy_files.read_kept(top, index.count())
+  Job { policy, kept, id, changes, orders, index, receipts, lock }
 }
 
 // A command that was killed may have left a name that a power cut could still take back. So sync
 // before anything is shown or decided on the strength of it.
-fn durable_names(folder: io.Folder) -> List<Text> {
+pub fn durable_names(folder: io.Folder) -> List<Text> {
   folder.sync()
   folder.list_names()
 }
@@ -217,7 +223,7 @@ fn count_entries(folder: io.Folder) -> Int {
   positions.size
 }
 
-fn damage(folder: io.Folder, file: Str, problem: Str) -> Damage {
+pub fn damage(folder: io.Folder, file: Str, problem: Str) -> Damage {
   Damage { path: folder.name_of(file), problem }
 }
 

@@ -31,7 +31,7 @@ fn state_of(change: Name) -> ChangeState { Job.open_to_read("job").read_change(c
 
 fn status_of(change: Name) -> Text {
   job = Job.open_to_read("job")
-  reports.status(job.policy, job.read_change(change))
+  reports.status(job.policy, job.kept, job.read_change(change))
 }
 
 fn real_json() -> List<u8> { school_json.replace(`"practice": true,`, "") }
@@ -457,7 +457,7 @@ test "an order that only another policy could have given is shown as in doubt" {
 
 fn history_of(change: Name) -> Text {
   job = Job.open_to_read("job")
-  reports.history(job.policy, job.read_change(change))
+  reports.history(job.policy, job.kept, job.read_change(change))
 }
 
 test "an approval that's written in someone else's name isn't shown without a warning" {
@@ -539,6 +539,60 @@ test "whatever is lost, a job that's set up again issues no change or number twi
     expect issue("doors") fails :name_is_taken(_)
     expect issue("roof").order?.number == 2
   }
+}
+
+fn with_architect(name: Str) -> List<u8> { real_json().replace(`["bob"]`, "[\"{name}\"]") }
+
+const first_kept = "kept-policies/0001-through-order-0001.json"
+
+// Leaves an order that bob approved, from before his role was given to cho.
+fn change_architect() {
+  _ = issue("doors")
+  log_in("fay")
+  io.make_folders("job/kept-policies")
+  io.Folder.open_to_edit("job").rename("policy.json", first_kept)
+  io.save("job/policy.json", with_architect("cho"))
+}
+
+test "an order goes by the policy for its number, whatever date it gives" {
+  change_architect()
+  expect not status_of("doors").contains("Note")
+
+  io.Folder.open_to_edit("job").rename(first_kept, "kept-policies/0001-through-order-0000.json")
+  expect status_of("doors").contains("by today's policy, bob (uid 1002) doesn't count as architect")
+}
+
+test "kept policies are believed just when only the job's owner or root can write them" {
+  change_architect()
+  part = each("kept-policies", first_kept)
+  owner = each(person("fay").uid, 0, person("bob").uid)
+  mode = each(0o755, 0o775, 0o757, 0o1775)
+
+  use_account(0)
+  file_details.set_metadata(io.Folder.open_to_edit("job"), part, mode: mode, user: owner)
+  if mode == 0o755 and owner != person("bob").uid {
+    expect not status_of("doors").contains("Note")
+  } else {
+    expect damage_to("doors")?.path == "job/{part}"
+  }
+}
+
+fn damage_to(change: Name) -> Damage? {
+  _ = state_of(change) catch Damage(found) { return found }
+  none
+}
+
+test "a kept policy that's out of place or unreadable stops the job, and is named" {
+  change_architect()
+  (file, problem) = each(
+    ("0001-through-order-0002.json", "0001-through-order-0001.json has the same number"),
+    ("0003-through-order-0001.json", "kept policy 2 should have come next"),
+    ("0002-through-order-0002.json", "order 2 is missing"),
+    ("0002-through-order-0001.json", "architect is held by joe, who isn't among the people"),
+  )
+
+  io.save_new("job/kept-policies/{file}", with_architect("joe"))
+  expect damage_to("doors") == Damage { path: "job/kept-policies/{file}", problem }
 }
 
 fn try_move(change: Name, move: Move) -> ChangeState? {

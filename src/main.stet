@@ -72,7 +72,7 @@ fn list(opened: Job) -> Output {
       continue
     }
 
-    rows.push(reports.summary(opened.policy, state))
+    rows.push(reports.summary(opened.policy, opened.kept, state))
   }
 
   Output { text: reports.list(rows), exit_code }
@@ -91,11 +91,11 @@ fn run(path: Path, command: Command, acting_as: Name?) -> Output {
     :withdraw(change, role) => submit(path, change, :withdraw(role), acting_as)
     :status(change) => {
       opened = Job.open_to_read(path)
-      reports.status(opened.policy, opened.read_change(change))
+      reports.status(opened.policy, opened.kept, opened.read_change(change))
     }
     :history(change) => {
       opened = Job.open_to_read(path)
-      reports.history(opened.policy, opened.read_change(change))
+      reports.history(opened.policy, opened.kept, opened.read_change(change))
     }
     :list => return list(Job.open_to_read(path))
   }

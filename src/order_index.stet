@@ -102,6 +102,8 @@ pub fn OrderIndex.of(files: [Text]) -> OrderIndex {
 
 pub fn OrderIndex.number_of(self, change: Name) -> OrderNumber? { @numbers.get(change) }
 
+pub fn OrderIndex.count(self) -> Int { @numbers.size }
+
 pub fn OrderIndex.latest_number(self) -> OrderNumber? { OrderNumber.of(@numbers.size) }
 
 pub fn OrderIndex.next_number(self) -> OrderNumber {

@@ -2,6 +2,7 @@
 import time
 import unicode
 import ./change { Change, Event }
+import ./kept_policies { KeptPolicy, in_force, was_ever_listed }
 import ./order { Order, approval_for, fills_role, is_full_set, missing_roles }
 import ./policy { Person, Policy, Role }
 import ./requests { ChangeState }
@@ -86,9 +87,11 @@ fn order_text(order: Order, change: Change) -> Text {
     """
 }
 
+const todays_policy = "today's policy"
+
 // A file's owner shows whose account wrote it, but only the policy says whose name goes with that.
-fn unlisted_note(person: Person) -> Text {
-  "Note: today's policy doesn't list {person_text(person)}.\n"
+fn unlisted_note(source: Str, person: Person) -> Text {
+  "Note: {source} doesn't list {person_text(person)}.\n"
 }
 
 // The policy bears out all that the order shows, and calls for nothing more.
@@ -103,33 +106,44 @@ spec fn vouches_for(policy: Policy, order: Order, issuer: Person) -> Bool {
     }
 }
 
-// Earlier policies aren't kept, so an order that one of them gave can't be told from a forgery.
-fn doubts(policy: Policy, order: Order, change: Change) -> List<Text> {
+// An edit by hand keeps no copy, so an order from before one can't be told from a forgery.
+fn doubts(current: Policy, kept: [KeptPolicy], order: Order, change: Change) -> List<Text> {
+  claim if change.history.last() is some(issuing) {
+    result.is_empty() == vouches_for(in_force(current, kept, order.number), order, issuing.entry.by)
+  }
+
+  if kept_policies.for_order(kept, order.number) is some(earlier) {
+    doubts_by(earlier.policy, "the policy then in force", order, change)
+  } else {
+    doubts_by(current, todays_policy, order, change)
+  }
+}
+
+// `source` is what the notes call this policy.
+fn doubts_by(policy: Policy, source: Str, order: Order, change: Change) -> List<Text> {
   claim if change.history.last() is some(issuing) {
     result.is_empty() == vouches_for(policy, order, issuing.entry.by)
   }
 
   var lines = order.unbacked_approvals(policy).map(given => {
-    "Note: by today's policy, {person_text(given.by)} doesn't count as {given.role}.\n"
+    "Note: by {source}, {person_text(given.by)} doesn't count as {given.role}.\n"
   })
 
   lines += order.unfilled_roles(policy)
-    .map(role => "Note: by today's policy, this would still need approval as {role.name}.\n")
-  if order.job != policy.job {
-    lines.push("Note: by today's policy, this job is {policy.job}.\n")
-  }
+    .map(role => "Note: by {source}, this would still need approval as {role.name}.\n")
+  if order.job != policy.job { lines.push("Note: by {source}, this job is {policy.job}.\n") }
 
   if order.is_practice != policy.practice {
     kind = if policy.practice { "practice" } else { "real" }
-    lines.push("Note: by today's policy, this is a {kind} job.\n")
+    lines.push("Note: by {source}, this is a {kind} job.\n")
   }
 
   if not policy.trades.has(order.terms.trade) {
-    lines.push("Note: today's policy doesn't list the trade {order.terms.trade}.\n")
+    lines.push("Note: {source} doesn't list the trade {order.terms.trade}.\n")
   }
 
   issuer = last_event(change).entry.by
-  if not policy.people.has(issuer) { lines.push(unlisted_note(issuer)) }
+  if not policy.people.has(issuer) { lines.push(unlisted_note(source, issuer)) }
 
   if not lines.is_empty() {
     lines.push("Either the policy has been edited since, or this order was written by hand.\n")
@@ -138,25 +152,25 @@ fn doubts(policy: Policy, order: Order, change: Change) -> List<Text> {
   lines
 }
 
-pub fn status(policy: Policy, state: ChangeState) -> Text {
+pub fn status(policy: Policy, kept: [KeptPolicy], state: ChangeState) -> Text {
   order = state.order else return open_status(policy, state.change)
-  order_text(order, state.change) + doubts(policy, order, state.change).join("")
+  order_text(order, state.change) + doubts(policy, kept, order, state.change).join("")
 }
 
 fn cancellations(event: Event) -> List<Text> {
   event.canceled.map(ended => "Canceled: {ended.by.name}'s approval as {ended.role}.\n")
 }
 
-// What the latest entry did, and where that leaves the change.
+// What the latest entry did, and where that leaves the change. No kept policy bears on that.
 pub fn outcome(policy: Policy, state: ChangeState) -> Text {
-  cancellations(last_event(state.change)).join("") + status(policy, state)
+  cancellations(last_event(state.change)).join("") + status(policy, [], state)
 }
 
 // A change's row in the list.
-pub fn summary(policy: Policy, state: ChangeState) -> List<Text> {
+pub fn summary(policy: Policy, kept: [KeptPolicy], state: ChangeState) -> List<Text> {
   missing = missing_roles(policy, state.change).map(role => role.name)
   progress = if state.order is some(order) {
-    warning = if doubts(policy, order, state.change).is_empty() {
+    warning = if doubts(policy, kept, order, state.change).is_empty() {
       ""
     } else {
       " (in doubt, status says why)"
@@ -177,7 +191,7 @@ pub fn list(summaries: [List<Text>]) -> Text {
   unicode.format_table(summaries, [:left, :left, :right])
 }
 
-pub fn history(policy: Policy, state: ChangeState) -> Text {
+pub fn history(policy: Policy, kept: [KeptPolicy], state: ChangeState) -> Text {
   var text = "", revision = 0
   for event in state.change.history {
     text.add("{time_text(event.entry.at)} {person_text(event.entry.by)} ")
@@ -196,11 +210,15 @@ pub fn history(policy: Policy, state: ChangeState) -> Text {
     }
 
     for line in cancellations(event) { text.add("  {line}") }
-    if not policy.people.has(event.entry.by) { text.add("  {unlisted_note(event.entry.by)}") }
+    if not was_ever_listed(policy, kept, event.entry.by) {
+      text.add("  {unlisted_note(todays_policy, event.entry.by)}")
+    }
   }
 
   if state.order is some(order) {
-    text.add("  That issued order {order.number}.\n{doubts(policy, order, state.change).join("")}")
+    text.add(
+      "  That issued order {order.number}.\n{doubts(policy, kept, order, state.change).join("")}"
+    )
   }
 
   text

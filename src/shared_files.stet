@@ -57,7 +57,12 @@ pub fn publish_folder(parent: io.Folder, name: Str, first_name: Str, contents: [
 // The account that can rewrite a file, or replace what's in a folder. It's none if others can too.
 pub fn keeper(metadata: Metadata) -> Int? {
   is_sticky_folder = metadata.kind is :folder and (metadata.mode & sticky) != 0
-  if is_sticky_folder or (metadata.mode & writable_by_others) == 0 { metadata.user } else { none }
+  if is_sticky_folder { metadata.user } else { sole_writer(metadata) }
+}
+
+// Like `keeper`, but it's also none for a folder that others can add to.
+pub fn sole_writer(metadata: Metadata) -> Int? {
+  if (metadata.mode & writable_by_others) == 0 { metadata.user } else { none }
 }
 
 // `author` is the account that owns the file, or none if others could have written to it.
