@@ -39,6 +39,10 @@ None.
   role by that policy, or that doesn't bear out one of its approvals, its issuer, its trade, its
   job's name, or whether it's practice.
 - `history` notes each entry whose name and uid aren't together in any policy, kept or current.
+- `policy` goes by the caller's account, which needn't be in the policy, and ignores `--as`. It
+  exits with 2 if the current policy has a mistake too, so that has to be mended by hand first.
+- No job, even a practice one, can be used while a kept policy is unreadable, follows a gap, covers
+  an order that's missing, or could be changed by anyone but the job's owner or root.
 - A real job can't be used while anyone but its folder's owner or root could rewrite its policy or
   its id, or replace what's in that folder, `changes/` or `orders/`. Mend the owner or the mode.
 - Practice doesn't count for real, whichever account did it. In a real job, a change that has a

@@ -52,8 +52,18 @@ files are unreadable, damaged or busy, or can't be saved. After a 3, `status` sh
 
 Copy [examples/policy.json](examples/policy.json), remove `"practice": true`, and list each person's
 own uid. `--as` then stops working, and the kernel says who is asking. Make an empty folder whose
-group has all of those people in it, with mode 750, and run `init` on that folder. Its owner can
-edit its policy.json at any time, and has to keep it from being writable by anyone else.
+group has all of those people in it, with mode 750, and run `init` on that folder.
+
+When people or rules change, edit a copy of the policy, and as the folder's owner or root, run:
+
+    approvals JOB policy new-policy.json
+
+Open changes follow the new policy. The outgoing one goes in `kept-policies/`, and the orders that
+were issued under it are still judged by it. The command can't switch a job between practice and
+real. If it's cut short, run it again.
+
+Edit policy.json by hand only to correct a mistake, and keep it from being writable by anyone else.
+That keeps no copy, so it can put the orders since the last `policy` command in doubt.
 
 A role is `needed` when any of its conditions is met: `"always"`, `{"trade": …}`,
 `{"cost_at_least": …}` or `{"days_at_least": …}`. It `cares_about` some of `title`, `scope`,
@@ -74,14 +84,15 @@ exits with 3, run it again,** even if `status` shows it. That leaves the receipt
 The job's owner and root can remove any file, so a contractor shouldn't be either. Nor can these be
 detected, and people are trusted not to do them:
 - An author's removal or rewrite of their own latest entry, together with its receipt, before anyone
-  else has added to the change.
+  else has added to the change. An order is its issuer's entry, so they could rewrite that too.
 - The loss of the latest order together with its hidden receipt, both of which its issuer owns.
 
 Anyone in the group can also write an entry or an order by hand, under their own uid but any name.
-`history` notes a name and a uid that today's policy doesn't pair. An order is refused as damage if
-it has no approvals, repeats a role or a person, or doesn't follow from its change's history. If it
-only disagrees with today's policy, it may be from before an edit, so `status`, `history` and `list`
-show it as in doubt. Ask the job's owner before you act on one.
+`history` notes a name and a uid that no policy, kept or current, pairs. An order is refused as
+damage if it has no approvals, repeats a role or a person, or doesn't follow from its change's
+history. If it only disagrees with the policy that was in force when its number was used, it may be
+from before an edit by hand, so `status`, `history` and `list` show it as in doubt. Ask the job's
+owner before you act on one.
 
 ## How sure it is
 
@@ -99,8 +110,10 @@ Proved of what's decided, for every policy, history and request:
 - A new approval is in the name of whoever asked, and records just its role's fields, with the values
   that they had in the revision that was named. In a real job, they quoted that revision's
   fingerprint. How a fingerprint is worked out is only tested.
-- An order is free of doubt exactly when it has every needed role, and today's policy bears out each
-  of its approvals, its issuer, its trade, its job's name and whether it's practice.
+- An order is free of doubt exactly when the policy for its number needs no other role, and bears out
+  each of its approvals, its issuer, its trade, its job's name and whether it's practice.
+- Keeping the outgoing policy for the orders so far leaves each of them under the policy that it had,
+  and puts every later one under the new policy.
 
 Proved of each command, given what the kernel and the files tell it:
 - It saves no entry for a change that has a file in `orders/`. A new order takes the next number,
@@ -110,6 +123,8 @@ Proved of each command, given what the kernel and the files tell it:
   they were read once the job was locked. Each saves once at most, and passes the save just what was
   decided.
 - An entry that issues no order gets a receipt, after it's saved and before the command succeeds.
+- `policy` replaces the policy only after saving a copy of the one that it read, named for just the
+  orders that there were.
 
 The proofs stop at one command. They don't show that it never panics, that the lock keeps other
 commands out, or that a file holds what was saved. So a change gets one order, and a number is used
@@ -124,11 +139,13 @@ Only tested:
 - The printed text, including the warnings on an order that's in doubt and in a history.
 - Setting a job up, again after a loss too, and marking each entry with its job and as practice.
 - That receipts show up any entry which is removed or replaced, and keep a change's name taken.
+- Who may replace the policy and with what, that it happens wholly or not at all, and reading the
+  kept policies back.
 - Files' owners and modes. Several accounts have only been simulated. The built program has been run
   under one, with its files' modes checked.
 
 Checked on every read:
-- Who controls a real job's policy and folders.
+- Who controls a real job's policy and folders, and any job's kept policies.
 - Who owns each entry of a real job or a real order, and that it isn't marked as practice.
 - That each entry is in its own job, change and position, and could have followed the ones before it.
 - That a change's history is still what each of its receipts says it was.

@@ -42,6 +42,8 @@ pub type JobError =
   | unknown_account(uid: Int)
   | unknown_person(Name)
   | not_a_practice_job
+  | not_the_owner
+  | switches_practice
 
 // A file isn't as this program would have left it.
 pub data Damage { path: Text, problem: Text }
@@ -65,7 +67,9 @@ SavedEntry is Json { is_saved = true }
 pub type Job {
   pub readonly policy: Policy,
   pub readonly kept: List<KeptPolicy>,
+  policy_source: List<u8>,
   id: Text?,  // A job that was set up before there were ids has none, until `init` is run again.
+  top: io.Folder,
   changes: io.Folder,
   orders: io.Folder,
   index: OrderIndex,
@@ -123,14 +127,16 @@ fn is_owner_or_root(top: io.Folder, uid: Int?) -> Bool {
 
 pub fn Job.open_to_read(path: Path) -> Job {
   top = io.Folder.open_to_read(path)
-  Job.load(top, top.lock(wait: lock_wait, shared: true))
+  lock = top.lock(wait: lock_wait, shared: true)
+  Job.load(top, lock)
 }
 
 fn Job.open_to_edit(path: Path) -> Job {
   claim before Job.load(_, _) { io.Folder.lock(shared: false) returned _ }
 
   top = io.Folder.open_to_edit(path)
-  job = Job.load(top, top.lock(wait: lock_wait))
+  lock = top.lock(wait: lock_wait)
+  job = Job.load(top, lock)
 
   // The latest issuer may have been killed before leaving one.
   if job.index.latest_number() is some(number) { job.leave_order_receipt(number) }
@@ -152,9 +158,11 @@ fn Job.leave_receipt(self, change: Change) {
   }
 }
 
-fn Job.load(top: io.Folder, take lock: io.Lock) -> Job {
+fn Job.load(take top: io.Folder, take lock: io.Lock) -> Job {
   claim if succeeds {
-    last policy_files.read_current returned current and identical(current.policy, result.policy)
+    last policy_files.read_current returned current
+      and identical(current.policy, result.policy)
+      and current.source == result.policy_source
   }
 
   claim if succeeds {
@@ -163,10 +171,14 @@ fn Job.load(top: io.Folder, take lock: io.Lock) -> Job {
     }
   }
 
+  claim if succeeds {
+    every earlier in result.kept { earlier.last_order < result.index.next_number() }
+  }
+
   claim if succeeds and not result.policy.practice { check_keepers returned _ }
 
   top.sync()  // See `durable_names`.
-  policy = policy_files.read_current(top).policy
+  policy_files.Current { source, policy } = policy_files.read_current(top)
   if not policy.practice { check_keepers(top) }
 
   id: Text? = if top.exists(id_file) { top.read_text(id_file).trim() } else { none }
@@ -178,7 +190,7 @@ fn Job.load(top: io.Folder, take lock: io.Lock) -> Job {
   names = durable_names(orders)
   index = OrderIndex.of(names) catch e { fail Damage { path: orders.name, problem: e.problem } }
   kept = policy_files.read_kept(top, index.count())
-  Job { policy, kept, id, changes, orders, index, receipts, lock }
+  Job { policy, kept, policy_source: source, id, top, changes, orders, index, receipts, lock }
 }
 
 // A command that was killed may have left a name that a power cut could still take back. So sync
@@ -481,4 +493,28 @@ pub fn submit(path: Path, name: Name, request: Request, acting_as: Name?) -> Out
 
   job.save(step) catch cause { fail SaveFailed { cause } }
   Outcome { policy: job.policy, step }
+}
+
+pub fn replace_policy(path: Path, source: [u8]) {
+  // What's kept is the policy that was read under the lock, for just the orders that there were.
+  claim before policy_files.replace_current(_, outgoing, edition, last_order, incoming) {
+    incoming == source
+      and any Job.open_to_edit(_) returned opened {
+        outgoing == opened.policy_source
+          and edition == opened.kept.size + 1
+          and last_order == opened.index.next_number() - 1
+      }
+  }
+
+  policy = Policy.parse(source)
+  job = Job.open_to_edit(path)
+  if not is_owner_or_root(job.top, Process.user()) { fail JobError.not_the_owner }
+  if policy.practice != job.policy.practice { fail JobError.switches_practice }
+  policy_files.replace_current(
+    job.top,
+    job.policy_source,
+    job.kept.size + 1,
+    job.index.count(),
+    source,
+  )
 }

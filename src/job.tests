@@ -549,9 +549,7 @@ const first_kept = "kept-policies/0001-through-order-0001.json"
 fn change_architect() {
   _ = issue("doors")
   log_in("fay")
-  io.make_folders("job/kept-policies")
-  io.Folder.open_to_edit("job").rename("policy.json", first_kept)
-  io.save("job/policy.json", with_architect("cho"))
+  replace_policy("job", with_architect("cho"))
 }
 
 test "an order goes by the policy for its number, whatever date it gives" {
@@ -560,6 +558,73 @@ test "an order goes by the policy for its number, whatever date it gives" {
 
   io.Folder.open_to_edit("job").rename(first_kept, "kept-policies/0001-through-order-0000.json")
   expect status_of("doors").contains("by today's policy, bob (uid 1002) doesn't count as architect")
+}
+
+test "only the job's owner or root replaces the policy, which stays the owner's to edit" {
+  _ = issue("doors")
+  log_in("bob")
+  expect replace_policy("job", with_architect("cho")) fails :not_the_owner
+  expect io.read("job/policy.json") == real_json() and not io.exists("job/kept-policies")
+
+  use_account(each(person("fay").uid, 0))
+  replace_policy("job", with_architect("cho"))
+  job = io.Folder.open_to_read("job")
+  expect job.read("policy.json") == with_architect("cho") and job.read(first_kept) == real_json()
+  for part in ["policy.json", "kept-policies"] {
+    expect file_details.metadata_in(job, part)?.user == person("fay").uid
+  }
+}
+
+test "history notes a name and an account only if no policy ever paired them" {
+  start("doors")
+  log_in("fay")
+  for uid in ["2002", "3002"] { replace_policy("job", real_json().replace("1002", uid)) }
+
+  uid = each(1002, 2002, 3002, 1006)
+  write_entry_as(Person { name: "bob", uid }, 3, as_architect())
+  expect history_of("doors").contains("Note:") == (uid == 1006)
+}
+
+type Happening = order | replacement(is_bob: Bool) | correction(is_bob: Bool)
+type Happenings = List<Happening> where it.size <= 12
+
+// An order, with the architect who approved it, and the one that it's held to once that's settled.
+data Issued { change: Name, approver: Text, held_to: Text? = none }
+
+test "a replacement changes no order's doubt, and a correction only that of the latest policy's" (
+  happenings: Happenings,
+) {
+  var architect = "bob", orders = List<Issued>()
+  log_in("fay")
+  _ = init("job", real_json())
+  for step, happening in happenings {
+    log_in("fay")
+    match happening {
+      :order => {
+        change = Name("change-{step}")
+        _ = propose("job", change, doors(), none)
+        _ = ask("ann", approve("manager"), change)
+        _ = ask(architect, approve("architect"), change)
+        orders.push(Issued { change, approver: architect })
+      }
+      :replacement(is_bob) => {
+        for edit order in orders { order.held_to = order.held_to else architect }
+        architect = if is_bob { "bob" } else { "cho" }
+        replace_policy("job", with_architect(architect))
+      }
+      :correction(is_bob) => {
+        architect = if is_bob { "bob" } else { "cho" }
+        io.save("job/policy.json", with_architect(architect))
+      }
+    }
+
+    for order in orders {
+      status = status_of(order.change)
+      is_in_doubt = order.approver != (order.held_to else architect)
+      expect status.contains("Note:") == is_in_doubt
+      expect status.contains("today's") == (is_in_doubt and order.held_to is none)
+    }
+  }
 }
 
 test "kept policies are believed just when only the job's owner or root can write them" {
@@ -574,6 +639,20 @@ test "kept policies are believed just when only the job's owner or root can writ
     expect not status_of("doors").contains("Note")
   } else {
     expect damage_to("doors")?.path == "job/{part}"
+  }
+}
+
+test "a member can't make a replacement look unfinished" {
+  change_architect()
+  was_killed_at_its_end = each(false, true)
+  if was_killed_at_its_end { io.save_new("job/kept-policies/.unfinished-0001", []) }
+
+  log_in("bob")
+  io.save_new("job/.incoming-0001", real_json())
+  if was_killed_at_its_end {
+    expect damage_to("doors")?.path == "job/.incoming-0001"
+  } else {
+    expect not status_of("doors").contains("Note")
   }
 }
 

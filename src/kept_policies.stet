@@ -11,6 +11,23 @@ pub spec fn in_force(current: Policy, kept: [KeptPolicy], number: Int) -> Policy
   kept[position].policy
 }
 
+// Replacing a policy moves no issued order to another, so it can't change whether one is in doubt.
+// Every later order comes under the new policy.
+pub proof fn replacement_spares_orders(
+  outgoing: KeptPolicy,
+  incoming: Policy,
+  kept: [KeptPolicy],
+  number: Int,
+) {
+  require every earlier in kept { earlier.last_order <= outgoing.last_order }
+  claim in_force(incoming, kept + [outgoing], number)
+    == if number <= outgoing.last_order {
+      in_force(outgoing.policy, kept, number)
+    } else {
+      incoming
+    }
+}
+
 // Returns none if the order came under the current policy.
 pub fn for_order(kept: [KeptPolicy], number: OrderNumber) -> read KeptPolicy? {
   kept.first_where(earlier => number <= earlier.last_order)

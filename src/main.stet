@@ -18,6 +18,7 @@ data Arguments {
 
 type Command =
   | init(policy: cli.File)  // set up the job's folder
+  | policy(file: cli.File)  // replace the job's policy, and keep the outgoing one for its orders
   | propose(change: Name, Proposal)  // start a change
   | revise(change: Name, Edits)  // set some fields, and cancel the approvals that this affects
   | approve(change: Name, role: Name, Reading)  // approve it, and issue the order if you're last
@@ -44,6 +45,7 @@ claim never uses Job.save except [job.propose, job.submit]
 claim never uses files except [
   files.read,
   job.init,
+  job.replace_policy,
   Job.open_to_read,
   Job.open_to_edit,
   job.durable_names,
@@ -82,6 +84,10 @@ fn list(opened: Job) -> Output {
 fn run(path: Path, command: Command, acting_as: Name?) -> Output {
   text = match command {
     :init(policy) => "Set up {job.init(path, io.read(policy.path())).job}.\n"
+    :policy(file) => {
+      job.replace_policy(path, io.read(file.path()))
+      "Policy replaced.\n"
+    }
     :propose(change, Proposal { title, scope, trade, cost, days }) => {
       outcome = job.propose(path, change, Terms { title, scope, trade, cost, days }, acting_as)
       reports.outcome(outcome.policy, outcome.step.after)

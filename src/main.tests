@@ -573,6 +573,7 @@ test "a command waits 30 seconds for a busy job, and then gives up with nothing 
     Writer.proposal.arguments,
     "job status doors",
     "job init school.json",
+    "job policy school.json",
   )
   with_last_approvals_due(() => {
     before = ok("list")
@@ -621,5 +622,78 @@ test "the next writer leaves the receipt that a killed issuer didn't" with scena
       3,
       "job/orders can't be trusted: order 1 is missing, though .issued-0001 is there",
     )
+  })
+}
+
+test "a bad policy replaces nothing" with scenarios {
+  with_job(() => {
+    write_file("bad.json", school_json.replace(`"board"`, `"manager"`))
+    expect_failure(
+      "policy bad.json",
+      2,
+      "the policy has a mistake: the role manager is listed twice",
+    )
+    expect read_file("job/policy.json") == school_json.utf8()
+  })
+}
+
+const replacement = "job policy oak.json"
+
+// Doors has been issued. The policy in oak.json renames the job, and has cho as its architect.
+fn with_replacement_due(scene: fn()) {
+  with_last_approvals_due(() => {
+    _ = ok(as_architect)
+    write_file("oak.json", school_json.replace("Maple", "Oak").replace(`["bob"]`, `["cho"]`))
+    scene()
+  })
+}
+
+test "an order that was in doubt stays so, by the policy of its time" with scenarios {
+  with_replacement_due(() => {
+    rewrite("job/policy.json", "1002", "2002")
+    _ = ok("policy school.json")
+    expect ok(each("status doors", "history doors")).ends_with("""
+      Note: by the policy then in force, bob (uid 1002) doesn't count as architect.
+      Note: by the policy then in force, this would still need approval as architect.
+      Note: the policy then in force doesn't list bob (uid 1002).
+      Either the policy has been edited since, or this order was written by hand.
+
+      """)
+  })
+}
+
+test "a replacement of the policy takes its turn" with scenarios {
+  other = each(Writer.other_order.arguments, "job list", "job policy school.json")
+  (first, second) = each((replacement, other), (other, replacement))
+  with_replacement_due(() => check_concurrent(first, second, reads: [
+    "job list", "job status roof",
+  ]))
+}
+
+test "whatever fails, a replacement of the policy can be run again" with scenarios {
+  set_time_limit(300s)
+  with_replacement_due(() => check_all_or_nothing(replacement, reads: [
+    "job list", "job status roof",
+  ]))
+}
+
+test "whatever fails, the outgoing policy is kept just if it was replaced" with scenarios {
+  set_time_limit(300s)
+  with_replacement_due(() => {
+    _ = simulate(() => run_command(replacement))
+    power_loss()
+    is_replaced = read_file("job/policy.json") == read_file("oak.json")
+    expect not ok("list").contains("in doubt")
+
+    // A correction reaches an order only while its policy is the current one.
+    rewrite("job/policy.json", "25000", "111")
+    expect ok("list").contains("in doubt") == not is_replaced
+    rewrite("job/policy.json", "111", "25000")
+
+    // Nothing that the first try left behind decides how far a later one's copy reaches.
+    _ = ok("--as {if is_replaced { "cho" } else { "bob" }} approve roof architect --revision 1")
+    write_file("elm.json", school_json.replace("Maple", "Elm"))
+    _ = ok("policy elm.json")
+    expect not ok("list").contains("in doubt")
   })
 }

@@ -31,5 +31,7 @@ pub fn of_job(error: JobError) -> Text {
     :unknown_account(uid) => "your account (uid {uid}) isn't in the policy"
     :unknown_person(name) => "the policy has nobody named {name}"
     :not_a_practice_job => "--as only works in a practice job"
+    :not_the_owner => "only the owner of the job's folder, or root, may replace its policy"
+    :switches_practice => "a new policy can't switch the job between practice and real"
   }
 }

@@ -10,6 +10,8 @@ const writable_by_others = 0o022
 // The group may add files, which join that group (setgid), but not remove each other's (sticky).
 const shared_folder_mode = 0o3775
 
+const owned_folder_mode = 0o755
+
 // Linux allows a title or a scope 128 KB, so this holds an order with the longest for 100 roles.
 const max_file_bytes = 64 * 1024 * 1024
 
@@ -51,6 +53,16 @@ pub fn publish_folder(parent: io.Folder, name: Str, first_name: Str, contents: [
   parent.remove_tree(draft, durable: false)
   make_shared_folder(parent, draft)
   publish(parent.subfolder(draft), first_name, contents)
+  parent.rename_new(draft, name)
+}
+
+// Makes an empty folder that only `owner` can write in, from the moment that it appears.
+pub fn publish_owned_folder(parent: io.Folder, name: Str, owner: Int) {
+  draft = draft_name()
+  parent.remove_tree(draft, durable: false)
+  parent.make_folders(draft, mode: owned_folder_mode)
+  file_details.set_metadata(parent, draft, mode: owned_folder_mode, user: owner)
+  parent.sync(draft)
   parent.rename_new(draft, name)
 }
 

@@ -47,6 +47,14 @@ grep -x 'CHANGE ORDER 1' order
 grep -F "Issued by me (uid $(id -u))" order
 "$PROGRAM" job status doors | diff order -
 
+# Members can read a kept policy but not touch it, and it still vouches for its order.
+sed 's/Test School/Renamed School/' policy.json > renamed.json
+"$PROGRAM" job policy renamed.json
+expect_mode 644 job/policy.json
+expect_mode 755 job/kept-policies
+expect_mode 444 job/kept-policies/0001-through-order-0001.json
+"$PROGRAM" job status doors | diff order -
+
 # The longest name still fits in its order's file name, and the largest numbers read back.
 name=$(printf '%0200d' 0)
 "$PROGRAM" job propose "$name" --title Long --scope Long --trade general \
