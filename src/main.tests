@@ -697,3 +697,121 @@ test "whatever fails, the outgoing policy is kept just if it was replaced" with 
     expect not ok("list").contains("in doubt")
   })
 }
+
+const small_policy = `{"job": "Maple Street School", "practice": true, "trades": ["general"], `
+  + `"people": [{"name": "ann", "uid": 1001}, {"name": "bob", "uid": 1002}, `
+  + `{"name": "fay", "uid": 1006}], "roles": [`
+  + `{"name": "manager", "held_by": ["ann"], "cares_about": ["cost"], "needed": ["always"]}, `
+  + `{"name": "architect", "held_by": ["bob"], "cares_about": ["scope"], "needed": ["always"]}]}`
+
+const old_job_id = "c2a733c2-888a-48d1-ac9d-aea90871c5b5"
+
+// A change whose files are written here, as a build from before receipts would have left them.
+data OldChange { name: Text, title: Text, scope: Text, cost: Int }
+
+const by_fay = `"by": {"name": "fay", "uid": 1006}, "at": "2027-01-04T09:00:00Z"`
+const by_bob = `"by": {"name": "bob", "uid": 1002}, "at": "2027-01-05T09:00:00Z"`
+const by_ann = `"by": {"name": "ann", "uid": 1001}, "at": "2027-01-06T09:00:00Z"`
+
+fn OldChange.terms(self) -> Text {
+  """
+    \{"title": "{@title}", "scope": "{@scope}", "trade": "general", "cost": {@cost}, "days": 0}
+    """
+}
+
+fn OldChange.entry(self, position: Int, by: Str, action: Str, order: Str = "null") -> Text {
+  """
+    \{"job_id": "{old_job_id}", "is_practice": true, "change": "{@name}", "position": {position},
+      "entry": \{{by}, "action": \{{action}}}, "order": {order}}
+    """
+}
+
+fn OldChange.write_folder(self) {
+  write_file("job/changes/{@name}/0001.json", @entry(1, by_fay, `"revised": ` + @terms()))
+  approval = `"approved": ["architect", [{"scope": "` + @scope + `"}]]`
+  write_file("job/changes/{@name}/0002.json", @entry(2, by_bob, approval))
+}
+
+fn OldChange.write_order(self, number: Int) {
+  order = """
+    \{"number": {number}, "job": "Maple Street School", "is_practice": true, "change": "{@name}",
+      "revision": 1, "terms": {@terms()}, "approvals": [
+        \{"role": "manager", {by_ann}, "values": [\{"cost": {@cost}}]},
+        \{"role": "architect", {by_bob}, "values": [\{"scope": "{@scope}"}]}]}
+    """
+
+  approval = `"approved": ["manager", [{"cost": ` + "{@cost}}]]"
+  write_file("job/orders/000{number}-{@name}.json", @entry(3, by_ann, approval, order))
+  write_file("job/orders/.issued-000{number}", "")
+}
+
+test "an earlier build's job gets a new architect, which puts only later orders in doubt"
+    with scenarios {
+  roof = OldChange { name: "roof", title: "Roof", scope: "Patch", cost: 900 }
+  gym = OldChange { name: "doors", title: "Gym doors", scope: "Widen both", cost: 24_000 }
+  with_machine(() => {
+    write_file("job/policy.json", small_policy)
+    write_file("job/id", "{old_job_id}\n")
+    roof.write_folder()
+    roof.write_order(1)
+    gym.write_folder()
+    expect ok("status doors") == """
+      doors, revision 1, fingerprint f017726a107ade43801e3d316e58319a
+        title  Gym doors
+        scope  Widen both
+        trade  general
+        cost   24,000.00
+        days   0
+
+      Approvals
+        manager    waiting for ann
+        architect  approved by bob on 2027-01-05
+
+      """
+
+    expect_failure(
+      "{as_manager} --fingerprint 87059e28b911b5be91922ec804aa7343",
+      1,
+      "this change has no revision 1 with that fingerprint, so read it again",
+    )
+
+    with_cho = small_policy.replace("bob", "cho").replace("1002", "1003")
+    write_file("new.json", with_cho)
+    write_file("real.json", with_cho.replace(`"practice": true, `, ""))
+    expect_failure(
+      "policy real.json",
+      1,
+      "a new policy can't switch the job between practice and real",
+    )
+    expect ok("policy new.json") == "Policy replaced.\n"
+    expect ok("status roof") == """
+      CHANGE ORDER 1 (PRACTICE, NOT VALID)
+      Maple Street School: roof, revision 1
+        title  Roof
+        scope  Patch
+        trade  general
+        cost   900.00
+        days   0
+
+      Approved by
+        manager    ann (uid 1001)  2027-01-06  cost
+        architect  bob (uid 1002)  2027-01-05  scope
+
+      Issued by ann (uid 1001) on 2027-01-06.
+
+      """
+
+    expect ok("list") == """
+      doors  Gym doors  24,000.00  needs manager, architect
+      roof   Roof          900.00  order 1
+
+      """
+
+    gym.write_order(2)
+    expect ok("list") == """
+      doors  Gym doors  24,000.00  order 2 (in doubt, status says why)
+      roof   Roof          900.00  order 1
+
+      """
+  })
+}
