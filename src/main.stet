@@ -21,7 +21,7 @@ type Command =
   | policy(file: cli.File)  // replace the job's policy, and keep the outgoing one for its orders
   | propose(change: Name, Proposal)  // start a change
   | revise(change: Name, Edits)  // set some fields, and cancel the approvals that this affects
-  | approve(change: Name, role: Name, Reading)  // approve it, and issue the order if you're last
+  | approve(change: Name, role: Name, Seen)  // approve it, and issue the order if you're last
   | withdraw(change: Name, role: Name)  // take back your approval
   | status(change: Name)  // show who still has to approve a change, or its order
   | history(change: Name)  // show all that has happened to a change
@@ -33,6 +33,12 @@ data Proposal {
   trade: Name,  // one of the policy's trades
   cost: Money,  // such as 1250.50, or negative for a credit
   days: Int,    // days added to the schedule, or negative for days saved
+}
+
+// A Reading, as options. `--help` only shows the comments that are in this module.
+data Seen {
+  revision: Int,       // the revision that you read, as status shows it
+  fingerprint: Text?,  // the fingerprint that was shown with it, which a real job requires
 }
 
 Arguments is cli.Cli {
@@ -93,7 +99,9 @@ fn run(path: Path, command: Command, acting_as: Name?) -> Output {
       reports.outcome(outcome.policy, outcome.step.after)
     }
     :revise(change, edits) => submit(path, change, :revise(edits), acting_as)
-    :approve(change, role, seen) => submit(path, change, :approve(role, seen), acting_as)
+    :approve(change, role, Seen { revision, fingerprint }) => {
+      submit(path, change, :approve(role, Reading { revision, fingerprint }), acting_as)
+    }
     :withdraw(change, role) => submit(path, change, :withdraw(role), acting_as)
     :status(change) => {
       opened = Job.open_to_read(path)

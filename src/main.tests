@@ -236,6 +236,13 @@ test "a real job needs a fingerprint, unless it's too late anyway" with scenario
   })
 }
 
+test "the help for approve explains its options" with scenarios {
+  with_machine(() => {
+    help = ok("approve --help")
+    expect help.contains("the revision that you read") and help.contains("a real job requires")
+  })
+}
+
 test "status says when someone has to withdraw" with scenarios {
   with_job(() => {
     expect ok("--as bob approve doors manager --revision 1")

@@ -6,10 +6,7 @@ import ./rules
 import ./terms { Edits, Field, Name, Terms }
 
 // What an approver read. A revision's number isn't enough, since its author can replace its file.
-pub data Reading {
-  revision: Int,              // the revision that you read, as status shows it
-  fingerprint: Text? = none,  // that revision's fingerprint, which a real job requires
-}
+pub data Reading { revision: Int, fingerprint: Text? = none }
 
 pub type Request = approve(role: Name, seen: Reading) | revise(Edits) | withdraw(role: Name)
 
