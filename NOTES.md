@@ -1,7 +1,11 @@
 # Notes
 
 ## Open questions
-None.
+- **May the job's owner be a member too?** Whoever owns the job's folder can remove any entry with
+  its receipt, so rule 8 doesn't bind them. README.md says that a contractor shouldn't own it.
+- **Is an issuer trusted not to rewrite an earlier order?** They own its file, and it's judged by the
+  policy for its number. So someone who has lost a role could use it again under their old number.
+  That's taken to be part of the trust that they won't delete their latest order.
 
 ## Rules that always hold
 1. A change gets one order at most, and no two orders have the same number.
