@@ -72,12 +72,12 @@ A role is `needed` when any of its conditions is met: `"always"`, `{"trade": …
 Each revision or approval is a read-only file in `changes/NAME/`, which is believed only in the place
 where it was made, and only if the uid that it gives owns it. The last one is saved with its order,
 in `orders/`. Commands take turns by an flock on the job's folder, and each takes effect by one
-rename that can't replace anything. So back the whole folder up under `flock`, and keep the files'
-owners and modes.
+rename, which never replaces an entry or an order. So back the whole folder up under `flock`, with its
+hidden files, and keep their owners and modes.
 
 The folders are sticky, so a file can be removed only by its author, the folder's owner or root. But
-a change's folder is owned by whoever proposed it. So before a command reports success, it leaves a
-hidden receipt in `changes/`, which covers its own entry and all those before it. If one of them is
+a change's folder is owned by whoever proposed it. So a command that adds an entry there also leaves a
+hidden receipt in `changes/`, which covers that entry and all those before it. If one of them is
 removed or replaced, that change is damaged until it's put back. **If your `withdraw` is killed or
 exits with 3, run it again,** even if `status` shows it. That leaves the receipt.
 

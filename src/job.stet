@@ -8,7 +8,7 @@
 //     orders/0001-NAME.json     a change's last entry, together with its order
 //     orders/.issued-0001       a receipt, which is added afterward
 //
-// A command takes effect by adding one name, while it holds the job's lock. So the last approval,
+// A request takes effect by adding one name, while it holds the job's lock. So the last approval,
 // the order and the use of its number all happen in one rename, which a crash can't divide.
 import file_details
 import io
