@@ -1,16 +1,15 @@
 # Notes
 
 ## Open questions
-- **May the job's owner be a member too?** Whoever owns the job's folder can remove any entry with
-  its receipt, so rule 8 doesn't bind them. README.md says that a contractor shouldn't own it.
-- **Is an issuer trusted not to rewrite an earlier order?** They own its file, and it's judged by the
-  policy for its number. So someone who has lost a role could use it again under their old number.
-  That's taken to be part of the trust that they won't delete their latest order.
+- **Should a credit that was written by hand count toward the total?** Every order counts, even one
+  that's in doubt or archived. So a member who forges a credit makes room in the contingency, and may
+  spare a change the board. If it names a change that has no folder, it looks archived, and there's
+  no history to check its approvals against. It's always in `log`, so look there for strange credits.
 
 ## Rules that always hold
 1. A change gets one order at most, and no two orders have the same number.
-2. An order has an approval for every role that its final values call for, from someone who holds
-   that role, and each approval matches those values.
+2. An order has an approval for every role that its final values and the total before it call for,
+   from someone who holds that role, and each approval matches those values.
 3. Nobody fills two roles on the same order.
 4. A revision cancels the approvals that recorded a field it changes, and no others.
 5. A revision that races with the last approval comes first, or is refused as too late. Nothing
@@ -19,12 +18,16 @@
 7. The command that completes the set issues the order. A crash leaves both done or neither.
 8. No other member can bring back an approval that someone withdrew.
 9. Replacing the policy by the command never changes whether an issued order is in doubt.
+10. No command issues an order that costs above zero and leaves the total above the contingency, even
+    when different changes race.
+11. An order's figures follow from exactly the orders numbered before it, and never change.
 
 ## Other rules
 - A person is a Linux account, so someone who has two in the policy counts as two people.
 - A revision that drops the only role still missing issues the order.
 - Members are trusted not to stall the job, as by holding its lock or planting a file. Whenever a
   file's presence stops a job or a change, the message names it, or both files if two clash.
+- The job's owner may be a member, and is trusted. An issuer is trusted not to rewrite their order.
 - Anyone in the policy may propose or revise, and may approve their own proposal or revision.
 - Cost and day limits count both ways, so a credit of 25,000 needs what a charge of 25,000 does.
 - A change has one trade, which has to be in the policy. A cost has two decimal places at most.
@@ -37,11 +40,20 @@
 - A policy needs a role that's always needed, and can't list a name or a uid twice.
 - Open changes follow the policy as it is now. An approval doesn't count while its approver lacks
   the role, or the role cares about a field that it didn't record.
-- If an edit to the policy completes a set, any of its approvers issues it by approving again.
+- If an edit to the policy or another change's order completes a set, any of its approvers issues it
+  by approving again. It's shown as complete even while the contingency would refuse that.
+- A contract's amounts and `total_at_least` are written as a cost is. Year 0 is an impossible date.
+- An order's cost is read from its own file, so it counts even if its change's folder is damaged.
+- Under a policy with a contract or a `total_at_least`, an open change needs every order's cost, and
+  an order needs those before it. If one can't be read, nothing is saved, not even a withdrawal, and
+  `list` marks the rows that need it. An open change's `history` and "too late" need none.
+- `log` prints nothing if an order can't be read. If an issued change's folder is damaged, its order
+  keeps its row, and the change is named as an open one would be.
 - An issued order is judged by the policy that was in force when its number was used, whatever date
-  it gives. `status`, `history` and `list` show it as in doubt, and still exit with 0, if it lacks a
-  role by that policy, or that doesn't bear out one of its approvals, its issuer, its trade, its
-  job's name, or whether it's practice.
+  it gives, and by the orders before it. `status`, `history`, `list` and `log` show it as in doubt,
+  and still exit with 0, if it lacks a role by those or breaks the contingency, or they don't bear
+  out one of its approvals, its issuer, its trade, its job's name, its figures, or whether it's
+  practice. Figures are wrong too if that policy has no contract.
 - `history` notes each entry whose name and uid aren't together in any policy, kept or current.
 - `policy` goes by the caller's account, which needn't be in the policy, and ignores `--as`. It
   exits with 2 if the current policy has a mistake too, so that has to be mended by hand first.
@@ -57,12 +69,12 @@
 - A history is damaged if it has an entry that no command makes: a revision that changes nothing, an
   approval of no values or of other values, or a withdrawal of nothing.
 - If an issuer is killed before leaving its receipt, the next request or proposal leaves it, even if
-  that's refused. `status`, `history` and `list` write nothing.
+  that's refused. `status`, `history`, `list` and `log` write nothing.
 - Orders are numbered from 1 across the job. While one is missing, the job can't be used, and `init`
   won't replace a lost `orders/`.
-- An issued change's folder may be archived, and its name stays taken. It leaves `list`, and other
-  commands say that there's no such change. The same goes for an open change whose folder is gone,
-  as long as it has a receipt.
+- An issued change's folder may be archived, and its name stays taken. It leaves `list` but not
+  `log`, and other commands say that there's no such change. An open change whose folder is gone
+  leaves both, and keeps its name as long as it has a receipt.
 - Entries from an earlier build have no receipts, and are covered once their change gets another.
 - A withdrawal that finds no approval to withdraw still leaves a receipt, so that stays true.
 - An entry or an order of more than 64 MB is neither saved nor read.
