@@ -17,6 +17,7 @@ import unix { Process }
 import uuid
 import ./change { Change, Entry }
 import ./kept_policies { KeptPolicy }
+import ./ledger { IssuedOrder, Ledger }
 import ./order { Order, OrderNumber, is_full_set }
 import ./order_index { OrderIndex, order_file, receipt_file }
 import ./policy { Person, Policy }
@@ -48,6 +49,8 @@ pub type JobError =
 // A file isn't as this program would have left it.
 pub data Damage { path: Text, problem: Text }
 
+pub fn Damage.message(self) -> Text { "{@path} can't be trusted: {@problem}" }
+
 // The failure may have come after the rename, so the step may have been saved all the same.
 pub data SaveFailed { cause: io.Error }
 
@@ -73,6 +76,7 @@ pub type Job {
   changes: io.Folder,
   orders: io.Folder,
   index: OrderIndex,
+  pub readonly ledger: Ledger = Ledger(),  // the orders that this command has needed so far
   receipts: Map<Name, List<Receipt>>,
   lock: io.Lock,
 }
@@ -239,15 +243,19 @@ pub fn damage(folder: io.Folder, file: Str, problem: Str) -> Damage {
   Damage { path: folder.name_of(file), problem }
 }
 
+// The position is none for an order that's read without its change's history.
 fn Job.read_entry(
   self,
   folder: io.Folder,
   file: Str,
   change: Name,
-  position: Int,
+  position: Int?,
   is_practice: Bool,
 ) -> SavedEntry {
-  claim if succeeds { result.change == change and result.position == position }
+  claim if succeeds {
+    result.change == change and (position is none or result.position == position)
+  }
+
   claim if succeeds { result.job_id is none or result.job_id == @id }
   claim if succeeds and not is_practice { not result.is_practice }
   claim if succeeds and not is_practice {
@@ -260,11 +268,13 @@ fn Job.read_entry(
     fail damage(folder, file, "it belongs to another job")
   }
 
-  if saved.change != change or saved.position != position {
-    previous = @changes.name_of("{change}/{entry_file(position - 1)}")
-    place = if position > 1 { ", which would follow {previous}" } else { "" }
-    fail damage(folder, file, "it isn't entry {position} of {change}{place}")
+  if position is some(expected) and (saved.change != change or saved.position != expected) {
+    previous = @changes.name_of("{change}/{entry_file(expected - 1)}")
+    place = if expected > 1 { ", which would follow {previous}" } else { "" }
+    fail damage(folder, file, "it isn't entry {expected} of {change}{place}")
   }
+
+  if saved.change != change { fail damage(folder, file, "it belongs to another change") }
 
   if not is_practice and found.author != saved.entry.by.uid {
     fail damage(folder, file, "someone other than {saved.entry.by.name} could have written it")
@@ -364,6 +374,34 @@ fn Job.read_state(self, name: Name, is_practice: Bool) -> ChangeState {
 
   ChangeState { change, order }
 }
+
+// Reads an order from its own file alone, since its change's folder may have been archived.
+fn Job.read_order(self, number: OrderNumber) -> IssuedOrder {
+  claim if succeeds { result.order.number == number }
+  claim before Job.read_entry(_, _, _, _, _, is_practice) { @policy.practice or not is_practice }
+
+  name = @index.change_at(number)
+  file = order_file(number, name)
+  var saved = @read_entry(@orders, file, name, none, @policy.practice)
+
+  // As in `read_change`, an order that says it's real is held to that.
+  if @policy.practice and saved.order?.is_practice == false {
+    saved = @read_entry(@orders, file, name, none, is_practice: false)
+  }
+
+  order = saved.order else fail damage(@orders, file, "it holds no order")
+  if order.number != number or order.change != name or not order.can_follow(saved.entry) {
+    fail damage(@orders, file, "it disagrees with its name or with the entry that issued it")
+  }
+
+  IssuedOrder { order, issuing: saved.entry }
+}
+
+fn Job.read_orders_before(edit self, number: OrderNumber) {
+  while @ledger.next_number() < number { @ledger.add(@read_order(@ledger.next_number())) }
+}
+
+pub fn Job.read_all_orders(edit self) { @read_orders_before(@index.next_number()) }
 
 pub fn Job.change_names(self) -> List<Name> {
   @changes.list_names()

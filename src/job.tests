@@ -512,6 +512,25 @@ test "a change whose folder was archived keeps its name and its number" {
   expect issue("roof").order?.number == 2
 }
 
+test "an archived order is counted only if its own file can be believed" {
+  _ = issue("doors")
+  io.remove_tree("job/changes/doors")
+  order = "job/orders/0001-doors.json"
+  var job = Job.open_to_read("job")
+  expect job.read_order(1).order.terms == doors()
+
+  match each(0..6) {
+    0 => give("job/orders/0001-doors.json", person("fay").uid)
+    1 => rewrite(order, `"job_id": "`, `"job_id": "other-`)
+    2 => rewrite(order, `"is_practice": false`, `"is_practice": true`)
+    3 => rewrite(order, `"number": 1`, `"number": 2`)
+    4 => rewrite(order, "\"doors\",\n  \"position", "\"roof\",\n  \"position")
+    else => rewrite(order, "\"doors\",\n    \"revision", "\"roof\",\n    \"revision")
+  }
+
+  expect job.read_all_orders() fails Damage { path: "job/orders/0001-doors.json", .. }
+}
+
 test "a change isn't issued again when its order has been taken away" {
   _ = issue("doors")
   _ = issue("roof")

@@ -26,6 +26,7 @@ type Command =
   | status(change: Name)  // show who still has to approve a change, or its order
   | history(change: Name)  // show all that has happened to a change
   | list  // show where each change stands
+  | log  // show every order, with the total so far
 
 data Proposal {
   title: Line,  // a short label
@@ -63,7 +64,7 @@ const refused: u8 = 1
 const bad_input: u8 = 2
 const file_trouble: u8 = 3
 
-data Output { text: Text, exit_code: u8 = 0 }
+data Output { text: Text, complaints: List<Text> = [], exit_code: u8 = 0 }
 
 fn submit(path: Path, change: Name, request: Request, acting_as: Name?) -> Text {
   outcome = job.submit(path, change, request, acting_as)
@@ -84,6 +85,29 @@ fn list(opened: Job) -> Output {
   }
 
   Output { text: reports.list(rows), exit_code }
+}
+
+// A damaged change is named, and doesn't hide the rest. Without an order, there would be no total.
+fn log(take opened: Job) -> Output {
+  opened.read_all_orders()
+  var open = List<Terms>(), complaints = List<Text>()
+  for name in opened.change_names() {
+    state = opened.read_change(name) catch failure {
+      reason = match failure {
+        JobError(e) => refusals.of_job(e)
+        Damage(e) => e.message()
+        io.Error(e) => e.unquoted()
+      }
+
+      complaints.push("{name} can't be read: {reason}")
+      continue
+    }
+
+    if state.order is none { open.push(state.change.terms) }
+  }
+
+  text = reports.log(opened.policy, opened.kept, opened.ledger, open)
+  Output { text, exit_code: if complaints.is_empty() { 0 } else { file_trouble }, complaints }
 }
 
 // Returns what to print. That waits until the job is unlocked, so a slow reader holds nobody up.
@@ -112,6 +136,7 @@ fn run(path: Path, command: Command, acting_as: Name?) -> Output {
       reports.history(opened.policy, opened.kept, opened.read_change(change))
     }
     :list => return list(Job.open_to_read(path))
+    :log => return log(Job.open_to_read(path))
   }
 
   Output { text }
@@ -131,7 +156,7 @@ fn main() -> u8 {
       Refusal(e) => complain(refused, refusals.of_request(e))
       JobError(e) => complain(refused, refusals.of_job(e))
       InvalidPolicy(e) => complain(bad_input, "the policy has a mistake: {e.reason}")
-      Damage(e) => complain(file_trouble, "{e.path} can't be trusted: {e.problem}")
+      Damage(e) => complain(file_trouble, e.message())
       SaveFailed(e) => complain(file_trouble, "{e.cause.unquoted()} (status shows what was saved)")
       io.Error(e) => complain(file_trouble, e.unquoted())
     }
@@ -141,5 +166,6 @@ fn main() -> u8 {
     return complain(file_trouble, "the command was carried out, but its output was lost: {e}")
   }
 
+  for complaint in output.complaints { _ = complain(output.exit_code, complaint) }
   output.exit_code
 }

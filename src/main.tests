@@ -822,3 +822,86 @@ test "an earlier build's job gets a new architect, which puts only later orders 
       """
   })
 }
+
+const title_and_scope = "--title Work --scope Some --trade general"
+
+fn propose(change: Str, cost: Str, days: Int = 0) -> Text {
+  ok("--as fay propose {change} {title_and_scope} --cost {cost} --days {days}")
+}
+
+// Leaves a change that lacks the architect, and any role that isn't always needed.
+fn start(change: Str, cost: Str, days: Int = 0) {
+  _ = propose(change, cost, days)
+  _ = ok("--as ann approve {change} manager --revision 1")
+}
+
+fn finishing(change: Str) -> Text { "--as bob approve {change} architect --revision 1" }
+
+fn issue(change: Str, cost: Str, days: Int = 0) -> Text {
+  start(change, cost, days)
+  ok(finishing(change))
+}
+
+const log_of_two = """
+  order  issued      change  title       cost  days      total
+      1  2027-03-01  roof    Work   24,999.00     2  24,999.00
+      2  2027-03-01  attic   Work       -0.50    -1  24,998.50
+
+  Open changes: 1, costing 1,900.50
+
+  """
+
+// Doors is still open.
+fn with_two_orders(scene: fn()) {
+  with_job(() => {
+    _ = issue("roof", "24999", 2)
+    _ = issue("attic", "-0.5", -1)
+    scene()
+  })
+}
+
+test "the log of a new job has only its heading" with scenarios {
+  with_machine(() => {
+    _ = ok("init school.json")
+    expect ok("log")
+      == "order  issued  change  title  cost  days  total\n\nOpen changes: 0, costing 0.00\n"
+  })
+}
+
+test "the log lists archived orders too, and writes nothing" with scenarios {
+  with_two_orders(() => {
+    expect ok("log") == log_of_two
+    move_file("job/changes/roof", "archived")
+    move_file("job/orders/.issued-0002", "receipt")
+    expect ok("log") == log_of_two and mode_of("job/orders/.issued-0002") is none
+
+    rewrite("job/policy.json", "25000", "100")
+    expect ok("log") == log_of_two.replace("24,999.00\n", "24,999.00  in doubt\n")
+  })
+}
+
+test "the log names a change that can't be read, and still prints" with scenarios {
+  with_two_orders(() => {
+    _ = propose("wall", "7")
+    damaged = each("wall", "roof")
+    write_file("job/changes/{damaged}/0001.json", "")
+    logged = run_command("job log")
+    expect logged.exit_code == 3 and logged.stderr.count("\n") == 1
+    expect logged.stderr.starts_with("approvals: {damaged} can't be read: job/changes/{damaged}/")
+    open = if damaged == "wall" { "1, costing 1,900.50" } else { "2, costing 1,907.50" }
+    expect logged.stdout == log_of_two.replace("1, costing 1,900.50", open)
+  })
+}
+
+test "an order that can't be read stops the log, and no more of a plain job" with scenarios {
+  with_two_orders(() => {
+    move_file("job/changes/roof", "archived")
+    write_file("job/orders/0001-roof.json", "")
+    logged = run_command("job log")
+    expect (logged.exit_code, logged.stdout) == (3, "")
+    expect logged.stderr.contains("job/orders/0001-roof.json")
+
+    expect issue("wall", "7").starts_with("CHANGE ORDER 3 ")
+    for command in ["list", "status attic", "history attic", "status doors"] { _ = ok(command) }
+  })
+}

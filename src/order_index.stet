@@ -102,6 +102,9 @@ pub fn OrderIndex.of(files: [Text]) -> OrderIndex {
 
 pub fn OrderIndex.number_of(self, change: Name) -> OrderNumber? { @numbers.get(change) }
 
+// The change that was issued under this number.
+pub fn OrderIndex.change_at(self, number: OrderNumber) -> Name { @numbers.key_at(number - 1) }
+
 pub fn OrderIndex.count(self) -> Int { @numbers.size }
 
 pub fn OrderIndex.latest_number(self) -> OrderNumber? { OrderNumber.of(@numbers.size) }

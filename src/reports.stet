@@ -3,12 +3,16 @@ import time
 import unicode
 import ./change { Change, Event }
 import ./kept_policies { KeptPolicy, in_force, was_ever_listed }
+import ./ledger { Ledger }
 import ./order { Order, approval_for, fills_role, is_full_set, missing_roles }
 import ./policy { Person, Policy, Role }
 import ./requests { ChangeState }
 import ./terms { Field, Terms, Value }
+import ./totals { Totals, money_text }
 
 fn time_text(at: Moment) -> Text { "{time.format_ms(at).cut('.').0}Z" }
+
+fn issuer_of(change: Change) -> Person { last_event(change).entry.by }
 
 fn person_text(person: Person) -> Text { "{person.name} (uid {person.uid})" }
 
@@ -107,23 +111,19 @@ spec fn vouches_for(policy: Policy, order: Order, issuer: Person) -> Bool {
 }
 
 // An edit by hand keeps no copy, so an order from before one can't be told from a forgery.
-fn doubts(current: Policy, kept: [KeptPolicy], order: Order, change: Change) -> List<Text> {
-  claim if change.history.last() is some(issuing) {
-    result.is_empty() == vouches_for(in_force(current, kept, order.number), order, issuing.entry.by)
-  }
+fn doubts(current: Policy, kept: [KeptPolicy], order: Order, issuer: Person) -> List<Text> {
+  claim result.is_empty() == vouches_for(in_force(current, kept, order.number), order, issuer)
 
   if kept_policies.for_order(kept, order.number) is some(earlier) {
-    doubts_by(earlier.policy, "the policy then in force", order, change)
+    doubts_by(earlier.policy, "the policy then in force", order, issuer)
   } else {
-    doubts_by(current, todays_policy, order, change)
+    doubts_by(current, todays_policy, order, issuer)
   }
 }
 
 // `source` is what the notes call this policy.
-fn doubts_by(policy: Policy, source: Str, order: Order, change: Change) -> List<Text> {
-  claim if change.history.last() is some(issuing) {
-    result.is_empty() == vouches_for(policy, order, issuing.entry.by)
-  }
+fn doubts_by(policy: Policy, source: Str, order: Order, issuer: Person) -> List<Text> {
+  claim result.is_empty() == vouches_for(policy, order, issuer)
 
   var lines = order.unbacked_approvals(policy).map(given => {
     "Note: by {source}, {person_text(given.by)} doesn't count as {given.role}.\n"
@@ -142,7 +142,6 @@ fn doubts_by(policy: Policy, source: Str, order: Order, change: Change) -> List<
     lines.push("Note: {source} doesn't list the trade {order.terms.trade}.\n")
   }
 
-  issuer = last_event(change).entry.by
   if not policy.people.has(issuer) { lines.push(unlisted_note(source, issuer)) }
 
   if not lines.is_empty() {
@@ -154,7 +153,7 @@ fn doubts_by(policy: Policy, source: Str, order: Order, change: Change) -> List<
 
 pub fn status(policy: Policy, kept: [KeptPolicy], state: ChangeState) -> Text {
   order = state.order else return open_status(policy, state.change)
-  order_text(order, state.change) + doubts(policy, kept, order, state.change).join("")
+  order_text(order, state.change) + doubts(policy, kept, order, issuer_of(state.change)).join("")
 }
 
 fn cancellations(event: Event) -> List<Text> {
@@ -170,7 +169,7 @@ pub fn outcome(policy: Policy, state: ChangeState) -> Text {
 pub fn summary(policy: Policy, kept: [KeptPolicy], state: ChangeState) -> List<Text> {
   missing = missing_roles(policy, state.change).map(role => role.name)
   progress = if state.order is some(order) {
-    warning = if doubts(policy, kept, order, state.change).is_empty() {
+    warning = if doubts(policy, kept, order, issuer_of(state.change)).is_empty() {
       ""
     } else {
       " (in doubt, status says why)"
@@ -189,6 +188,33 @@ pub fn summary(policy: Policy, kept: [KeptPolicy], state: ChangeState) -> List<T
 
 pub fn list(summaries: [List<Text>]) -> Text {
   unicode.format_table(summaries, [:left, :left, :right])
+}
+
+// The ledger has all of the job's orders, and `open` has the values of each open change.
+pub fn log(policy: Policy, kept: [KeptPolicy], ledger: Ledger, open: [Terms]) -> Text {
+  var rows: List<List<Text>> = [["order", "issued", "change", "title", "cost", "days", "total"]]
+  for issued in ledger.orders {
+    order = issued.order
+    earlier = ledger.totals_before(order.number)
+    var row: List<Text> = [
+      "{order.number}",
+      "{time.date(issued.issuing.at)}",
+      order.change,
+      order.terms.title,
+      order.terms.get(:cost).printed(),
+      order.terms.get(:days).printed(),
+      money_text(earlier.plus(order.terms).cost),
+    ]
+
+    if not doubts(policy, kept, order, issued.issuing.by).is_empty() { row.push("in doubt") }
+    rows.push(row)
+  }
+
+  var pending = Totals {}
+  for terms in open { pending = pending.plus(terms) }
+
+  unicode.format_table(rows, [:right, :left, :left, :left, :right, :right, :right])
+    + "\nOpen changes: {open.size}, costing {money_text(pending.cost)}\n"
 }
 
 pub fn history(policy: Policy, kept: [KeptPolicy], state: ChangeState) -> Text {
@@ -217,7 +243,7 @@ pub fn history(policy: Policy, kept: [KeptPolicy], state: ChangeState) -> Text {
 
   if state.order is some(order) {
     text.add(
-      "  That issued order {order.number}.\n{doubts(policy, kept, order, state.change).join("")}"
+      "  That issued order {order.number}.\n{doubts(policy, kept, order, issuer_of(state.change)).join("")}"
     )
   }
 
