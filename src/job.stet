@@ -23,9 +23,10 @@ import ./order_index { OrderIndex, order_file, receipt_file }
 import ./policy { Person, Policy }
 import ./policy_files { policy_file }
 import ./receipts { Receipt, first_unmet }
-import ./requests { ChangeState, Request, Step }
+import ./requests { ChangeState, Refusal, Request, Step }
 import ./shared_files
 import ./terms { Name, Terms }
+import ./totals { Totals }
 
 const id_file = "id"
 const changes_folder = "changes"
@@ -403,13 +404,25 @@ fn Job.read_orders_before(edit self, number: OrderNumber) {
 
 pub fn Job.read_all_orders(edit self) { @read_orders_before(@index.next_number()) }
 
+// Sums the orders that come before this change. If its policy has no use for that, none is read or
+// counted, so a job without a contract or a `total_at_least` isn't slowed or stopped by them.
+pub fn Job.totals_before(edit self, name: Name) -> Totals {
+  number = @index.number_of(name) else @index.next_number()
+  uses_totals =
+    kept_policies.for_order(@kept, number)?.policy.uses_totals() else @policy.uses_totals()
+  if not uses_totals { return Totals {} }
+
+  @read_orders_before(number)
+  @ledger.totals_before(number)
+}
+
 pub fn Job.change_names(self) -> List<Name> {
   @changes.list_names()
     .filter_map(name => Name.of(name))
     .filter(name => @changes.stat(name)?.kind == :folder)
 }
 
-fn Job.save(self, step: Step) {
+fn Job.save(self, step: Step, earlier: Totals) {
   // Nothing is saved for a change that has an order, and a new order takes the next number.
   proved require @index.number_of(step.after.change.name) is none
   proved require if step.after.order is some(order) {
@@ -418,7 +431,8 @@ fn Job.save(self, step: Step) {
 
   // An order has all that the job's policy calls for, and is real only if the job is.
   proved require if step.after.order is some(order) {
-    is_full_set(@policy, order.terms, order.approvals) and order.is_practice == @policy.practice
+    is_full_set(@policy, order.terms, earlier, order.approvals)
+      and order.is_practice == @policy.practice
   }
 
   // An order is saved under the name that the next command's index looks for.
@@ -464,12 +478,12 @@ fn Job.save(self, step: Step) {
   @leave_receipt(step.after.change)
 }
 
-// A step that has been saved, with the policy that it was judged by.
-pub data Outcome { policy: Policy, step: Step }
+// A step that has been saved, with the policy and the totals that it was judged by.
+pub data Outcome { policy: Policy, earlier: Totals, step: Step }
 
 pub fn propose(path: Path, name: Name, terms: Terms, acting_as: Name?) -> Outcome {
-  claim before Job.save(_, _) { Job.open_to_edit returned _ }
-  claim before Job.save(_, saved) {
+  claim before Job.save(_, _, _) { Job.open_to_edit returned _ }
+  claim before Job.save(_, saved, _) {
     saved.after.change.name == name
       and saved.entry.action == :revised(terms)
       and last Job.identify(_, named) returned person
@@ -477,38 +491,39 @@ pub fn propose(path: Path, name: Name, terms: Terms, acting_as: Name?) -> Outcom
       and saved.entry.by == person
   }
 
-  job = Job.open_to_edit(path)
+  var job = Job.open_to_edit(path)
   by = job.identify(acting_as)
   if job.changes.exists(name) or job.receipts.has(name) or job.index.number_of(name) is not none {
     fail JobError.name_is_taken(name)
   }
 
   step = requests.propose(job.policy, name, terms, by, Clock.now())
-  job.save(step) catch cause { fail SaveFailed { cause } }
-  Outcome { policy: job.policy, step }
+  earlier = job.totals_before(name)
+  job.save(step, earlier) catch cause { fail SaveFailed { cause } }
+  Outcome { policy: job.policy, earlier, step }
 }
 
 // The lock is held from the read to the save, which is what settles a race.
 pub fn submit(path: Path, name: Name, request: Request, acting_as: Name?) -> Outcome {
   // What's saved is what was decided about the change as it was just read, and it's saved once.
-  claim before requests.decide(_, decided, asked, _, _, _) {
+  claim before requests.decide(_, decided, asked, _, _, _, _) {
     asked == request
       and decided.change.name == name
       and last Job.read_change returned found
       and identical(found, decided)
   }
 
-  claim before requests.decide(policy, _, _, _, _, number) {
+  claim before requests.decide(policy, _, _, _, _, number, _) {
     any Job.load(_, _) returned opened {
       identical(policy, opened.policy) and number == opened.index.next_number()
     }
   }
 
-  claim before requests.decide(_, _, _, asker, _, _) {
+  claim before requests.decide(_, _, _, asker, _, _, _) {
     last Job.identify(_, named) returned person and named == acting_as and asker == person
   }
 
-  claim before Job.save(_, saved) {
+  claim before Job.save(_, saved, _) {
     last requests.decide returned decided and identical(decided, saved)
   }
 
@@ -517,20 +532,31 @@ pub fn submit(path: Path, name: Name, request: Request, acting_as: Name?) -> Out
   claim Job.save.calls.size <= 1
   claim if succeeds { Job.save returned _ }
 
-  job = Job.open_to_edit(path)
+  var job = Job.open_to_edit(path)
   by = job.identify(acting_as)
   state = job.read_change(name)
 
-  number = job.index.next_number()
-  step = requests.decide(job.policy, state, request, by, Clock.now(), number) catch refusal {
+  // This needs no other order, so it's said even if one can't be read.
+  if state.order is some(issued) { fail Refusal.too_late(issued.number) }
+
+  (number, earlier) = (job.index.next_number(), job.totals_before(name))
+  step = requests.decide(
+    job.policy,
+    state,
+    request,
+    by,
+    Clock.now(),
+    number,
+    earlier,
+  ) catch refusal {
     // They'll rely on this as on a withdrawal, but the entry that ended their approval may be
     // someone else's, or from a command that was killed before it left a receipt.
     if refusal is :nothing_to_withdraw(_) { job.leave_receipt(state.change) }
     fail refusal
   }
 
-  job.save(step) catch cause { fail SaveFailed { cause } }
-  Outcome { policy: job.policy, step }
+  job.save(step, earlier) catch cause { fail SaveFailed { cause } }
+  Outcome { policy: job.policy, earlier, step }
 }
 
 pub fn replace_policy(path: Path, source: [u8]) {

@@ -6,7 +6,6 @@ import unix { FakeProcess }
 import ./change { Action, Approval }
 import ./model { Model, Move, Rulebook }
 import ./reports
-import ./requests { Refusal }
 import ./samples { doors, entry, person, reading, school_json }
 import ./terms { Edits }
 
@@ -30,8 +29,9 @@ fn approve(role: Name) -> Request { :approve(role, reading(1, doors())) }
 fn state_of(change: Name) -> ChangeState { Job.open_to_read("job").read_change(change) }
 
 fn status_of(change: Name) -> Text {
-  job = Job.open_to_read("job")
-  reports.status(job.policy, job.kept, job.read_change(change))
+  var job = Job.open_to_read("job")
+  earlier = job.totals_before(change)
+  reports.status(job.policy, job.kept, job.read_change(change), earlier)
 }
 
 fn real_json() -> List<u8> { school_json.replace(`"practice": true,`, "") }
@@ -457,7 +457,7 @@ test "an order that only another policy could have given is shown as in doubt" {
 
 fn history_of(change: Name) -> Text {
   job = Job.open_to_read("job")
-  reports.history(job.policy, job.kept, job.read_change(change))
+  reports.history(job.policy, job.kept, job.read_change(change).change)
 }
 
 test "an approval that's written in someone else's name isn't shown without a warning" {

@@ -68,23 +68,47 @@ data Output { text: Text, complaints: List<Text> = [], exit_code: u8 = 0 }
 
 fn submit(path: Path, change: Name, request: Request, acting_as: Name?) -> Text {
   outcome = job.submit(path, change, request, acting_as)
-  reports.outcome(outcome.policy, outcome.step.after)
+  reports.outcome(outcome.policy, outcome.step.after, outcome.earlier)
+}
+
+fn status(take opened: Job, name: Name) -> Text {
+  state = opened.read_change(name)
+  earlier = opened.totals_before(name)
+  reports.status(opened.policy, opened.kept, state, earlier)
+}
+
+fn history(take opened: Job, name: Name) -> Text {
+  state = opened.read_change(name)
+  entries = reports.history(opened.policy, opened.kept, state.change)
+  order = state.order else return entries
+  earlier = opened.totals_before(name)
+  entries + reports.issuance(opened.policy, opened.kept, order, state.change, earlier)
 }
 
 // A damaged change has a row that says so, and doesn't hide the others.
-fn list(opened: Job) -> Output {
-  var rows = List<List<Text>>(), exit_code: u8 = 0
+fn list(take opened: Job) -> Output {
+  var rows = List<List<Text>>(), complaints = List<Text>(), exit_code: u8 = 0
   for name in opened.change_names() {
-    state = opened.read_change(name) catch _ {
+    (state, earlier) = (opened.read_change(name), opened.totals_before(name)) catch _ {
       rows.push([name, "", "", "can't be read (status says why)"])
       exit_code = file_trouble
       continue
     }
 
-    rows.push(reports.summary(opened.policy, opened.kept, state))
+    rows.push(reports.summary(opened.policy, opened.kept, state, earlier))
   }
 
-  Output { text: reports.list(rows), exit_code }
+  // One order can spoil many rows, so it's named here too.
+  if exit_code == file_trouble {
+    opened.read_all_orders() catch failure {
+      complaints.push(match failure {
+        Damage(e) => e.message()
+        io.Error(e) => e.unquoted()
+      })
+    }
+  }
+
+  Output { text: reports.list(rows), complaints, exit_code }
 }
 
 // A damaged change is named, and doesn't hide the rest. Without an order, there would be no total.
@@ -120,21 +144,15 @@ fn run(path: Path, command: Command, acting_as: Name?) -> Output {
     }
     :propose(change, Proposal { title, scope, trade, cost, days }) => {
       outcome = job.propose(path, change, Terms { title, scope, trade, cost, days }, acting_as)
-      reports.outcome(outcome.policy, outcome.step.after)
+      reports.outcome(outcome.policy, outcome.step.after, outcome.earlier)
     }
     :revise(change, edits) => submit(path, change, :revise(edits), acting_as)
     :approve(change, role, Seen { revision, fingerprint }) => {
       submit(path, change, :approve(role, Reading { revision, fingerprint }), acting_as)
     }
     :withdraw(change, role) => submit(path, change, :withdraw(role), acting_as)
-    :status(change) => {
-      opened = Job.open_to_read(path)
-      reports.status(opened.policy, opened.kept, opened.read_change(change))
-    }
-    :history(change) => {
-      opened = Job.open_to_read(path)
-      reports.history(opened.policy, opened.kept, opened.read_change(change))
-    }
+    :status(change) => status(Job.open_to_read(path), change)
+    :history(change) => history(Job.open_to_read(path), change)
     :list => return list(Job.open_to_read(path))
     :log => return log(Job.open_to_read(path))
   }

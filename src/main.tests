@@ -905,3 +905,69 @@ test "an order that can't be read stops the log, and no more of a plain job" wit
     for command in ["list", "status attic", "history attic", "status doors"] { _ = ok(command) }
   })
 }
+
+// The board is needed once the total reaches 25,000, and not for a change's own cost.
+fn use_total_limit() {
+  write_file("new.json", school_json.replace("cost_at_least", "total_at_least"))
+  _ = ok("policy new.json")
+}
+
+test "another change's order can call for a role, or complete a set" with scenarios {
+  with_job(() => {
+    use_total_limit()
+    _ = ok(as_manager)
+    expect not ok("status doors").contains("board")
+
+    _ = issue("roof", "24000")
+    move_file("job/changes/roof", "archived")
+    expect ok(as_architect).ends_with("  board      waiting for dee or eli\n")
+    history = ok("history doors")
+
+    _ = issue("attic", "-900.51")
+    expect ok("history doors") == history and ok("list").contains("ready to issue")
+    expect ok("status doors")
+      .ends_with("\nThis set is complete. Any of these can approve again to issue it.\n")
+    expect ok(as_manager).starts_with("Canceled: ann's approval as manager.\nCHANGE ORDER 3 ")
+
+    // Later orders don't bear on an earlier one.
+    _ = issue("wall", "1")
+    expect ok("--as eli approve wall board --revision 1").starts_with("CHANGE ORDER 4 ")
+    expect not ok(each("list", "log")).contains("in doubt")
+  })
+}
+
+test "an order is in doubt if it lacks a role that the orders before it call for" with scenarios {
+  with_two_orders(() => {
+    _ = issue("wall", "1.5")
+    rewrite("job/policy.json", "cost_at_least", "total_at_least")
+    source = each("today's policy", "the policy then in force")
+    if source != "today's policy" { _ = ok("policy school.json") }
+
+    expect ok(each("status wall", "history wall"))
+      .contains("Note: by {source}, this would still need approval as board.\n")
+    expect ok("log").count("in doubt") == 1 and ok("list").count("in doubt") == 1
+  })
+}
+
+test "an order that can't be read stops just what needs its cost, and is named" with scenarios {
+  with_job(() => {
+    use_total_limit()
+    for change in ["attic", "roof", "wall"] { _ = issue(change, "1") }
+    before = ok("list")
+    move_file("job/orders/0002-roof.json", "taken")
+    write_file("job/orders/0002-roof.json", "")
+
+    proposal = "--as fay propose gate {doors}"
+    for command in ["status doors", "status wall", "history wall", "list", as_manager, proposal] {
+      stopped = run_command("job {command}")
+      expect stopped.exit_code == 3 and stopped.stderr.contains("job/orders/0002-roof.json")
+    }
+
+    expect run_command("job list").stdout.starts_with("attic  Work  1.00  order 1\n")
+    for command in ["status attic", "history doors", "policy new.json"] { _ = ok(command) }
+    expect_failure(finishing("wall"), 1, "too late: this change has been issued as order 3")
+
+    move_file("taken", "job/orders/0002-roof.json")
+    expect ok("list") == before and not ok("history doors").contains("approved")
+  })
+}

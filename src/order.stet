@@ -3,6 +3,7 @@ import json { Json }
 import ./change { Approval, Change, Entry }
 import ./policy { Policy, Role }
 import ./terms { Line, Name, Terms }
+import ./totals { Totals }
 
 pub type OrderNumber = Int where it >= 1
 
@@ -44,9 +45,14 @@ pub spec fn fills_role(policy: Policy, terms: Terms, role: Role, approval: Appro
     and every field in role.cares_about { approval.values.has(terms.get(field)) }
 }
 
-pub spec fn is_full_set(policy: Policy, terms: Terms, approvals: [Approval]) -> Bool {
+pub spec fn is_full_set(
+  policy: Policy,
+  terms: Terms,
+  earlier: Totals,
+  approvals: [Approval],
+) -> Bool {
   every role in policy.roles {
-    if role.is_called_for(terms) {
+    if role.is_called_for(terms, earlier) {
       any approval in approvals { fills_role(policy, terms, role, approval) }
     }
   }
@@ -69,28 +75,29 @@ pub fn approval_for(policy: Policy, change: Change, role: Role) -> Approval? {
   change.approvals.first_where(approval => counts_for(policy, role, approval))
 }
 
-pub fn missing_roles(policy: Policy, change: Change) -> List<Role> {
-  claim result.is_empty() == is_full_set(policy, change.terms, change.approvals)
+pub fn missing_roles(policy: Policy, change: Change, earlier: Totals) -> List<Role> {
+  claim result.is_empty() == is_full_set(policy, change.terms, earlier, change.approvals)
 
-  policy.needed_roles(change.terms).filter(role => approval_for(policy, change, role) is none)
+  policy.needed_roles(change.terms, earlier)
+    .filter(role => approval_for(policy, change, role) is none)
 }
 
 // Returns none while an approval is missing.
-pub fn Order.issue(policy: Policy, change: Change, number: OrderNumber) -> Order? {
-  claim (result is not none) == is_full_set(policy, change.terms, change.approvals)
+pub fn Order.issue(policy: Policy, change: Change, number: OrderNumber, earlier: Totals) -> Order? {
+  claim (result is not none) == is_full_set(policy, change.terms, earlier, change.approvals)
   claim if result is some(order) {
     order.number == number
       and order.job == policy.job
       and order.is_practice == policy.practice
       and order.is_backed_by(change)
-      and is_full_set(policy, order.terms, order.approvals)
+      and is_full_set(policy, order.terms, earlier, order.approvals)
   }
 
   // It shows no approval but those that count.
   claim if result is some(order) {
     every approval in order.approvals {
       any role in policy.roles {
-        role.is_called_for(order.terms) and fills_role(policy, order.terms, role, approval)
+        role.is_called_for(order.terms, earlier) and fills_role(policy, order.terms, role, approval)
       }
     }
   }
@@ -98,18 +105,21 @@ pub fn Order.issue(policy: Policy, change: Change, number: OrderNumber) -> Order
   var approvals = List<Approval>()
   for position, role in policy.roles {
     invariant every done in policy.roles[..position] {
-      if done.is_called_for(change.terms) {
+      if done.is_called_for(change.terms, earlier) {
         any approval in approvals { fills_role(policy, change.terms, done, approval) }
       }
     }
 
     invariant every approval in approvals {
       change.approvals.has(approval) and any done in policy.roles[..position] {
-        done.is_called_for(change.terms) and fills_role(policy, change.terms, done, approval)
+        done.is_called_for(change.terms, earlier)
+          and fills_role(policy, change.terms, done, approval)
       }
     }
 
-    if role.is_needed_for(change.terms) { approvals.push(try approval_for(policy, change, role)) }
+    if role.is_needed_for(change.terms, earlier) {
+      approvals.push(try approval_for(policy, change, role))
+    }
   }
 
   Order {
@@ -141,10 +151,10 @@ pub fn Order.can_follow(self, entry: Entry) -> Bool {
 }
 
 // The roles that this policy would need, and that the order's own approvals don't fill.
-pub fn Order.unfilled_roles(self, policy: Policy) -> List<Role> {
-  claim result.is_empty() == is_full_set(policy, @terms, @approvals)
+pub fn Order.unfilled_roles(self, policy: Policy, earlier: Totals) -> List<Role> {
+  claim result.is_empty() == is_full_set(policy, @terms, earlier, @approvals)
 
-  policy.needed_roles(@terms).filter(role => not @fills(policy, role))
+  policy.needed_roles(@terms, earlier).filter(role => not @fills(policy, role))
 }
 
 // The order's approvals that wouldn't count under this policy, even if their roles were needed.

@@ -14,7 +14,7 @@ fn signed(terms: Terms) -> Change {
 }
 
 fn signers(policy: Policy, change: Change) -> Text? {
-  order = try Order.issue(policy, change, 1)
+  order = try Order.issue(policy, change, 1, Totals {})
   order.approvals.map(approval => "{approval.role}={approval.by.name}").join(" ")
 }
 

@@ -1,6 +1,7 @@
 // A job's rules: its people and trades, and which roles have to approve which changes.
 import json { Json }
 import ./terms { Field, Line, Money, Name, Terms, Value }
+import ./totals { Totals }
 
 pub type Uid = Int where 0 <= it < 0xffff_ffff
 
@@ -12,27 +13,34 @@ pub fn Person.is_same_as(self, other: Person) -> Bool { @name == other.name or @
 pub type CostLimit = Money where it >= 0
 pub type DayLimit = Int where it >= 0
 
-pub type Condition = always | cost_at_least(CostLimit) | days_at_least(DayLimit) | trade(Name)
+pub type Condition =
+  | always
+  | cost_at_least(CostLimit)
+  | days_at_least(DayLimit)
+  | trade(Name)
+  | total_at_least(CostLimit)
 
-// Limits count in both directions, since a large credit takes as much out of a job as a large
-// charge puts in.
-spec fn Condition.applies_to(self, terms: Terms) -> Bool {
+// A change's own limits count in both directions, since a large credit takes as much out of a job
+// as a large charge puts in. Here and elsewhere, `earlier` sums the orders that come before it.
+spec fn Condition.applies_to(self, terms: Terms, earlier: Totals) -> Bool {
   match self {
     :always => true
     :cost_at_least(limit) => not (-limit < terms.cost < limit)
     :days_at_least(limit) => not (-limit < terms.days < limit)
     :trade(trade) => trade == terms.trade
+    :total_at_least(limit) => terms.cost > 0 and earlier.cost + terms.cost.units >= limit.units
   }
 }
 
-fn Condition.is_met_by(self, terms: Terms) -> Bool {
-  claim result == @applies_to(terms)
+fn Condition.is_met_by(self, terms: Terms, earlier: Totals) -> Bool {
+  claim result == @applies_to(terms, earlier)
 
   match self {
     :always => true
     :cost_at_least(limit) => terms.cost >= limit or terms.cost <= -limit
     :days_at_least(limit) => terms.days >= limit or terms.days <= -limit
     :trade(trade) => terms.trade == trade
+    :total_at_least(limit) => terms.cost > 0 and earlier.plus(terms).cost >= limit.units
   }
 }
 
@@ -41,14 +49,14 @@ pub data Role { name: Name, held_by: List<Name>, cares_about: List<Field>, neede
     not cares_about.is_empty(), "a role has to care about a field"
 
 // Claims use this in place of `is_needed_for`, so that a slip there can't change what they mean.
-pub spec fn Role.is_called_for(self, terms: Terms) -> Bool {
-  any condition in @needed { condition.applies_to(terms) }
+pub spec fn Role.is_called_for(self, terms: Terms, earlier: Totals) -> Bool {
+  any condition in @needed { condition.applies_to(terms, earlier) }
 }
 
-pub fn Role.is_needed_for(self, terms: Terms) -> Bool {
-  claim result == @is_called_for(terms)
+pub fn Role.is_needed_for(self, terms: Terms, earlier: Totals) -> Bool {
+  claim result == @is_called_for(terms, earlier)
 
-  @needed.any(condition => condition.is_met_by(terms))
+  @needed.any(condition => condition.is_met_by(terms, earlier))
 }
 
 // The values that an approval in this role records.
@@ -80,8 +88,13 @@ pub type Policy {
     every second in @people { (first.name == second.name) == (first.uid == second.uid) }
   }
 
-pub fn Policy.needed_roles(self, terms: Terms) -> List<Role> {
-  @roles.filter(role => role.is_needed_for(terms))
+pub fn Policy.needed_roles(self, terms: Terms, earlier: Totals) -> List<Role> {
+  @roles.filter(role => role.is_needed_for(terms, earlier))
+}
+
+// Whether what it asks of a change depends on the orders before that.
+pub fn Policy.uses_totals(self) -> Bool {
+  @roles.any(role => role.needed.any(condition => condition is :total_at_least(_)))
 }
 
 pub fn Policy.gives_role(self, person: Person, role: Role) -> Bool {

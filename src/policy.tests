@@ -2,7 +2,7 @@ import ./samples { doors, school, school_json }
 import ./terms { Edits }
 
 fn needed(edits: Edits) -> Text {
-  school().needed_roles(doors().edited(edits)).map(role => "{role.name}").join(" ")
+  school().needed_roles(doors().edited(edits), Totals {}).map(role => "{role.name}").join(" ")
 }
 
 test "cost, trade and schedule each call for their roles" {
@@ -17,6 +17,23 @@ test "credits and saved days count like charges and delays" {
   expect needed(Edits { cost: -24_999.99, days: -4 }) == "manager architect"
   expect needed(Edits { cost: -25_000 }) == "manager architect board"
   expect needed(Edits { days: Int.min_value() }) == "manager architect principal board"
+}
+
+test "a total calls for its role when a charge reaches it, and never for a credit" {
+  policy = Policy.parse(school_json.replace("cost_at_least", "total_at_least"))
+  (cents, cost, is_needed): (Int, Money, Bool) = each(
+    (2_499_998, 0.01, false),
+    (2_499_999, 0.01, true),
+    (0, 25_000, true),
+    (-1, 25_000, false),
+    (-9_000_000, 1, false),
+    (9_000_000, 0, false),
+    (9_000_000, -0.01, false),
+    (0, -25_000, false),
+  )
+
+  roles = policy.needed_roles(Terms { ..doors(), cost }, Totals { cost: cents })
+  expect roles.any(role => role.name == "board") == is_needed
 }
 
 fn complaint(replacing: Str, by: Str) -> Text {
@@ -37,4 +54,5 @@ test "a policy with a mistake is refused" {
     == "there has to be a trade"
   expect complaint("practice", "practise").contains("practise")
   expect complaint("25000", "-1").contains("cost_at_least")
+  expect complaint(`cost_at_least": 25000`, `total_at_least": -0.01`).contains("total_at_least")
 }

@@ -34,12 +34,12 @@ fn values_table(values: [Value]) -> Text {
 
 fn terms_table(terms: Terms) -> Text { values_table(Field.all.map(field => terms.get(field))) }
 
-fn role_status(policy: Policy, change: Change, role: Role) -> Text {
+fn role_status(policy: Policy, change: Change, earlier: Totals, role: Role) -> Text {
   if approval_for(policy, change, role) is some(given) {
     return "approved by {given.by.name} on {time.date(given.at)}"
   }
 
-  needed = policy.needed_roles(change.terms)
+  needed = policy.needed_roles(change.terms, earlier)
   free = role.held_by.filter(holder => {
     not needed.any(other => approval_for(policy, change, other)?.by.name == holder)
   })
@@ -51,14 +51,14 @@ fn role_status(policy: Policy, change: Change, role: Role) -> Text {
   }
 }
 
-fn open_status(policy: Policy, change: Change) -> Text {
+fn open_status(policy: Policy, change: Change, earlier: Totals) -> Text {
   var rows = List<List<Text>>()
-  for role in policy.needed_roles(change.terms) {
-    rows.push([role.name, role_status(policy, change, role)])
+  for role in policy.needed_roles(change.terms, earlier) {
+    rows.push([role.name, role_status(policy, change, earlier, role)])
   }
 
-  advice = if missing_roles(policy, change).is_empty() {
-    "\nAn edit to the policy completed this set. Any of these can approve again to issue it.\n"
+  advice = if missing_roles(policy, change, earlier).is_empty() {
+    "\nThis set is complete. Any of these can approve again to issue it.\n"
   } else {
     ""
   }
@@ -99,37 +99,50 @@ fn unlisted_note(source: Str, person: Person) -> Text {
 }
 
 // The policy bears out all that the order shows, and calls for nothing more.
-spec fn vouches_for(policy: Policy, order: Order, issuer: Person) -> Bool {
+spec fn vouches_for(policy: Policy, order: Order, issuer: Person, earlier: Totals) -> Bool {
   order.job == policy.job
     and order.is_practice == policy.practice
     and policy.trades.has(order.terms.trade)
     and policy.people.has(issuer)
-    and is_full_set(policy, order.terms, order.approvals)
+    and is_full_set(policy, order.terms, earlier, order.approvals)
     and every given in order.approvals {
       any role in policy.roles { fills_role(policy, order.terms, role, given) }
     }
 }
 
 // An edit by hand keeps no copy, so an order from before one can't be told from a forgery.
-fn doubts(current: Policy, kept: [KeptPolicy], order: Order, issuer: Person) -> List<Text> {
-  claim result.is_empty() == vouches_for(in_force(current, kept, order.number), order, issuer)
+fn doubts(
+  current: Policy,
+  kept: [KeptPolicy],
+  order: Order,
+  issuer: Person,
+  earlier: Totals,
+) -> List<Text> {
+  claim result.is_empty()
+    == vouches_for(in_force(current, kept, order.number), order, issuer, earlier)
 
-  if kept_policies.for_order(kept, order.number) is some(earlier) {
-    doubts_by(earlier.policy, "the policy then in force", order, issuer)
+  if kept_policies.for_order(kept, order.number) is some(replaced) {
+    doubts_by(replaced.policy, "the policy then in force", order, issuer, earlier)
   } else {
-    doubts_by(current, todays_policy, order, issuer)
+    doubts_by(current, todays_policy, order, issuer, earlier)
   }
 }
 
 // `source` is what the notes call this policy.
-fn doubts_by(policy: Policy, source: Str, order: Order, issuer: Person) -> List<Text> {
-  claim result.is_empty() == vouches_for(policy, order, issuer)
+fn doubts_by(
+  policy: Policy,
+  source: Str,
+  order: Order,
+  issuer: Person,
+  earlier: Totals,
+) -> List<Text> {
+  claim result.is_empty() == vouches_for(policy, order, issuer, earlier)
 
   var lines = order.unbacked_approvals(policy).map(given => {
     "Note: by {source}, {person_text(given.by)} doesn't count as {given.role}.\n"
   })
 
-  lines += order.unfilled_roles(policy)
+  lines += order.unfilled_roles(policy, earlier)
     .map(role => "Note: by {source}, this would still need approval as {role.name}.\n")
   if order.job != policy.job { lines.push("Note: by {source}, this job is {policy.job}.\n") }
 
@@ -151,9 +164,10 @@ fn doubts_by(policy: Policy, source: Str, order: Order, issuer: Person) -> List<
   lines
 }
 
-pub fn status(policy: Policy, kept: [KeptPolicy], state: ChangeState) -> Text {
-  order = state.order else return open_status(policy, state.change)
-  order_text(order, state.change) + doubts(policy, kept, order, issuer_of(state.change)).join("")
+pub fn status(policy: Policy, kept: [KeptPolicy], state: ChangeState, earlier: Totals) -> Text {
+  order = state.order else return open_status(policy, state.change, earlier)
+  order_text(order, state.change)
+    + doubts(policy, kept, order, issuer_of(state.change), earlier).join("")
 }
 
 fn cancellations(event: Event) -> List<Text> {
@@ -161,15 +175,20 @@ fn cancellations(event: Event) -> List<Text> {
 }
 
 // What the latest entry did, and where that leaves the change. No kept policy bears on that.
-pub fn outcome(policy: Policy, state: ChangeState) -> Text {
-  cancellations(last_event(state.change)).join("") + status(policy, [], state)
+pub fn outcome(policy: Policy, state: ChangeState, earlier: Totals) -> Text {
+  cancellations(last_event(state.change)).join("") + status(policy, [], state, earlier)
 }
 
 // A change's row in the list.
-pub fn summary(policy: Policy, kept: [KeptPolicy], state: ChangeState) -> List<Text> {
-  missing = missing_roles(policy, state.change).map(role => role.name)
+pub fn summary(
+  policy: Policy,
+  kept: [KeptPolicy],
+  state: ChangeState,
+  earlier: Totals,
+) -> List<Text> {
+  missing = missing_roles(policy, state.change, earlier).map(role => role.name)
   progress = if state.order is some(order) {
-    warning = if doubts(policy, kept, order, issuer_of(state.change)).is_empty() {
+    warning = if doubts(policy, kept, order, issuer_of(state.change), earlier).is_empty() {
       ""
     } else {
       " (in doubt, status says why)"
@@ -206,7 +225,10 @@ pub fn log(policy: Policy, kept: [KeptPolicy], ledger: Ledger, open: [Terms]) ->
       money_text(earlier.plus(order.terms).cost),
     ]
 
-    if not doubts(policy, kept, order, issued.issuing.by).is_empty() { row.push("in doubt") }
+    if not doubts(policy, kept, order, issued.issuing.by, earlier).is_empty() {
+      row.push("in doubt")
+    }
+
     rows.push(row)
   }
 
@@ -217,15 +239,15 @@ pub fn log(policy: Policy, kept: [KeptPolicy], ledger: Ledger, open: [Terms]) ->
     + "\nOpen changes: {open.size}, costing {money_text(pending.cost)}\n"
 }
 
-pub fn history(policy: Policy, kept: [KeptPolicy], state: ChangeState) -> Text {
+pub fn history(policy: Policy, kept: [KeptPolicy], change: Change) -> Text {
   var text = "", revision = 0
-  for event in state.change.history {
+  for event in change.history {
     text.add("{time_text(event.entry.at)} {person_text(event.entry.by)} ")
     match event.entry.action {
       :revised(terms) => {
         var values = Field.all.map(field => terms.get(field))
         if revision > 0 {
-          values.retain(value => not state.change.revisions[revision - 1].has(value))
+          values.retain(value => not change.revisions[revision - 1].has(value))
         }
 
         revision += 1
@@ -241,11 +263,17 @@ pub fn history(policy: Policy, kept: [KeptPolicy], state: ChangeState) -> Text {
     }
   }
 
-  if state.order is some(order) {
-    text.add(
-      "  That issued order {order.number}.\n{doubts(policy, kept, order, issuer_of(state.change)).join("")}"
-    )
-  }
-
   text
+}
+
+// What ends the history of a change that has been issued.
+pub fn issuance(
+  policy: Policy,
+  kept: [KeptPolicy],
+  order: Order,
+  change: Change,
+  earlier: Totals,
+) -> Text {
+  notes = doubts(policy, kept, order, issuer_of(change), earlier)
+  "  That issued order {order.number}.\n{notes.join("")}"
 }

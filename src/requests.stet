@@ -4,6 +4,7 @@ import ./order { Order, OrderNumber, approval_for, is_full_set, missing_roles }
 import ./policy { Person, Policy, Role }
 import ./rules
 import ./terms { Edits, Field, Name, Terms }
+import ./totals { Totals }
 
 // What an approver read. A revision's number isn't enough, since its author can replace its file.
 pub data Reading { revision: Int, fingerprint: Text? = none }
@@ -47,7 +48,7 @@ pub fn propose(policy: Policy, name: Name, terms: Terms, by: Person, at: Moment)
   Step { entry, after: ChangeState { change, order: none } }
 }
 
-// `number` is for the order, if this request completes the set.
+// `number` is for the order, if this request completes the set, and `earlier` sums those before it.
 pub fn decide(
   policy: Policy,
   state: ChangeState,
@@ -55,18 +56,20 @@ pub fn decide(
   by: Person,
   at: Moment,
   number: OrderNumber,
+  earlier: Totals,
 ) -> Step {
   // Nothing follows an order, so there's no second one, and its values are final.
   claim if state.order is not none { fails Refusal.too_late(_) }
 
   // Every fair request is granted, and no other.
-  claim succeeds == (state.order is none and rules.is_fair(policy, state.change, request, by))
+  claim succeeds
+    == (state.order is none and rules.is_fair(policy, earlier, state.change, request, by))
 
   // Whoever completes the set issues the order, and nobody else does.
   claim if succeeds {
     (result.after.order is not none)
       == (request is not :withdraw(_)
-        and is_full_set(policy, result.after.change.terms, result.after.change.approvals))
+        and is_full_set(policy, result.after.change.terms, earlier, result.after.change.approvals))
   }
 
   claim if succeeds and result.after.order is some(issued) {
@@ -74,7 +77,7 @@ pub fn decide(
       and issued.is_practice == policy.practice
       and issued.change == state.change.name
       and issued.terms == result.after.change.terms
-      and is_full_set(policy, issued.terms, issued.approvals)
+      and is_full_set(policy, issued.terms, earlier, issued.approvals)
       and every approval in issued.approvals { result.after.change.approvals.has(approval) }
   }
 
@@ -113,7 +116,8 @@ pub fn decide(
 
   claim if succeeds and request is :approve(name, _) {
     any role in policy.roles {
-      role.name == name and rules.is_approval(policy, state.change, result.after.change, role, by)
+      role.name == name
+        and rules.is_approval(policy, earlier, state.change, result.after.change, role, by)
     }
   }
 
@@ -133,7 +137,7 @@ pub fn decide(
 
   if state.order is some(issued) { fail Refusal.too_late(issued.number) }
   action = match request {
-    :approve(role, seen) => approve(policy, state.change, by, role, seen)
+    :approve(role, seen) => approve(policy, earlier, state.change, by, role, seen)
     :revise(edits) => revise(policy, state.change, edits)
     :withdraw(role) => withdraw(state.change, by, role)
   }
@@ -143,8 +147,8 @@ pub fn decide(
   var change = state.change
   change.add(entry) catch _ { panic("an approval records the current values") }
 
-  // A set that an edit to the policy has completed isn't issued by someone who is backing out.
-  order = if request is :withdraw(_) { none } else { Order.issue(policy, change, number) }
+  // A set that was completed by something else isn't issued by someone who is backing out.
+  order = if request is :withdraw(_) { none } else { Order.issue(policy, change, number, earlier) }
   Step { entry, after: ChangeState { change, order } }
 }
 
@@ -160,8 +164,15 @@ fn revise(policy: Policy, change: Change, edits: Edits) -> Action {
   :revised(terms)
 }
 
-fn approve(policy: Policy, change: Change, by: Person, role_name: Name, seen: Reading) -> Action {
-  claim succeeds == rules.is_fair(policy, change, :approve(role_name, seen), by)
+fn approve(
+  policy: Policy,
+  earlier: Totals,
+  change: Change,
+  by: Person,
+  role_name: Name,
+  seen: Reading,
+) -> Action {
+  claim succeeds == rules.is_fair(policy, earlier, change, :approve(role_name, seen), by)
   claim if succeeds {
     1 <= seen.revision <= change.revisions.size
       and result is :approved(approved_role, values)
@@ -174,14 +185,14 @@ fn approve(policy: Policy, change: Change, by: Person, role_name: Name, seen: Re
     else fail Refusal.unknown_role(role_name)
   if not policy.gives_role(by, role) { fail Refusal.not_your_role(role.name) }
   check_trade(policy, change.terms)
-  if not role.is_needed_for(change.terms) { fail Refusal.role_not_needed(role.name) }
+  if not role.is_needed_for(change.terms, earlier) { fail Refusal.role_not_needed(role.name) }
   check_seen(change, role, seen.revision)
-  check_no_other_role(policy, change, role, by)
+  check_no_other_role(policy, earlier, change, role, by)
 
-  // An edit to the policy can complete a set with nobody there to issue it. Any of its approvers
-  // may then do that, by approving again.
+  // An edit to the policy or another change's order can complete a set with nobody there to issue
+  // it. Any of its approvers may then do that, by approving again.
   if approval_for(policy, change, role) is some(given) {
-    if given.by != by or not missing_roles(policy, change).is_empty() {
+    if given.by != by or not missing_roles(policy, change, earlier).is_empty() {
       fail Refusal.role_is_filled(role.name, given.by.name)
     }
   }
@@ -214,10 +225,10 @@ fn check_seen(change: Change, role: Role, seen: Int) {
   }
 }
 
-fn check_no_other_role(policy: Policy, change: Change, role: Role, by: Person) {
-  claim fails == rules.fills_another_role(policy, change, role, by)
+fn check_no_other_role(policy: Policy, earlier: Totals, change: Change, role: Role, by: Person) {
+  claim fails == rules.fills_another_role(policy, earlier, change, role, by)
 
-  for other in policy.needed_roles(change.terms) {
+  for other in policy.needed_roles(change.terms, earlier) {
     given = approval_for(policy, change, other) else continue
     if other.name != role.name and given.by.is_same_as(by) { fail Refusal.second_role(other.name) }
   }

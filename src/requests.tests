@@ -2,7 +2,7 @@ import random
 import ./model { Model, Rulebook }
 import ./samples { doors, person, proposed, reading, school, school_json }
 
-type Desk { policy: Policy, state: ChangeState }
+type Desk { policy: Policy, state: ChangeState, earlier: Totals = Totals {} }
 
 fn desk_with(edits: Edits) -> Desk {
   change = proposed(doors().edited(edits))
@@ -12,7 +12,7 @@ fn desk_with(edits: Edits) -> Desk {
 fn Desk.ask(edit self, name: Str, request: Request) { @ask_as(person(name), request) }
 
 fn Desk.ask_as(edit self, by: Person, request: Request) {
-  @state = decide(@policy, @state, request, by, Moment.epoch(), 7).after
+  @state = decide(@policy, @state, request, by, Moment.epoch(), 7, @earlier).after
 }
 
 // This gives no fingerprint, which a practice job allows.
@@ -74,7 +74,8 @@ test "a role that's no longer needed doesn't tie up its approver" {
   desk.ask("fay", :revise(Edits { cost: 100 }))
   desk.ask("dee", approval("principal", 2))
   desk.ask("fay", :revise(Edits { cost: 30_000 }))
-  expect missing_roles(desk.policy, desk.state.change).any(role => role.name == "board")
+  expect missing_roles(desk.policy, desk.state.change, desk.earlier)
+    .any(role => role.name == "board")
 }
 
 test "a revision that comes first stops only the approvals that it would have canceled" {

@@ -5,6 +5,7 @@ import ./order { fills_role, is_full_set }
 import ./policy { Person, Policy, Role }
 import ./requests { Reading, Request }
 import ./terms { Edits, Name, Terms }
+import ./totals { Totals }
 
 spec fn is_revised(before: Terms, edits: Edits, after: Terms) -> Bool {
   after.title == (edits.title else before.title)
@@ -15,13 +16,19 @@ spec fn is_revised(before: Terms, edits: Edits, after: Terms) -> Bool {
 }
 
 // The requests that an open change grants.
-pub spec fn is_fair(policy: Policy, change: Change, request: Request, by: Person) -> Bool {
+pub spec fn is_fair(
+  policy: Policy,
+  earlier: Totals,
+  change: Change,
+  request: Request,
+  by: Person,
+) -> Bool {
   match request {
     :revise(edits) => policy.trades.has(edits.trade else change.terms.trade)
       and not is_revised(change.terms, edits, change.terms)
     :withdraw(role) => any given in change.approvals { given.role == role and given.is_from(by) }
     :approve(name, seen) => is_confirmed(policy, change, seen) and any role in policy.roles {
-      role.name == name and may_approve(policy, change, role, by, seen.revision)
+      role.name == name and may_approve(policy, earlier, change, role, by, seen.revision)
     }
   }
 }
@@ -33,16 +40,23 @@ pub spec fn is_confirmed(policy: Policy, change: Change, seen: Reading) -> Bool 
     and quoted == change.revisions[seen.revision - 1].fingerprint()
 }
 
-spec fn may_approve(policy: Policy, change: Change, role: Role, by: Person, seen: Int) -> Bool {
+spec fn may_approve(
+  policy: Policy,
+  earlier: Totals,
+  change: Change,
+  role: Role,
+  by: Person,
+  seen: Int,
+) -> Bool {
   policy.people.has(by)
     and role.held_by.has(by.name)
     and policy.trades.has(change.terms.trade)
-    and role.is_called_for(change.terms)
+    and role.is_called_for(change.terms, earlier)
     and is_unchanged_since(change, role, seen)
-    and not fills_another_role(policy, change, role, by)
+    and not fills_another_role(policy, earlier, change, role, by)
     and every given in change.approvals {
       if fills_role(policy, change.terms, role, given) {
-        given.by == by and is_full_set(policy, change.terms, change.approvals)
+        given.by == by and is_full_set(policy, change.terms, earlier, change.approvals)
       }
     }
 }
@@ -53,10 +67,16 @@ pub spec fn is_unchanged_since(change: Change, role: Role, seen: Int) -> Bool {
   }
 }
 
-pub spec fn fills_another_role(policy: Policy, change: Change, role: Role, by: Person) -> Bool {
+pub spec fn fills_another_role(
+  policy: Policy,
+  earlier: Totals,
+  change: Change,
+  role: Role,
+  by: Person,
+) -> Bool {
   any other in policy.roles {
     other.name != role.name
-      and other.is_called_for(change.terms)
+      and other.is_called_for(change.terms, earlier)
       and any given in change.approvals {
         given.is_from(by) and fills_role(policy, change.terms, other, given)
       }
@@ -84,13 +104,14 @@ pub spec fn is_withdrawal(before: Change, after: Change, role: Name, by: Person)
 // It fills the role, and records no field but those that the role cares about.
 pub spec fn is_approval(
   policy: Policy,
+  earlier: Totals,
   before: Change,
   after: Change,
   role: Role,
   by: Person,
 ) -> Bool {
   has_same_values(before, after)
-    and spares_others(policy, before, after, role, by)
+    and spares_others(policy, earlier, before, after, role, by)
     and any given in after.approvals {
       given.by == by
         and fills_role(policy, after.terms, role, given)
@@ -102,6 +123,7 @@ pub spec fn is_approval(
 // the approver's own only if that fills no other role which is needed.
 spec fn spares_others(
   policy: Policy,
+  earlier: Totals,
   before: Change,
   after: Change,
   role: Role,
@@ -110,7 +132,7 @@ spec fn spares_others(
   every given in before.approvals {
     after.approvals.has(given)
       or if given.is_from(by) {
-        not fills_another_role(policy, before, role, by)
+        not fills_another_role(policy, earlier, before, role, by)
       } else {
         given.role == role.name and not fills_role(policy, before.terms, role, given)
       }
