@@ -6,7 +6,7 @@ import server/scenarios {
   CommandResult, check_all_or_nothing, check_concurrent, main_host, power_loss, read_file,
   run_command, set_disk_fault, write_file,
 }
-import ./samples { school_json }
+import ./samples { school_json, with_contract }
 
 fn with_machine(scene: fn()) {
   scenarios.run(main, autostart: false, files: [("school.json", school_json)], scene)
@@ -969,5 +969,56 @@ test "an order that can't be read stops just what needs its cost, and is named" 
 
     move_file("taken", "job/orders/0002-roof.json")
     expect ok("list") == before and not ok("history doors").contains("approved")
+  })
+}
+
+fn use_contingency(amount: Str) {
+  write_file("new.json", with_contract(school_json, "75000", amount))
+  _ = ok("policy new.json")
+}
+
+test "an open change shows today's figures, and an order keeps its own" with scenarios {
+  with_two_orders(() => {
+    plain_order = ok("status roof")
+    use_contingency("75000")
+    start("wall", "1.5", 4)
+    order = ok(finishing("wall"))
+    expect order.contains("""
+        days   4
+
+      Contract
+        original sum      4,200,000.00
+        earlier orders       24,998.50
+        this change               1.50
+        new sum           4,225,000.00
+        contingency left     50,000.00
+        completion          2027-08-18
+
+      Approved by
+
+      """)
+
+    _ = issue("gate", "-100", -4)
+    use_contingency("1")
+    expect ok("log").ends_with("costing 1,900.50\nContingency left: -24,899.00\n")
+    expect ok("status doors").starts_with("doors, revision 1, fingerprint {doors_fingerprint}\n")
+    expect ok("--as fay revise doors --days 3000000").contains("""
+        days   3000000
+
+      Contract
+        original sum      4,200,000.00
+        earlier orders       24,900.00
+        this change           1,900.50
+        new sum           4,226,800.50
+        contingency left    -26,799.50
+        completion        out of range
+
+      Approvals
+
+      """)
+
+    expect ok("status wall") == order and ok("status roof") == plain_order
+    _ = ok("policy school.json")
+    expect ok("status wall") == order and not ok("status doors").contains("Contract")
   })
 }

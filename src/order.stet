@@ -1,6 +1,7 @@
 // Which approvals count, and the order that a full set of them makes.
 import json { Json }
 import ./change { Approval, Change, Entry }
+import ./contract { Figures }
 import ./policy { Policy, Role }
 import ./terms { Line, Name, Terms }
 import ./totals { Totals }
@@ -16,6 +17,7 @@ pub type Order {
   pub readonly revision: Int,
   pub readonly terms: Terms,
   pub readonly approvals: List<Approval>,
+  pub readonly figures: Figures? = none,  // if it was issued under a contract
 }
   // Whatever was approved is what's ordered.
   claim every approval in @approvals {
@@ -90,6 +92,7 @@ pub fn Order.issue(policy: Policy, change: Change, number: OrderNumber, earlier:
       and order.job == policy.job
       and order.is_practice == policy.practice
       and order.is_backed_by(change)
+      and policy.gives_figures(order.figures, order.terms, earlier)
       and is_full_set(policy, order.terms, earlier, order.approvals)
   }
 
@@ -130,6 +133,7 @@ pub fn Order.issue(policy: Policy, change: Change, number: OrderNumber, earlier:
     revision: change.revisions.size,
     terms: change.terms,
     approvals,
+    figures: policy.figures(change.terms, earlier),
   }
 }
 

@@ -1,5 +1,6 @@
 // A job's rules: its people and trades, and which roles have to approve which changes.
 import json { Json }
+import ./contract { Contract, Figures }
 import ./terms { Field, Line, Money, Name, Terms, Value }
 import ./totals { Totals }
 
@@ -74,6 +75,7 @@ pub type Policy {
   pub readonly trades: List<Name>,
   pub readonly people: List<Person>,
   pub readonly roles: List<Role>,
+  pub readonly contract: Contract?,
 }
   // No change goes without an approval.
   claim any role in @roles { role.needed.has(:always) }
@@ -94,7 +96,20 @@ pub fn Policy.needed_roles(self, terms: Terms, earlier: Totals) -> List<Role> {
 
 // Whether what it asks of a change depends on the orders before that.
 pub fn Policy.uses_totals(self) -> Bool {
-  @roles.any(role => role.needed.any(condition => condition is :total_at_least(_)))
+  @contract is not none
+    or @roles.any(role => role.needed.any(condition => condition is :total_at_least(_)))
+}
+
+// A change has figures just if there's a contract, and then they're these.
+pub spec fn Policy.gives_figures(self, figures: Figures?, terms: Terms, earlier: Totals) -> Bool {
+  contract = @contract else return figures is none
+  figures is some(shown) and contract.gives(shown, terms, earlier)
+}
+
+pub fn Policy.figures(self, terms: Terms, earlier: Totals) -> Figures? {
+  claim @gives_figures(result, terms, earlier)
+
+  @contract?.figures(terms, earlier)
 }
 
 pub fn Policy.gives_role(self, person: Person, role: Role) -> Bool {
@@ -110,14 +125,15 @@ data PolicyFile is Json {
   trades: List<Name>,
   people: List<Person>,
   roles: List<Role>,
+  contract: Contract?,
 }
 
 // Reads strictly, because a misspelled word could otherwise excuse an approver.
 pub fn Policy.parse(source: [u8]) -> Policy {
   file = json.decode_strict<PolicyFile>(source) catch e { fail InvalidPolicy { reason: "{e}" } }
   if file.mistake() is some(reason) { fail InvalidPolicy { reason } }
-  PolicyFile { job, practice, trades, people, roles } = take file
-  Policy { job, practice, trades, people, roles }
+  PolicyFile { job, practice, trades, people, roles, contract } = take file
+  Policy { job, practice, trades, people, roles, contract }
 }
 
 fn PolicyFile.mistake(self) -> Text? {

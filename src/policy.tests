@@ -1,4 +1,4 @@
-import ./samples { doors, school, school_json }
+import ./samples { doors, school, school_json, with_contract }
 import ./terms { Edits }
 
 fn needed(edits: Edits) -> Text {
@@ -55,4 +55,24 @@ test "a policy with a mistake is refused" {
   expect complaint("practice", "practise").contains("practise")
   expect complaint("25000", "-1").contains("cost_at_least")
   expect complaint(`cost_at_least": 25000`, `total_at_least": -0.01`).contains("total_at_least")
+}
+
+test "a contract needs each of its parts, with a real date and no negative amount" {
+  expect Policy.parse(with_contract(school_json, each("4200000", "75000"), "0")).uses_totals()
+  (before, after) = each(
+    (`"sum": 4200000, `, ""),
+    (`"contingency": 75000, `, ""),
+    (`, "completion": "2027-08-13"`, ""),
+    (`"2027-08-13"`, "null"),
+    ("4200000", "-0.01"),
+    ("75000", "-1"),
+    ("75000", "0.001"),
+    ("08-13", "02-29"),
+    ("08-13", "8-13"),
+    ("2027", "0000"),
+    ("13", "13T00:00:00Z"),
+    (`"sum"`, `"retainage": 5, "sum"`),
+  )
+
+  expect Policy.parse(with_contract(school_json, before, after)) fails InvalidPolicy { .. }
 }

@@ -2,6 +2,7 @@
 import time
 import unicode
 import ./change { Change, Event }
+import ./contract { Figures }
 import ./kept_policies { KeptPolicy, in_force, was_ever_listed }
 import ./ledger { Ledger }
 import ./order { Order, approval_for, fills_role, is_full_set, missing_roles }
@@ -22,8 +23,8 @@ fn last_event(change: Change) -> read Event {
   change.history.last() else panic("a change begins with its proposal")
 }
 
-fn indented_table(rows: [List<Text>]) -> Text {
-  unicode.format_table(rows, []).lines().map(line => "  {line}\n").join("")
+fn indented_table(rows: [List<Text>], alignments: [unicode.Align] = []) -> Text {
+  unicode.format_table(rows, alignments).lines().map(line => "  {line}\n").join("")
 }
 
 fn values_table(values: [Value]) -> Text {
@@ -32,7 +33,21 @@ fn values_table(values: [Value]) -> Text {
   indented_table(rows)
 }
 
-fn terms_table(terms: Terms) -> Text { values_table(Field.all.map(field => terms.get(field))) }
+// A change's values, and under a contract, where they leave that.
+fn terms_text(terms: Terms, figures: Figures?) -> Text {
+  values = values_table(Field.all.map(field => terms.get(field)))
+  shown = figures else return values
+  rows: List<List<Text>> = [
+    ["original sum", money_text(shown.original_sum.units)],
+    ["earlier orders", money_text(shown.earlier_cents)],
+    ["this change", terms.get(:cost).printed()],
+    ["new sum", money_text(shown.new_sum_cents)],
+    ["contingency left", money_text(shown.left_cents)],
+    ["completion", shown.completion?.text() else "out of range"],
+  ]
+
+  "{values}\nContract\n{indented_table(rows, [:left, :right])}"
+}
 
 fn role_status(policy: Policy, change: Change, earlier: Totals, role: Role) -> Text {
   if approval_for(policy, change, role) is some(given) {
@@ -63,8 +78,9 @@ fn open_status(policy: Policy, change: Change, earlier: Totals) -> Text {
     ""
   }
 
+  values = terms_text(change.terms, policy.figures(change.terms, earlier))
   "{change.name}, revision {change.revisions.size}, fingerprint {change.terms.fingerprint()}\n"
-    + "{terms_table(change.terms)}\nApprovals\n{indented_table(rows)}{advice}"
+    + "{values}\nApprovals\n{indented_table(rows)}{advice}"
 }
 
 fn order_text(order: Order, change: Change) -> Text {
@@ -83,7 +99,7 @@ fn order_text(order: Order, change: Change) -> Text {
   """
     CHANGE ORDER {order.number}{stamp}
     {order.job}: {order.change}, revision {order.revision}
-    {terms_table(order.terms)}
+    {terms_text(order.terms, order.figures)}
     Approved by
     {indented_table(rows)}
     Issued by {person_text(issuing.by)} on {time.date(issuing.at)}.
@@ -235,8 +251,14 @@ pub fn log(policy: Policy, kept: [KeptPolicy], ledger: Ledger, open: [Terms]) ->
   var pending = Totals {}
   for terms in open { pending = pending.plus(terms) }
 
-  unicode.format_table(rows, [:right, :left, :left, :left, :right, :right, :right])
-    + "\nOpen changes: {open.size}, costing {money_text(pending.cost)}\n"
+  var text = unicode.format_table(rows, [:right, :left, :left, :left, :right, :right, :right])
+  text.add("\nOpen changes: {open.size}, costing {money_text(pending.cost)}\n")
+  if policy.contract is some(contract) {
+    left = contract.left_after(ledger.totals_before(ledger.next_number()))
+    text.add("Contingency left: {money_text(left)}\n")
+  }
+
+  text
 }
 
 pub fn history(policy: Policy, kept: [KeptPolicy], change: Change) -> Text {

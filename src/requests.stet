@@ -77,6 +77,7 @@ pub fn decide(
       and issued.is_practice == policy.practice
       and issued.change == state.change.name
       and issued.terms == result.after.change.terms
+      and policy.gives_figures(issued.figures, issued.terms, earlier)
       and is_full_set(policy, issued.terms, earlier, issued.approvals)
       and every approval in issued.approvals { result.after.change.approvals.has(approval) }
   }

@@ -27,3 +27,10 @@ pub fn proposed(terms: Terms) -> Change { Change.new("doors", entry("fay", :revi
 pub fn reading(revision: Int, terms: Terms) -> Reading {
   Reading { revision, fingerprint: terms.fingerprint() }
 }
+
+pub const contract_json = `{"sum": 4200000, "contingency": 75000, "completion": "2027-08-13"}`
+
+// Gives a policy a contract, which is the one above with one edit.
+pub fn with_contract(policy: [u8], replacing: Str = "sum", by: Str = "sum") -> List<u8> {
+  policy.replace(`"roles":`, `"contract": ` + contract_json.replace(replacing, by) + `, "roles":`)
+}
