@@ -1022,3 +1022,41 @@ test "an open change shows today's figures, and an order keeps its own" with sce
     expect ok("status wall") == order and not ok("status doors").contains("Contract")
   })
 }
+
+test "an order that would overspend is refused, until a credit makes room" with scenarios {
+  with_job(() => {
+    use_contingency("900")
+    _ = ok(as_manager)
+    history = ok("history doors")
+    expect_failure(as_architect, 1, "the order would overspend the contingency by 1,000.50")
+    expect ok("history doors") == history
+
+    _ = issue("attic", "-1000.5")
+    expect ok(as_architect).contains("contingency left          0.00\n")
+  })
+}
+
+test "two changes that race can't both use the same money, or both pass a limit" with scenarios {
+  is_limit = each(false, true)
+  with_last_approvals_due(() => {
+    limited = school_json.replace(`cost_at_least": 25000`, `total_at_least": 3801`)
+    write_file(
+      "new.json",
+      if is_limit { limited } else { with_contract(school_json, "75000", "3800.99") },
+    )
+    _ = ok("policy new.json")
+    racers: [Writer; 2] = [:last_approval, :other_order]
+    sim.set_max_delay(1s)
+    results = simulate(only: [], () => tasks.map(racers, racer => run_command(racer.arguments)))
+    expect results.count(raced => raced.stdout.starts_with("CHANGE ORDER")) == 1
+    expect results.any(raced => {
+      if is_limit {
+        raced.stdout.contains("board      waiting")
+      } else {
+        raced.stderr.contains("by 0.01")
+      }
+    })
+
+    expect ok("log").contains("  1,900.50\n\nOpen changes: 1,")
+  })
+}

@@ -2,7 +2,7 @@
 import json { Json }
 import ./contract { Contract, Figures }
 import ./terms { Field, Line, Money, Name, Terms, Value }
-import ./totals { Totals }
+import ./totals { Cents, Totals }
 
 pub type Uid = Int where 0 <= it < 0xffff_ffff
 
@@ -110,6 +110,24 @@ pub fn Policy.figures(self, terms: Terms, earlier: Totals) -> Figures? {
   claim @gives_figures(result, terms, earlier)
 
   @contract?.figures(terms, earlier)
+}
+
+// A credit or a free change never does, so a job that's already over can be brought back.
+pub spec fn Policy.is_overspent_by(self, terms: Terms, earlier: Totals) -> Bool {
+  @contract is some(contract)
+    and terms.cost > 0
+    and earlier.cost + terms.cost.units > contract.contingency.units
+}
+
+// How far an order of these terms would overspend the contingency, if it would.
+pub fn Policy.excess(self, terms: Terms, earlier: Totals) -> Cents? {
+  claim (result is not none) == @is_overspent_by(terms, earlier)
+  claim if result is some(excess) and @contract is some(contract) {
+    excess == earlier.cost + terms.cost.units - contract.contingency.units
+  }
+
+  left = try @contract?.left_after(earlier.plus(terms))
+  if terms.cost > 0 and left < 0 { -left } else { none }
 }
 
 pub fn Policy.gives_role(self, person: Person, role: Role) -> Bool {

@@ -1,6 +1,7 @@
 // What a person is told when their command is refused.
 import ./job { JobError }
 import ./requests { Refusal }
+import ./totals { money_text }
 
 pub fn of_request(refusal: Refusal) -> Text {
   match refusal {
@@ -20,6 +21,7 @@ pub fn of_request(refusal: Refusal) -> Text {
     :second_role(first) => "you've already approved as {first}, and nobody may fill two roles"
     :nothing_revised => "that revision would change nothing"
     :nothing_to_withdraw(role) => "you have no approval as {role} to withdraw"
+    :over_contingency(excess) => "the order would overspend the contingency by {money_text(excess)}"
   }
 }
 

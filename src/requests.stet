@@ -4,7 +4,7 @@ import ./order { Order, OrderNumber, approval_for, is_full_set, missing_roles }
 import ./policy { Person, Policy, Role }
 import ./rules
 import ./terms { Edits, Field, Name, Terms }
-import ./totals { Totals }
+import ./totals { Cents, Totals }
 
 // What an approver read. A revision's number isn't enough, since its author can replace its file.
 pub data Reading { revision: Int, fingerprint: Text? = none }
@@ -25,6 +25,7 @@ pub type Refusal =
   | second_role(first: Name)
   | nothing_revised
   | nothing_to_withdraw(Name)
+  | over_contingency(excess: Cents)
 
 // A change, and its order once it has one.
 pub data ChangeState { change: Change, order: Order? }
@@ -61,9 +62,17 @@ pub fn decide(
   // Nothing follows an order, so there's no second one, and its values are final.
   claim if state.order is not none { fails Refusal.too_late(_) }
 
-  // Every fair request is granted, and no other.
-  claim succeeds
-    == (state.order is none and rules.is_fair(policy, earlier, state.change, request, by))
+  // Every fair request is granted, and no other, unless its order would overspend. That's the
+  // reason given only if there's no other.
+  spec is_fair = state.order is none and rules.is_fair(policy, earlier, state.change, request, by)
+  spec would_overspend = rules.would_overspend(policy, earlier, state.change, request)
+  claim succeeds == (is_fair and not would_overspend)
+  claim (fails Refusal.over_contingency(_)) == (is_fair and would_overspend)
+
+  // No order spends money that the contingency doesn't have.
+  claim if succeeds and result.after.order is some(issued) and policy.contract is some(contract) {
+    earlier.cost + issued.terms.cost.units <= max(earlier.cost, contract.contingency.units)
+  }
 
   // Whoever completes the set issues the order, and nobody else does.
   claim if succeeds {
@@ -150,6 +159,10 @@ pub fn decide(
 
   // A set that was completed by something else isn't issued by someone who is backing out.
   order = if request is :withdraw(_) { none } else { Order.issue(policy, change, number, earlier) }
+  if order is not none and policy.excess(change.terms, earlier) is some(excess) {
+    fail Refusal.over_contingency(excess)
+  }
+
   Step { entry, after: ChangeState { change, order } }
 }
 

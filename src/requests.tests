@@ -1,6 +1,7 @@
 import random
+import ./terms { Money }
 import ./model { Model, Rulebook }
-import ./samples { doors, person, proposed, reading, school, school_json }
+import ./samples { doors, person, proposed, reading, school, school_json, with_contract }
 
 type Desk { policy: Policy, state: ChangeState, earlier: Totals = Totals {} }
 
@@ -104,6 +105,33 @@ test "a set that a policy edit completes is issued by approving again" {
   desk.edit_policy(`"days_at_least": 5`, `"days_at_least": 6`)
   desk.ask("ann", approval("manager", 1))
   expect desk.state.order is not none
+}
+
+test "only a request that would issue a charge beyond the contingency is refused for that" {
+  (cents, cost, excess): (Int, Money, Cents?) = each(
+    (7_499_999, 0.01, none),
+    (7_499_999, 0.02, 1),
+    (8_000_000, 0.01, 500_001),
+    (8_000_000, 0, none),
+    (8_000_000, -0.01, none),
+  )
+
+  var desk = desk_with(Edits { cost, days: 5 })
+  desk.policy =
+    Policy.parse(with_contract(school_json.replace(`"trade", "cost", "days"`, `"cost"`)))
+  desk.earlier = Totals { cost: cents }
+  desk.ask("ann", approval("manager", 1))
+  desk.ask("bob", approval("architect", 1))
+  expect desk.ask("fay", approval("principal", 1)) fails :not_your_role(_)
+  expect desk.ask("fay", :revise(Edits { days: 4, trade: "fyre" })) fails :unknown_trade(_)
+
+  last: Request = each(approval("principal", 1), :revise(Edits { days: 4 }))
+  desk.ask("dee", last) catch refusal {
+    expect refusal is :over_contingency(found) and found == excess
+    return
+  }
+
+  expect excess is none and desk.state.order is not none
 }
 
 test "a change whose trade has been renamed has to be revised first" {

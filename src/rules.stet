@@ -7,15 +7,17 @@ import ./requests { Reading, Request }
 import ./terms { Edits, Name, Terms }
 import ./totals { Totals }
 
-spec fn is_revised(before: Terms, edits: Edits, after: Terms) -> Bool {
-  after.title == (edits.title else before.title)
-    and after.scope == (edits.scope else before.scope)
-    and after.trade == (edits.trade else before.trade)
-    and after.cost == (edits.cost else before.cost)
-    and after.days == (edits.days else before.days)
+spec fn revised(before: Terms, edits: Edits) -> Terms {
+  Terms {
+    title: edits.title else before.title,
+    scope: edits.scope else before.scope,
+    trade: edits.trade else before.trade,
+    cost: edits.cost else before.cost,
+    days: edits.days else before.days,
+  }
 }
 
-// The requests that an open change grants.
+// The requests that an open change grants, unless they `would_overspend`.
 pub spec fn is_fair(
   policy: Policy,
   earlier: Totals,
@@ -25,11 +27,40 @@ pub spec fn is_fair(
 ) -> Bool {
   match request {
     :revise(edits) => policy.trades.has(edits.trade else change.terms.trade)
-      and not is_revised(change.terms, edits, change.terms)
+      and revised(change.terms, edits) != change.terms
     :withdraw(role) => any given in change.approvals { given.role == role and given.is_from(by) }
     :approve(name, seen) => is_confirmed(policy, change, seen) and any role in policy.roles {
       role.name == name and may_approve(policy, earlier, change, role, by, seen.revision)
     }
+  }
+}
+
+// A fair request would complete the set, and so issue an order that the contingency can't cover.
+pub spec fn would_overspend(
+  policy: Policy,
+  earlier: Totals,
+  change: Change,
+  request: Request,
+) -> Bool {
+  match request {
+    :withdraw(_) => false
+    :revise(edits) => {
+      terms = revised(change.terms, edits)
+      policy.is_overspent_by(terms, earlier) and every role in policy.roles {
+        if role.is_called_for(terms, earlier) {
+          any given in change.approvals {
+            fills_role(policy, terms, role, given)
+              and every value in given.values { terms.has(value) }
+          }
+        }
+      }
+    }
+    :approve(name, _) => policy.is_overspent_by(change.terms, earlier)
+      and every role in policy.roles {
+        if role.name != name and role.is_called_for(change.terms, earlier) {
+          any given in change.approvals { fills_role(policy, change.terms, role, given) }
+        }
+      }
   }
 }
 
@@ -85,7 +116,7 @@ pub spec fn fills_another_role(
 
 // It gives the values asked for, and keeps exactly those approvals whose fields it leaves alone.
 pub spec fn is_revision(before: Change, after: Change, edits: Edits) -> Bool {
-  is_revised(before.terms, edits, after.terms)
+  after.terms == revised(before.terms, edits)
     and after.revisions == before.revisions + [after.terms]
     and every given in before.approvals {
       after.approvals.has(given) == every value in given.values {
