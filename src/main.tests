@@ -6,7 +6,7 @@ import server/scenarios {
   CommandResult, check_all_or_nothing, check_concurrent, main_host, power_loss, read_file,
   run_command, set_disk_fault, write_file,
 }
-import ./samples { school_json, with_contract }
+import ./samples { contract_json, school_json, with_contract }
 
 fn with_machine(scene: fn()) {
   scenarios.run(main, autostart: false, files: [("school.json", school_json)], scene)
@@ -1020,6 +1020,7 @@ test "an open change shows today's figures, and an order keeps its own" with sce
     expect ok("status wall") == order and ok("status roof") == plain_order
     _ = ok("policy school.json")
     expect ok("status wall") == order and not ok("status doors").contains("Contract")
+    expect not ok("log").contains("in doubt")
   })
 }
 
@@ -1058,5 +1059,46 @@ test "two changes that race can't both use the same money, or both pass a limit"
     })
 
     expect ok("log").contains("  1,900.50\n\nOpen changes: 1,")
+  })
+}
+
+test "an order is in doubt if it overspends, or its figures don't follow" with scenarios {
+  (policy, order) = ("job/policy.json", "job/orders/0003-wall.json")
+  misstated = "this misstates the contract's figures"
+  (file, before, after, note) = each(
+    (
+      policy,
+      "25000, \"completion",
+      "24999.99, \"completion",
+      "this overspends the contingency by 0.01",
+    ),
+    (policy, "4200000", "4200001", misstated),
+    (policy, "08-13", "08-14", misstated),
+    (policy, `"contract": ` + contract_json.replace("75000", "25000") + ",", "", misstated),
+    (order, "2499850", "2499851", misstated),
+    (order, "422500000", "422500001", misstated),
+    (order, `"left_cents": "0"`, `"left_cents": "1"`, misstated),
+    ("job/orders/0001-roof.json", "24999", "24998", misstated),
+  )
+
+  with_two_orders(() => {
+    use_contingency("25000")
+    _ = issue("wall", "1.5")
+    move_file("job/changes/roof", "archived")
+    expect not ok("log").contains("in doubt")
+
+    rewrite(file, before, after)
+    expect ok("status wall").contains("\nNote: by today's policy, {note}.\n")
+    move_file("job/changes/wall", "archived-too")
+    expect ok("log").count("in doubt") == 1 and ok("log").contains("in doubt\n\n")
+  })
+}
+
+test "an order is in doubt if it has no figures, though its policy has a contract" with scenarios {
+  with_two_orders(() => {
+    write_file("job/policy.json", with_contract(school_json))
+    status = ok("status attic")
+    expect status.contains("\nNote: by today's policy, this lacks the contract's figures.\n")
+    expect not status.contains("Contract")
   })
 }

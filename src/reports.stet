@@ -120,6 +120,8 @@ spec fn vouches_for(policy: Policy, order: Order, issuer: Person, earlier: Total
     and order.is_practice == policy.practice
     and policy.trades.has(order.terms.trade)
     and policy.people.has(issuer)
+    and not policy.is_overspent_by(order.terms, earlier)
+    and policy.gives_figures(order.figures, order.terms, earlier)
     and is_full_set(policy, order.terms, earlier, order.approvals)
     and every given in order.approvals {
       any role in policy.roles { fills_role(policy, order.terms, role, given) }
@@ -172,6 +174,15 @@ fn doubts_by(
   }
 
   if not policy.people.has(issuer) { lines.push(unlisted_note(source, issuer)) }
+
+  if policy.excess(order.terms, earlier) is some(excess) {
+    lines.push("Note: by {source}, this overspends the contingency by {money_text(excess)}.\n")
+  }
+
+  if order.figures != policy.figures(order.terms, earlier) {
+    fault = if order.figures is none { "lacks" } else { "misstates" }
+    lines.push("Note: by {source}, this {fault} the contract's figures.\n")
+  }
 
   if not lines.is_empty() {
     lines.push("Either the policy has been edited since, or this order was written by hand.\n")
