@@ -719,7 +719,11 @@ test "a job's files agree with a plain model after every command" (seed: u32) {
     granted = try_move(changes[at], move)
     expect (granted is not none) == move.is_granted
     if granted is some(after) { states[at] = after }
-    if models[at].is_issued { issued.push_unique(changes[at]) }
+    if models[at].is_issued and not issued.has(changes[at]) {
+      issued.push(changes[at])
+      book.record_order(states[at].change.terms)
+      expect not status_of(changes[at]).contains("Note")
+    }
 
     found = state_of(changes[at])
     models[at].expect_to_match(found)

@@ -2,7 +2,9 @@
 // which fields were touched and when, where the code compares recorded values.
 import json
 import random { Rng }
+import time
 import ./change { Approval }
+import ./contract { Figures }
 import ./policy { Person }
 import ./requests { ChangeState, Reading, Request }
 import ./terms { Edits, Line, Money, Name, Terms }
@@ -18,12 +20,15 @@ data Seat {
   is_for_fire: Bool = false,
   dollars: Int? = none,
   days: Int? = none,
+  total: Int? = none,
 }
 
 // It starts as the example policy, except that the manager ignores the days.
 pub type Rulebook {
   uids: List<Int> = [1001, 1002, 1003, 1004, 1005, 1006],
   has_fire_trade: Bool = true,
+  contingency: Int? = none,
+  pub readonly orders: List<Terms> = [],  // those that the job has issued
   seats: List<Seat> = [
     Seat {
       role: "manager",
@@ -46,6 +51,12 @@ pub type Rulebook {
 
 pub fn Rulebook.new() -> Rulebook { Rulebook {} }
 
+pub fn Rulebook.record_order(edit self, terms: Terms) { @orders.push(terms) }
+
+fn Rulebook.total(self) -> Money { @orders.sum(terms => terms.cost) }
+
+fn dollars(amount: Int) -> Money { Money.units(100 * amount) }
+
 fn pick<T: Copy>(edit rng: Rng, choices: [T]) -> T { choices[rng.below(choices.size)] }
 
 fn pick_some<T: Copy>(edit rng: Rng, choices: [T]) -> List<T> {
@@ -57,7 +68,7 @@ fn pick_some<T: Copy>(edit rng: Rng, choices: [T]) -> List<T> {
 
 pub fn Rulebook.amend(edit self, edit rng: Rng) {
   edit seat = @seats[rng.below(@seats.size)]
-  match rng.below(9) {
+  match rng.below(13) {
     0 | 1 => seat.holders = pick_some(edit rng, names)
     2 | 3 => seat.fields = pick_some(edit rng, all_fields)
     4 | 5 => {
@@ -68,6 +79,10 @@ pub fn Rulebook.amend(edit self, edit rng: Rng) {
     }
     6 => @uids[rng.below(names.size)] += 100
     7 => @uids.swap(rng.below(names.size), rng.below(names.size))
+    8 | 9 => seat.total = if rng.below(3) == 0 { none } else { pick(edit rng, [0, 25_000, 50_000]) }
+    10 | 11 => {
+      @contingency = if rng.below(4) == 0 { none } else { pick(edit rng, [0, 25_000, 50_000]) }
+    }
     else => @has_fire_trade = not @has_fire_trade
   }
 }
@@ -79,8 +94,12 @@ pub fn Rulebook.person(self, name: Name) -> Person {
 pub fn Rulebook.policy_json(self) -> Text {
   people = names.map(name => "\{\"name\": \"{name}\", \"uid\": {@person(name).uid}}")
   trades = if @has_fire_trade { `["general", "fire"]` } else { `["general"]` }
+  contract = @contingency.map(amount => {
+    "\"contract\": \{\"sum\": 100, \"contingency\": {amount}, \"completion\": \"1970-01-01\"},"
+  })
+
   """
-    \{"job": "School", "trades": {trades}, "people": [{people.join(",")}],
+    \{"job": "School", {contract else ""} "trades": {trades}, "people": [{people.join(",")}],
       "roles": [{@seats.map(seat => @role_json(seat)).join(",")}]}
     """
 }
@@ -91,6 +110,7 @@ fn Rulebook.role_json(self, seat: Seat) -> Text {
   if seat.is_for_fire and @has_fire_trade { needed.push(`{"trade": "fire"}`) }
   if seat.dollars is some(limit) { needed.push("\{\"cost_at_least\": {limit}}") }
   if seat.days is some(limit) { needed.push("\{\"days_at_least\": {limit}}") }
+  if seat.total is some(limit) { needed.push("\{\"total_at_least\": {limit}}") }
   """
     \{"name": "{seat.role}", "held_by": {json.encode(seat.holders)},
       "cares_about": {json.encode(seat.fields)}, "needed": [{needed.join(",")}]}
@@ -100,8 +120,25 @@ fn Rulebook.role_json(self, seat: Seat) -> Text {
 fn Rulebook.needs(self, seat: Seat, terms: Terms) -> Bool {
   seat.is_always
     or (seat.is_for_fire and @has_fire_trade and terms.trade == "fire")
-    or (seat.dollars is some(limit) and terms.cost.abs() >= Money.units(100 * limit))
+    or (seat.dollars is some(limit) and terms.cost.abs() >= dollars(limit))
     or (seat.days is some(limit) and terms.days.abs() >= limit)
+    or (seat.total is some(limit) and terms.cost > 0 and @total() + terms.cost >= dollars(limit))
+}
+
+fn Rulebook.can_afford(self, terms: Terms) -> Bool {
+  limit = @contingency else return true
+  terms.cost <= 0 or @total() + terms.cost <= dollars(limit)
+}
+
+fn Rulebook.figures(self, terms: Terms) -> Figures? {
+  limit = try @contingency
+  Figures {
+    original_sum: 100,
+    earlier_cents: @total().units,
+    new_sum_cents: (dollars(100) + @total() + terms.cost).units,
+    left_cents: (dollars(limit) - @total() - terms.cost).units,
+    completion: time.date(Moment.epoch()).plus_days(@orders.sum(order => order.days) + terms.days),
+  }
 }
 
 data Signature { role: Name, by: Person, fields: List<Text> }
@@ -118,6 +155,7 @@ pub type Model {
   signed: List<Signature> = [],
   pub readonly is_issued: Bool = false,
   ordered: List<Signature> = [],
+  figures: Figures? = none,
 }
 
 pub fn Model.new(terms: Terms) -> Model { Model { terms, shown: [terms] } }
@@ -143,6 +181,7 @@ fn Model.settle(edit self, book: Rulebook) {
   @is_issued = @is_complete(book)
   if @is_issued {
     @ordered = @needed(book).filter_map(seat => @occupant(book, seat))
+    @figures = book.figures(@terms)
   }
 }
 
@@ -231,6 +270,15 @@ pub data Move { by: Person, request: Request, is_granted: Bool }
 
 // Makes up a request, and applies it to the model.
 pub fn Model.play(edit self, edit rng: Rng, book: Rulebook) -> Move {
+  before = copy self
+  move = @play_at_any_cost(edit rng, book)
+  if before.is_issued or not @is_issued or book.can_afford(@terms) { return move }
+
+  self = before
+  Move { ..move, is_granted: false }
+}
+
+fn Model.play_at_any_cost(edit self, edit rng: Rng, book: Rulebook) -> Move {
   seat = pick(edit rng, book.seats)
   by = book.person(pick(edit rng, if rng.below(4) == 0 { names } else { seat.holders }))
   match rng.below(16) {
@@ -266,6 +314,6 @@ pub fn Model.expect_to_match(self, state: ChangeState) {
   expect (state.order is not none) == @is_issued
   if state.order is some(order) {
     expect order.terms == @terms and order.revision == @touched.size
-    expect order.approvals.map(signature) == @ordered
+    expect order.approvals.map(signature) == @ordered and order.figures == @figures
   }
 }

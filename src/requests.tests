@@ -151,6 +151,17 @@ test "requests are granted, and orders issued, as in a plain model" (seed: u32, 
       desk.policy = Policy.parse(book.policy_json())
     }
 
+    if is_amended and rng.below(20) == 0 {
+      other = Terms {
+        ..doors(),
+        cost: if rng.below(2) == 0 { 25_000 } else { -24_999.99 },
+        days: 3,
+      }
+
+      book.record_order(other)
+      desk.earlier = desk.earlier.plus(other)
+    }
+
     move = model.play(edit rng, book)
     var was_granted = true
     desk.ask_as(move.by, move.request) catch _ { was_granted = false }
