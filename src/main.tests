@@ -714,7 +714,7 @@ const small_policy = `{"job": "Maple Street School", "practice": true, "trades":
 const old_job_id = "c2a733c2-888a-48d1-ac9d-aea90871c5b5"
 
 // A change whose files are written here, as a build from before receipts would have left them.
-data OldChange { name: Text, title: Text, scope: Text, cost: Int }
+data OldChange { name: Text, title: Text, scope: Text, cost: Money, days: Int = 0 }
 
 const by_fay = `"by": {"name": "fay", "uid": 1006}, "at": "2027-01-04T09:00:00Z"`
 const by_bob = `"by": {"name": "bob", "uid": 1002}, "at": "2027-01-05T09:00:00Z"`
@@ -722,7 +722,7 @@ const by_ann = `"by": {"name": "ann", "uid": 1001}, "at": "2027-01-06T09:00:00Z"
 
 fn OldChange.terms(self) -> Text {
   """
-    \{"title": "{@title}", "scope": "{@scope}", "trade": "general", "cost": {@cost}, "days": 0}
+    \{"title": "{@title}", "scope": "{@scope}", "trade": "general", "cost": {@cost}, "days": {@days}}
     """
 }
 
@@ -733,8 +733,12 @@ fn OldChange.entry(self, position: Int, by: Str, action: Str, order: Str = "null
     """
 }
 
-fn OldChange.write_folder(self) {
+fn OldChange.write_proposal(self) {
   write_file("job/changes/{@name}/0001.json", @entry(1, by_fay, `"revised": ` + @terms()))
+}
+
+fn OldChange.write_folder(self) {
+  @write_proposal()
   approval = `"approved": ["architect", [{"scope": "` + @scope + `"}]]`
   write_file("job/changes/{@name}/0002.json", @entry(2, by_bob, approval))
 }
@@ -1100,5 +1104,160 @@ test "an order is in doubt if it has no figures, though its policy has a contrac
     status = ok("status attic")
     expect status.contains("\nNote: by today's policy, this lacks the contract's figures.\n")
     expect not status.contains("Contract")
+  })
+}
+
+const board_policy = `{"job": "Maple Street School", "practice": true, "trades": ["general"], `
+  + `"people": [{"name": "ann", "uid": 1001}, {"name": "eli", "uid": 1005}, `
+  + `{"name": "fay", "uid": 1006}], "roles": [`
+  + `{"name": "manager", "held_by": ["ann"], "cares_about": ["cost"], "needed": ["always"]}, `
+  + `{"name": "board", "held_by": ["eli"], "cares_about": ["cost"], `
+  + `"needed": [{"cost_at_least": 25000}]}]}`
+
+fn OldChange.approval(self, role: Str) -> Text {
+  `"approved": ["` + role + `", [{"cost": ` + "{@cost}}]]"
+}
+
+// Each approver is a role and a signature. The last of them issues the order.
+fn OldChange.write_order_by(self, number: Int, approvers: [(Str, Str)]) {
+  approvals = approvers.map(((role, by)) => {
+    "\{\"role\": \"{role}\", {by}, \"values\": [\{\"cost\": {@cost}}]}"
+  })
+
+  order = """
+    \{"number": {number}, "job": "Maple Street School", "is_practice": true, "change": "{@name}",
+      "revision": 1, "terms": {@terms()}, "approvals": [{approvals.join(", ")}]}
+    """
+
+  (role, by) = approvers[approvers.size - 1]
+  issuing = @entry(approvers.size + 1, by, @approval(role), order)
+  write_file("job/orders/000{number}-{@name}.json", issuing)
+  write_file("job/orders/.issued-000{number}", "")
+}
+
+test "an earlier build's job gets a contract, which counts the orders that it had" with scenarios {
+  roof = OldChange { name: "roof", title: "Roof", scope: "Patch", cost: 24_999, days: 2 }
+  paving = OldChange { name: "paving", title: "Bus lane", scope: "Repave", cost: 24_999, days: 5 }
+  lockers = OldChange {
+    name: "lockers",
+    title: "Lockers",
+    scope: "Omit ten",
+    cost: -4000.5,
+    days: -1,
+  }
+
+  gym = OldChange { name: "doors", title: "Gym doors", scope: "Widen both", cost: 4002.5, days: 3 }
+  boiler = OldChange { name: "boiler", title: "Boiler", scope: "Replace", cost: 30_000, days: 20 }
+  with_machine(() => {
+    write_file("job/policy.json", board_policy)
+    write_file("job/id", "{old_job_id}\n")
+    for change in [roof, lockers, gym, boiler] { change.write_proposal() }
+    write_file("job/changes/boiler/0002.json", boiler.entry(2, by_ann, boiler.approval("manager")))
+    roof.write_order_by(1, [("manager", by_ann.replace("01-06", "01-04"))])
+    paving.write_order_by(2, [("manager", by_ann.replace("01-06", "01-05"))])
+    lockers.write_order_by(3, [("manager", by_ann)])
+
+    with_total = board_policy.replace("25000}", `25000}, {"total_at_least": 50000}`)
+    write_file("new.json", with_contract(with_total))
+    write_file("bad.json", with_contract(with_total, "08-13", "02-30"))
+    expect ok("policy new.json") == "Policy replaced.\n"
+    bad = run_command("job policy bad.json")
+    expect (bad.exit_code, bad.stdout) == (2, "") and bad.stderr.contains("policy")
+
+    expect ok("status doors") == """
+      doors, revision 1, fingerprint 7e6f3de9bf0755444173941ca146278f
+        title  Gym doors
+        scope  Widen both
+        trade  general
+        cost   4,002.50
+        days   3
+
+      Contract
+        original sum      4,200,000.00
+        earlier orders       45,997.50
+        this change           4,002.50
+        new sum           4,250,000.00
+        contingency left     25,000.00
+        completion          2027-08-22
+
+      Approvals
+        manager  waiting for ann
+        board    waiting for eli
+
+      """
+
+    expect ok("--as fay revise doors --cost 4002.49") == """
+      doors, revision 2, fingerprint 832f7088b27256e28e76df15f33e9dbd
+        title  Gym doors
+        scope  Widen both
+        trade  general
+        cost   4,002.49
+        days   3
+
+      Contract
+        original sum      4,200,000.00
+        earlier orders       45,997.50
+        this change           4,002.49
+        new sum           4,249,999.99
+        contingency left     25,000.01
+        completion          2027-08-22
+
+      Approvals
+        manager  waiting for ann
+
+      """
+
+    expect_failure(
+      "--as eli approve boiler board --revision 1",
+      1,
+      "the order would overspend the contingency by 997.50",
+    )
+
+    expect ok("status boiler") == """
+      boiler, revision 1, fingerprint 835b12df849ee463ade338f6b1acad05
+        title  Boiler
+        scope  Replace
+        trade  general
+        cost   30,000.00
+        days   20
+
+      Contract
+        original sum      4,200,000.00
+        earlier orders       45,997.50
+        this change          30,000.00
+        new sum           4,275,997.50
+        contingency left       -997.50
+        completion          2027-09-08
+
+      Approvals
+        manager  approved by ann on 2027-01-06
+        board    waiting for eli
+
+      """
+
+    expect ok("log") == """
+      order  issued      change   title          cost  days      total
+          1  2027-01-04  roof     Roof      24,999.00     2  24,999.00
+          2  2027-01-05  paving   Bus lane  24,999.00     5  49,998.00
+          3  2027-01-06  lockers  Lockers   -4,000.50    -1  45,997.50
+
+      Open changes: 2, costing 34,002.49
+      Contingency left: 29,002.50
+
+      """
+
+    by_eli = `"by": {"name": "eli", "uid": 1005}, "at": "2027-01-07T09:00:00Z"`
+    boiler.write_order_by(4, [("manager", by_ann), ("board", by_eli)])
+    expect ok("log") == """
+      order  issued      change   title          cost  days      total
+          1  2027-01-04  roof     Roof      24,999.00     2  24,999.00
+          2  2027-01-05  paving   Bus lane  24,999.00     5  49,998.00
+          3  2027-01-06  lockers  Lockers   -4,000.50    -1  45,997.50
+          4  2027-01-07  boiler   Boiler    30,000.00    20  75,997.50  in doubt
+
+      Open changes: 1, costing 4,002.49
+      Contingency left: -997.50
+
+      """
   })
 }
