@@ -79,3 +79,19 @@ orders = [json.loads(path.read_text())["order"] for path in Path("job/orders").g
 assert sorted(order["number"] for order in orders) == list(range(1, len(issued) + 1))
 assert {order["change"] for order in orders} == issued
 print(f"approvals won {len(issued)} of {CHANGES} races")
+
+# Many changes race for a contingency that covers only some of them.
+POLICY["contract"] = {"sum": 0, "contingency": len(issued) + 7, "completion": "2027-08-13"}
+Path("policy.json").write_text(json.dumps(POLICY))
+run("policy policy.json")
+rivals = [f"rival-{number}" for number in range(20)]
+for change in rivals:
+    run(f"--as ann propose {change} --title T --scope S --trade general --cost 1 --days 0")
+
+racers = [start(f"--as ann approve {change} manager --revision 1") for change in rivals]
+outputs = [process.communicate()[0] for process in racers]
+assert sum("contingency by 1.00" in output for output in outputs) == 13, outputs
+left = [output.split("contingency left")[1].split()[0] for output in outputs if "ORDER" in output]
+assert sorted(left) == [f"{dollars}.00" for dollars in range(7)], left
+log = run("log")
+assert log.endswith("Contingency left: 0.00\n") and "in doubt" not in log, log
