@@ -16,8 +16,8 @@ import json { Json }
 import unix { Process }
 import uuid
 import ./change { Change, Entry }
-import ./kept_policies { KeptPolicy }
-import ./ledger { IssuedOrder, Ledger }
+import ./kept_policies { KeptPolicy, in_force }
+import ./ledger { IssuedOrder, Ledger, is_sum_of }
 import ./order { Order, OrderNumber, is_full_set }
 import ./order_index { OrderIndex, order_file, receipt_file }
 import ./policy { Person, Policy }
@@ -399,14 +399,26 @@ fn Job.read_order(self, number: OrderNumber) -> IssuedOrder {
 }
 
 fn Job.read_orders_before(edit self, number: OrderNumber) {
+  claim if succeeds { number <= @ledger.next_number() }
+
   while @ledger.next_number() < number { @ledger.add(@read_order(@ledger.next_number())) }
 }
 
 pub fn Job.read_all_orders(edit self) { @read_orders_before(@index.next_number()) }
 
+// These are the sums of just the orders with lower numbers, as they were read.
+spec fn Job.adds_up_to(self, earlier: Totals, number: OrderNumber) -> Bool {
+  number - 1 <= @ledger.orders.size and is_sum_of(earlier, @ledger.orders[..number - 1])
+}
+
 // Sums the orders that come before this change. If its policy has no use for that, none is read or
 // counted, so a job without a contract or a `total_at_least` isn't slowed or stopped by them.
 pub fn Job.totals_before(edit self, name: Name) -> Totals {
+  spec its_number = (old @index).number_of(name) else (old @index).next_number()
+  claim if succeeds and in_force(@policy, @kept, its_number).uses_totals() {
+    @adds_up_to(result, its_number)
+  }
+
   number = @index.number_of(name) else @index.next_number()
   uses_totals =
     kept_policies.for_order(@kept, number)?.policy.uses_totals() else @policy.uses_totals()
@@ -433,6 +445,13 @@ fn Job.save(self, step: Step, earlier: Totals) {
   proved require if step.after.order is some(order) {
     is_full_set(@policy, order.terms, earlier, order.approvals)
       and order.is_practice == @policy.practice
+  }
+
+  // By all of the orders before it, it's within the contingency and has the right figures.
+  proved require if step.after.order is some(order) {
+    (not @policy.uses_totals() or @adds_up_to(earlier, order.number))
+      and not @policy.is_overspent_by(order.terms, earlier)
+      and @policy.gives_figures(order.figures, order.terms, earlier)
   }
 
   // An order is saved under the name that the next command's index looks for.

@@ -100,6 +100,20 @@ pub fn Policy.uses_totals(self) -> Bool {
     or @roles.any(role => role.needed.any(condition => condition is :total_at_least(_)))
 }
 
+// So a policy that has no use for the totals can be given any.
+pub proof fn unused_totals_decide_nothing(
+  policy: Policy,
+  terms: Terms,
+  one: Totals,
+  other: Totals,
+) {
+  require not policy.uses_totals()
+  claim policy.contract is none
+  claim every role in policy.roles {
+    role.is_called_for(terms, one) == role.is_called_for(terms, other)
+  }
+}
+
 // A change has figures just if there's a contract, and then they're these.
 pub spec fn Policy.gives_figures(self, figures: Figures?, terms: Terms, earlier: Totals) -> Bool {
   contract = @contract else return figures is none
@@ -155,12 +169,32 @@ pub fn Policy.parse(source: [u8]) -> Policy {
 }
 
 fn PolicyFile.mistake(self) -> Text? {
+  claim if result is none {
+    any role in @roles { role.needed.has(:always) }
+  }
+
+  claim if result is none {
+    every later in 0..@roles.size {
+      every earlier in 0..later { @roles[earlier].name != @roles[later].name }
+    }
+  }
+
+  claim if result is none {
+    every first in @people {
+      every second in @people { (first.name == second.name) == (first.uid == second.uid) }
+    }
+  }
+
   if @trades.is_empty() { return "there has to be a trade" }
   if not @roles.any(role => role.needed.has(:always)) {
     return "some role has to be needed \"always\", or a change could need no approval"
   }
 
-  for person in @people {
+  for position, person in @people {
+    invariant every done in @people[..position] {
+      every other in @people { other == done or not other.is_same_as(done) }
+    }
+
     if @people.count(other => other.is_same_as(person)) > 1 {
       return "{person.name} shares a name or a uid with someone else"
     }

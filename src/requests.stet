@@ -152,6 +152,7 @@ pub fn decide(
     :withdraw(role) => withdraw(state.change, by, role)
   }
 
+  prove is_fair
   entry = Entry { by, at, action }
   prove state.change.allows(entry)  // So a granted request is never read back as damage.
   var change = state.change
@@ -159,6 +160,7 @@ pub fn decide(
 
   // A set that was completed by something else isn't issued by someone who is backing out.
   order = if request is :withdraw(_) { none } else { Order.issue(policy, change, number, earlier) }
+  prove would_overspend == (order is not none and policy.is_overspent_by(change.terms, earlier))
   if order is not none and policy.excess(change.terms, earlier) is some(excess) {
     fail Refusal.over_contingency(excess)
   }
@@ -187,6 +189,7 @@ fn approve(
   seen: Reading,
 ) -> Action {
   claim succeeds == rules.is_fair(policy, earlier, change, :approve(role_name, seen), by)
+  claim never (fails Refusal.over_contingency(_))
   claim if succeeds {
     1 <= seen.revision <= change.revisions.size
       and result is :approved(approved_role, values)
