@@ -47,6 +47,7 @@
 - Under a policy with a contract or a `total_at_least`, an open change needs every order's cost, and
   an order needs those before it. If one can't be read, nothing is saved, not even a withdrawal, and
   `list` marks the rows that need it. An open change's `history` and "too late" need none.
+- In any job, a `list` that exits with 3 names the first order that can't be read, if there is one.
 - `log` prints nothing if an order can't be read. If an issued change's folder is damaged, its order
   keeps its row, and the change is named as an open one would be.
 - An issued order is judged by the policy that was in force when its number was used, whatever date

@@ -38,7 +38,7 @@ The last command prints the order:
 
 `--revision` is the one that you read. If a later one changed a field that your role cares about,
 your approval is refused. `status CHANGE` shows who is still needed, or the order. There are also
-`withdraw CHANGE ROLE`, `history CHANGE` and `list`.
+`withdraw CHANGE ROLE`, `history CHANGE`, `list` and `log`.
 
 An open change's first line ends with a fingerprint of its values. Copy it when you read them, and
 give it to `approve` as `--fingerprint F`, which is refused if that revision's values have been
@@ -47,6 +47,36 @@ hex digits of the SHA-256 of the five values as they're printed, each followed b
 
 It exits with 1 if a request is refused, with 2 for a bad command line or policy, and with 3 if the
 files are unreadable, damaged or busy, or can't be saved. After a 3, `status` shows what was saved.
+
+## The total and the contract
+
+A job's total is the net cost of all its orders, even those that are archived or in doubt. A role
+that's needed on `{"total_at_least": 50000}` has to approve any charge that leaves the total at
+50,000 or more. So one change's order can make another need a role, or complete its set. Any of that
+set's approvers then issues it by approving again.
+
+A policy may also have a contract:
+
+    "contract": {"sum": 4200000, "contingency": 75000, "completion": "2027-08-13"}
+
+An approval or a revision is then refused if it would issue a charge that leaves the total above the
+contingency. Open changes show today's figures, which the fingerprint doesn't cover, and an order
+keeps those that it was issued with:
+
+    Contract
+      original sum      4,200,000.00
+      earlier orders       45,997.50
+      this change           4,002.50
+      new sum           4,250,000.00
+      contingency left     25,000.00
+      completion          2027-08-22
+
+Add, change or drop a contract with the `policy` command below. An edit by hand puts the orders since
+the last one in doubt, as their figures no longer follow. Earlier builds can't read a contract, or an
+order that was issued under one.
+
+`log` lists every order with the total so far, and marks any that's `in doubt`. Then it adds up the
+open changes, and says what the orders have left of the contingency.
 
 ## A real job
 
@@ -66,8 +96,9 @@ Edit policy.json by hand only to correct a mistake, and keep it from being writa
 That keeps no copy, so it can put the orders since the last `policy` command in doubt.
 
 A role is `needed` when any of its conditions is met: `"always"`, `{"trade": …}`,
-`{"cost_at_least": …}` or `{"days_at_least": …}`. It `cares_about` some of `title`, `scope`,
-`trade`, `cost` and `days`. A field that no needed role cares about can be revised without approval.
+`{"cost_at_least": …}`, `{"days_at_least": …}` or `{"total_at_least": …}`. It `cares_about` some of
+`title`, `scope`, `trade`, `cost` and `days`. A field that no needed role cares about can be revised
+without approval.
 
 Each revision or approval is a read-only file in `changes/NAME/`, which is believed only in the place
 where it was made, and only if the uid that it gives owns it. The last one is saved with its order,
@@ -90,34 +121,42 @@ detected, and people are trusted not to do them:
 Anyone in the group can also write an entry or an order by hand, under their own uid but any name.
 `history` notes a name and a uid that no policy, kept or current, pairs. An order is refused as
 damage if it has no approvals, repeats a role or a person, or doesn't follow from its change's
-history. If it only disagrees with the policy that was in force when its number was used, it may be
-from before an edit by hand, so `status`, `history` and `list` show it as in doubt. Ask the job's
-owner before you act on one.
+history. If it only disagrees with the policy that was in force when its number was used, or with the
+orders before it, it may be from before an edit by hand, so `status`, `history`, `list` and `log`
+show it as in doubt. Ask the job's owner before you act on one. The total and `log` go by each
+order's own file, so they also count one that has no history to bear it out.
 
 ## How sure it is
 
-Proved of what's decided, for every policy, history and request:
+Proved of what's decided, for every policy, history, total and request:
 - Every order, whether issued or read back, has an approval, its approvals match its final values,
   and no name or account fills two of its roles.
 - A role is needed exactly when one of its conditions is met.
 - An approval or a revision that's granted issues the order exactly when every needed role has been
   approved, by someone who holds it, on every field that it cares about.
 - A change that has an order refuses every request as too late. An open one grants just the requests
-  that [src/rules.stet](src/rules.stet) calls fair.
+  that [src/rules.stet](src/rules.stet) calls fair, except those that would issue a charge and leave
+  the total above the contingency. That's the reason given only when there's no other.
+- An order has figures just if its policy has a contract, and they follow from that, its own values
+  and the earlier orders' cost and days. Printing them is only tested.
 - A revision gives the values that were asked for, and keeps exactly those approvals whose fields it
   leaves alone.
 - An approval or a withdrawal changes no value, and ends no approval of anyone else's that counts.
 - A new approval is in the name of whoever asked, and records just its role's fields, with the values
   that they had in the revision that was named. In a real job, they quoted that revision's
   fingerprint. How a fingerprint is worked out is only tested.
-- An order is free of doubt exactly when the policy for its number needs no other role, and bears out
-  each of its approvals, its issuer, its trade, its job's name and whether it's practice.
+- An order is free of doubt exactly when the policy for its number needs no other role, has the
+  contingency for it, and bears out each of its approvals, its issuer, its trade, its job's name, its
+  figures and whether it's practice. That reports pass in the right total and issuer is only tested.
 - Keeping the outgoing policy for the orders so far leaves each of them under the policy that it had,
   and puts every later one under the new policy.
 
 Proved of each command, given what the kernel and the files tell it:
 - It saves no entry for a change that has a file in `orders/`. A new order takes the next number,
   which no order or receipt there has, and is saved under the name that later commands look for.
+- An order that it saves has every role that the total calls for, doesn't overspend the contingency,
+  and has the right figures, all by the exact sums of just the orders numbered before it. Reading
+  those from their files is only tested.
 - Outside a practice job, whoever asks is the person in the policy who has the process's uid.
 - Approving, revising and withdrawing are decided for that person, by the policy and the change as
   they were read once the job was locked. Each saves once at most, and passes the save just what was
@@ -127,8 +166,9 @@ Proved of each command, given what the kernel and the files tell it:
   orders that there were.
 
 The proofs stop at one command. They don't show that it never panics, that the lock keeps other
-commands out, or that a file holds what was saved. So a change gets one order, and a number is used
-once, only as long as the lock and the files work as they do in the tests.
+commands out, or that a file holds what was saved. So a change gets one order, a number is used once,
+and racing changes stay within the contingency only as long as the lock and the files work as they do
+in the tests.
 
 Only tested:
 - Reading the command line and the policy's JSON, and writing a history and reading it back. Requests
@@ -137,6 +177,8 @@ Only tested:
   simulated machine, and real processes are raced and killed.
 - Kills, power cuts and failing disks, and the receipt of a killed issuer, on the simulated machine.
 - The printed text, including the warnings on an order that's in doubt and in a history.
+- The log, and which commands an unreadable order stops.
+- That each command takes under a second with 1,000 orders.
 - Setting a job up, again after a loss too, and marking each entry with its job and as practice.
 - That receipts show up any entry which is removed or replaced, and keep a change's name taken.
 - Who may replace the policy and with what, that it happens wholly or not at all, and reading the
@@ -149,5 +191,5 @@ Checked on every read:
 - Who owns each entry of a real job or a real order, and that it isn't marked as practice.
 - That each entry is in its own job, change and position, and could have followed the ones before it.
 - That a change's history is still what each of its receipts says it was.
-- That an order keeps the first rule above, and agrees with its change's history.
+- That an order keeps the first rule above, and agrees with its change's history if that's read too.
 - That order numbers have no gap or repeat.
