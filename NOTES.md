@@ -1,17 +1,22 @@
 # Notes
 
 ## Open questions
-- **Should a credit that was written by hand count toward the total?** Every order counts, even one
-  that's in doubt or archived. So a member who forges a credit makes room in the contingency, and may
-  spare a change the board. If it names a change that has no folder, it looks archived, and there's
-  no history to check its approvals against. It's always in `log`, so look there for strange credits.
+- **Should an undo give back an approval whose approver has since acted again?** In two cases it
+  doesn't, as rules 3, 4 and 8 outrank it, and that role then waits for a fresh approval:
+  - They've approved in another role, or someone has approved in theirs, and the undo leaves that
+    newer approval standing. This is so even if the newer one's role is no longer needed.
+  - They've withdrawn from that role, even though what they withdrew was a newer approval.
+- **Should people be able to withdraw an approval that's canceled, but that an undo could give
+  back?** `withdraw` still refuses, so a later undo does give it back, and may issue the order. The
+  refusal warns of that. Any further revision puts the approval beyond an undo's reach.
 
 ## Rules that always hold
 1. A change gets one order at most, and no two orders have the same number.
 2. An order has an approval for every role that its final values and the total before it call for,
    from someone who holds that role, and each approval matches those values.
 3. Nobody fills two roles on the same order.
-4. A revision cancels the approvals that recorded a field it changes, and no others.
+4. A revision, an undo included, cancels the approvals that recorded a field it changes, and no
+   others.
 5. A revision that races with the last approval comes first, or is refused as too late. Nothing
    changes after the order.
 6. In a real job, nobody is shown as approving values that they didn't read.
@@ -21,6 +26,9 @@
 10. No command issues an order that costs above zero and leaves the total above the contingency, even
     when different changes race.
 11. An order's figures follow from exactly the orders numbered before it, and never change.
+12. An undo gives back no approval but those that the undone revision canceled, and each is of just
+    the values that its approver saw.
+13. An undo is saved whole or not at all.
 
 ## Other rules
 - A person is a Linux account, so someone who has two in the policy counts as two people.
@@ -28,13 +36,19 @@
 - Members are trusted not to stall the job, as by holding its lock or planting a file. Whenever a
   file's presence stops a job or a change, the message names it, or both files if two clash.
 - The job's owner may be a member, and is trusted. An issuer is trusted not to rewrite their order.
-- Anyone in the policy may propose or revise, and may approve their own proposal or revision.
+- Anyone in the policy may propose, revise or undo, and may approve their own proposal or revision.
 - Cost and day limits count both ways, so a credit of 25,000 needs what a charge of 25,000 does.
 - A change has one trade, which has to be in the policy. A cost has two decimal places at most.
 - Names have up to 200 of a-z, 0-9, - and _, and don't start with -. A title or a scope is one line.
 - A fingerprint is checked after "too late", and before the role. One that's malformed, or in
   capitals, is refused like any other wrong one.
-- A revision that changes nothing is refused. Going back to old values revives no approval.
+- A revision that changes nothing is refused. Going back to old values by `revise` revives no
+  approval.
+- An undo is refused as too late, then if it doesn't name the latest revision (even by a number that
+  no revision has), then if that's revision 1, and then for whatever would refuse a revision.
+- An approval that's given back keeps its age, which goes by its place in the history. `Canceled:`
+  and `Restored:` lines are both oldest first.
+- An undo gives an approval back whatever the policy says now. It then counts as any other would.
 - An approval whose role is no longer needed is kept in case it's needed again, but is left off the
   order. It's canceled if its approver fills another role.
 - A policy needs a role that's always needed, and can't list a name or a uid twice.
@@ -42,6 +56,7 @@
   the role, or the role cares about a field that it didn't record.
 - If an edit to the policy or another change's order completes a set, any of its approvers issues it
   by approving again. It's shown as complete even while the contingency would refuse that.
+- Every order counts toward the total, even a credit that was written by hand. `log` shows them all.
 - A contract's amounts and `total_at_least` are written as a cost is. Year 0 is an impossible date.
 - An order's cost is read from its own file, so it counts even if its change's folder is damaged.
 - Under a policy with a contract or a `total_at_least`, an open change needs every order's cost, and
@@ -68,7 +83,8 @@
   A job from an earlier build gets one when `init` is run again, which covers its later entries.
   A lost `id` has to be put back, from a backup or from any entry's `job_id`.
 - A history is damaged if it has an entry that no command makes: a revision that changes nothing, an
-  approval of no values or of other values, or a withdrawal of nothing.
+  approval of no values or of other values, a withdrawal of nothing, or an undo of revision 1 or of
+  any but the latest.
 - If an issuer is killed before leaving its receipt, the next request or proposal leaves it, even if
   that's refused. `status`, `history`, `list` and `log` write nothing.
 - Orders are numbered from 1 across the job. While one is missing, the job can't be used, and `init`
@@ -77,7 +93,8 @@
   `log`, and other commands say that there's no such change. An open change whose folder is gone
   leaves both, and keeps its name as long as it has a receipt.
 - Entries from an earlier build have no receipts, and are covered once their change gets another.
-- A withdrawal that finds no approval to withdraw still leaves a receipt, so that stays true.
+- A withdrawal that finds no approval to withdraw still leaves a receipt, so that nobody can bring
+  one back by removing an entry.
 - An entry or an order of more than 64 MB is neither saved nor read.
 - Other files may be kept in a change's folder, unless they're named like entries, as 0007.json is.
 - A command waits 30 seconds for its turn, and then says that the job is busy.
