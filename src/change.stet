@@ -4,7 +4,11 @@ import json { Json }
 import ./policy { Person }
 import ./terms { Name, Terms, Value }
 
-pub type Action = revised(Terms) | approved(role: Name, values: List<Value>) | withdrew(role: Name)
+pub type Action =
+  | revised(Terms)
+  | approved(role: Name, values: List<Value>)
+  | withdrew(role: Name)
+  | undid(revision: Int)  // What it gives back follows from the history, so it can't be forged.
 
 // Something that a person did. A change's first entry is its proposal, which is revision 1.
 pub data Entry is Json { by: Person, at: Moment, action: Action }
@@ -17,15 +21,22 @@ pub spec fn Approval.is_from(self, person: Person) -> Bool {
   @by.name == person.name or @by.uid == person.uid
 }
 
-// An entry, with the earlier approvals that it ended.
-pub data Event { entry: Entry, canceled: List<Approval> }
+fn Approval.clashes_with(self, other: Approval) -> Bool {
+  @role == other.role or @by.is_same_as(other.by)
+}
+
+// An entry, with the earlier approvals that it ended, and those that it gave back.
+pub data Event { entry: Entry, canceled: List<Approval>, restored: List<Approval> = [] }
 
 pub type Change {
   pub readonly name: Name,
   pub readonly terms: Terms,
   pub readonly revisions: List<Terms>,
-  pub readonly approvals: List<Approval>,
+  pub readonly approvals: List<Approval>,  // oldest first
   pub readonly history: List<Event>,
+
+  // The approvals that stood just before the latest revision, except those withdrawn since.
+  prior: List<Approval> = [],
 }
   claim @revisions.last() == @terms
 
@@ -48,9 +59,21 @@ pub fn Change.new(name: Name, proposal: Entry) -> Change {
   Change { name, terms, revisions: [terms], approvals: [], history }
 }
 
-fn Entry.cancels(self, approval: Approval) -> Bool {
+// The values that an undo of this revision would go back to, if it can be undone.
+pub fn Change.terms_before(self, revision: Int) -> Terms? {
+  if revision == @revisions.size and revision > 1 { @revisions[revision - 2] } else { none }
+}
+
+// The approvals that the latest revision canceled, except where their approvers have since
+// withdrawn from those roles.
+pub fn Change.restorable(self) -> List<Approval> {
+  @prior.filter(approval => not approval.matches(@terms))
+}
+
+// `terms` are the change's values once this entry has been added.
+fn Entry.cancels(self, approval: Approval, terms: Terms) -> Bool {
   match @action {
-    :revised(terms) => not approval.matches(terms)
+    :revised(_) | :undid(_) => not approval.matches(terms)
     :approved(role, _) => approval.role == role or approval.by.is_same_as(@by)
     :withdrew(role) => approval.role == role and approval.by.is_same_as(@by)
   }
@@ -60,6 +83,7 @@ fn Entry.cancels(self, approval: Approval) -> Bool {
 pub spec fn Change.allows(self, entry: Entry) -> Bool {
   match entry.action {
     :revised(terms) => terms != @terms
+    :undid(revision) => revision == @revisions.size and revision > 1
     :approved(_, values) => values.size > 0 and every value in values { @terms.has(value) }
     :withdrew(role) => any given in @approvals { given.role == role and given.is_from(entry.by) }
   }
@@ -87,22 +111,39 @@ pub fn Change.add(edit self, entry: Entry) {
       or (approval.by == entry.by and entry.action == :approved(approval.role, approval.values))
   }
 
-  var approvals = @approvals.filter(approval => not entry.cancels(approval))
-  canceled = @approvals.filter(approval => entry.cancels(approval))
+  terms = match entry.action {
+    :revised(revised) => revised
+    :undid(revision) => @terms_before(revision) else fail ImpossibleEntry {}
+    :approved(_, _) | :withdrew(_) => @terms
+  }
+
+  var approvals = @approvals.filter(approval => not entry.cancels(approval, terms))
+  canceled = @approvals.filter(approval => entry.cancels(approval, terms))
+  var restored = List<Approval>()
   match entry.action {
-    :revised(terms) => {
-      if terms == @terms { fail ImpossibleEntry {} }
-      @terms = terms
-      @revisions.push(terms)
+    :revised(_) => if terms == @terms { fail ImpossibleEntry {} }
+    :undid(_) => {
+      // A newer approval that still stands keeps its person and its role.
+      restored = @restorable().filter(ended => not approvals.any(kept => kept.clashes_with(ended)))
+      approvals = (restored + approvals).sorted_by(given => @prior.find(given) else @prior.size)
     }
     :approved(role, values) => {
       approval = Approval { role, by: entry.by, at: entry.at, values }
       if values.is_empty() or not approval.matches(@terms) { fail ImpossibleEntry {} }
       approvals.push(approval)
     }
-    :withdrew(_) => if canceled.is_empty() { fail ImpossibleEntry {} }
+    :withdrew(_) => {
+      if canceled.is_empty() { fail ImpossibleEntry {} }
+      @prior.retain(approval => not entry.cancels(approval, terms))
+    }
   }
 
-  @history.push(Event { entry, canceled })
+  if entry.action is :revised(_) | :undid(_) {
+    @terms = terms
+    @revisions.push(terms)
+    @prior = @approvals
+  }
+
+  @history.push(Event { entry, canceled, restored })
   @approvals = approvals
 }

@@ -288,6 +288,8 @@ test "an entry that no command could have made isn't believed" {
     :withdrew("manager"),
     :withdrew("board"),
     :revised(doors()),
+    :undid(1),
+    :undid(2),
     :approved("architect", []),
     :approved("architect", [:scope("Widen one")]),
   )

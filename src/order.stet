@@ -148,7 +148,7 @@ pub fn Order.is_backed_by(self, change: Change) -> Bool {
 // A withdrawal never issues an order, and an approval only issues one that it's on.
 pub fn Order.can_follow(self, entry: Entry) -> Bool {
   match entry.action {
-    :revised(_) => true
+    :revised(_) | :undid(_) => true
     :approved(role, _) => @approvals.any(given => given.role == role and given.by == entry.by)
     :withdrew(_) => false
   }

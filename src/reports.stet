@@ -197,13 +197,14 @@ pub fn status(policy: Policy, kept: [KeptPolicy], state: ChangeState, earlier: T
     + doubts(policy, kept, order, issuer_of(state.change), earlier).join("")
 }
 
-fn cancellations(event: Event) -> List<Text> {
+fn effects(event: Event) -> List<Text> {
   event.canceled.map(ended => "Canceled: {ended.by.name}'s approval as {ended.role}.\n")
+    + event.restored.map(given => "Restored: {given.by.name}'s approval as {given.role}.\n")
 }
 
 // What the latest entry did, and where that leaves the change. No kept policy bears on that.
 pub fn outcome(policy: Policy, state: ChangeState, earlier: Totals) -> Text {
-  cancellations(last_event(state.change)).join("") + status(policy, [], state, earlier)
+  effects(last_event(state.change)).join("") + status(policy, [], state, earlier)
 }
 
 // A change's row in the list.
@@ -277,20 +278,22 @@ pub fn history(policy: Policy, kept: [KeptPolicy], change: Change) -> Text {
   for event in change.history {
     text.add("{time_text(event.entry.at)} {person_text(event.entry.by)} ")
     match event.entry.action {
-      :revised(terms) => {
-        var values = Field.all.map(field => terms.get(field))
+      :revised(_) | :undid(_) => {
+        var values = Field.all.map(field => change.revisions[revision].get(field))
         if revision > 0 {
           values.retain(value => not change.revisions[revision - 1].has(value))
         }
 
         revision += 1
-        text.add("made revision {revision}\n{values_table(values)}")
+        text.add("made revision {revision}")
+        if event.entry.action is :undid(undone) { text.add(", undoing revision {undone}") }
+        text.add("\n{values_table(values)}")
       }
       :approved(role, values) => text.add("approved as {role}\n{values_table(values)}")
       :withdrew(role) => text.add("withdrew as {role}\n")
     }
 
-    for line in cancellations(event) { text.add("  {line}") }
+    for line in effects(event) { text.add("  {line}") }
     if not was_ever_listed(policy, kept, event.entry.by) {
       text.add("  {unlisted_note(todays_policy, event.entry.by)}")
     }
