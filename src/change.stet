@@ -28,6 +28,16 @@ fn Approval.clashes_with(self, other: Approval) -> Bool {
 // An entry, with the earlier approvals that it ended, and those that it gave back.
 pub data Event { entry: Entry, canceled: List<Approval>, restored: List<Approval> = [] }
 
+// The latest revision canceled it, and its approver hasn't withdrawn from that role since.
+pub spec fn is_restorable(history: [Event], approval: Approval) -> Bool {
+  event = history.last() else return false
+  match event.entry.action {
+    :revised(_) | :undid(_) => event.canceled.has(approval)
+    :withdrew(role) if role == approval.role and approval.is_from(event.entry.by) => false
+    else => is_restorable(history[..history.size - 1], approval)
+  }
+}
+
 pub type Change {
   pub readonly name: Name,
   pub readonly terms: Terms,

@@ -21,6 +21,7 @@ type Command =
   | policy(file: cli.File)  // replace the job's policy, and keep the outgoing one for its orders
   | propose(change: Name, Proposal)  // start a change
   | revise(change: Name, Edits)  // set some fields, and cancel the approvals that this affects
+  | undo(change: Name, Mistake)  // take back a revision, and give back the approvals it canceled
   | approve(change: Name, role: Name, Seen)  // approve it, and issue the order if you're last
   | withdraw(change: Name, role: Name)  // take back your approval
   | status(change: Name)  // show who still has to approve a change, or its order
@@ -40,6 +41,10 @@ data Proposal {
 data Seen {
   revision: Int,       // the revision that you read, as status shows it
   fingerprint: Text?,  // the fingerprint that was shown with it, which a real job requires
+}
+
+data Mistake {
+  revision: Int,  // the revision to undo, which has to be the latest
 }
 
 Arguments is cli.Cli {
@@ -147,6 +152,7 @@ fn run(path: Path, command: Command, acting_as: Name?) -> Output {
       reports.outcome(outcome.policy, outcome.step.after, outcome.earlier)
     }
     :revise(change, edits) => submit(path, change, :revise(edits), acting_as)
+    :undo(change, Mistake { revision }) => submit(path, change, :undo(revision), acting_as)
     :approve(change, role, Seen { revision, fingerprint }) => {
       submit(path, change, :approve(role, Reading { revision, fingerprint }), acting_as)
     }

@@ -1261,3 +1261,41 @@ test "an earlier build's job gets a contract, which counts the orders that it ha
       """
   })
 }
+
+test "an undo can issue the order, and history shows what it canceled and gave back"
+    with scenarios {
+  with_job(() => {
+    _ = ok(as_manager)
+    _ = tasks.sleep(24h)
+    _ = ok("--as fay revise doors --cost 190050")
+    _ = ok("--as eli approve doors board --revision 2")
+    _ = ok(as_architect)
+    history = ok("history doors")
+    expect run_command("job --as cho undo doors").exit_code == 2
+    expect_failure("--as joe undo doors --revision 2", 1, "the policy has nobody named joe")
+
+    printed = ok("--as cho undo doors --revision 2")
+    order = ok("status doors")
+    expect printed
+      == "Canceled: eli's approval as board.\nRestored: ann's approval as manager.\n{order}"
+    expect order.starts_with("CHANGE ORDER 1 ") and order.ends_with("""
+        manager    ann (uid 1001)  2027-03-01  scope, trade, cost, days
+        architect  bob (uid 1002)  2027-03-02  scope
+
+      Issued by cho (uid 1003) on 2027-03-02.
+
+      """)
+
+    expect ok("history doors") == history + """
+      2027-03-02T09:00:00Z cho (uid 1003) made revision 3, undoing revision 2
+        cost  1,900.50
+        Canceled: eli's approval as board.
+        Restored: ann's approval as manager.
+        That issued order 1.
+
+      """
+
+    move_file("job/changes/doors", "archived")
+    expect ok("log").contains("doors   Gym doors  1,900.50     0  1,900.50\n")
+  })
+}

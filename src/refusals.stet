@@ -20,6 +20,8 @@ pub fn of_request(refusal: Refusal) -> Text {
     :role_is_filled(role, by) => "{by} has already approved as {role}"
     :second_role(first) => "you've already approved as {first}, and nobody may fill two roles"
     :nothing_revised => "that revision would change nothing"
+    :not_latest(latest) => "only the latest revision can be undone, and that's revision {latest}"
+    :nothing_to_undo => "there's nothing to undo, since revision 1 is the proposal"
     :nothing_to_withdraw(role) => "you have no approval as {role} to withdraw"
     :over_contingency(excess) => "the order would overspend the contingency by {money_text(excess)}"
   }

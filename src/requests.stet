@@ -9,7 +9,11 @@ import ./totals { Cents, Totals }
 // What an approver read. A revision's number isn't enough, since its author can replace its file.
 pub data Reading { revision: Int, fingerprint: Text? = none }
 
-pub type Request = approve(role: Name, seen: Reading) | revise(Edits) | withdraw(role: Name)
+pub type Request =
+  | approve(role: Name, seen: Reading)
+  | revise(Edits)
+  | undo(revision: Int)
+  | withdraw(role: Name)
 
 pub type Refusal =
   | too_late(OrderNumber)
@@ -24,6 +28,8 @@ pub type Refusal =
   | role_is_filled(role: Name, by: Name)
   | second_role(first: Name)
   | nothing_revised
+  | not_latest(latest: Int)
+  | nothing_to_undo
   | nothing_to_withdraw(Name)
   | over_contingency(excess: Cents)
 
@@ -149,6 +155,7 @@ pub fn decide(
   action = match request {
     :approve(role, seen) => approve(policy, earlier, state.change, by, role, seen)
     :revise(edits) => revise(policy, state.change, edits)
+    :undo(revision) => undo(policy, state.change, revision)
     :withdraw(role) => withdraw(state.change, by, role)
   }
 
@@ -178,6 +185,13 @@ fn revise(policy: Policy, change: Change, edits: Edits) -> Action {
   if terms == change.terms { fail Refusal.nothing_revised }
   check_trade(policy, terms)
   :revised(terms)
+}
+
+fn undo(policy: Policy, change: Change, revision: Int) -> Action {
+  if revision != change.revisions.size { fail Refusal.not_latest(change.revisions.size) }
+  terms = change.terms_before(revision) else fail Refusal.nothing_to_undo
+  check_trade(policy, terms)
+  :undid(revision)
 }
 
 fn approve(

@@ -31,7 +31,13 @@ test "the last approver issues the order, and then everything is too late" {
   desk.ask("bob", approval("architect", 1))
   expect desk.state.order?.number == 7
 
-  late: Request = each(:revise(Edits { cost: 1 }), approval("manager", 1), :withdraw("manager"))
+  late: Request = each(
+    :revise(Edits { cost: 1 }),
+    :undo(each(1, 2)),
+    approval("manager", 1),
+    :withdraw("manager"),
+  )
+
   expect desk.ask("ann", late) fails :too_late(7)
 }
 
@@ -138,6 +144,42 @@ test "a change whose trade has been renamed has to be revised first" {
   var desk = desk_with(Edits { trade: "fire" })
   desk.edit_policy("fire", "fire-safety")
   expect desk.ask("ann", approval("manager", 1)) fails :unknown_trade(_)
+}
+
+test "an undo has to name the latest revision, and go back to a trade that's in the policy" {
+  var desk = desk_with(Edits { trade: "fire" })
+  expect desk.ask("fay", :undo(each(Int.min_value(), 0, 2))) fails :not_latest(1)
+  expect desk.ask("fay", :undo(1)) fails :nothing_to_undo
+
+  desk.ask("fay", :revise(Edits { trade: "general" }))
+  desk.edit_policy("fire", "fire-safety")
+  expect desk.ask("fay", :undo(1)) fails :not_latest(2)
+  expect desk.ask("fay", :undo(2)) fails :unknown_trade(_)
+}
+
+test "an undo that completes the set issues the order, but not with one person in two roles" {
+  manager = each("ann", "bob")
+  var desk = desk_with(Edits {})
+  desk.ask(manager, approval("manager", 1))
+  desk.ask("fay", :revise(Edits { cost: 9000 }))
+  desk.ask("bob", approval("architect", 2))
+  desk.ask("fay", :undo(2))
+  if manager == "ann" {
+    expect desk.state.order is some(order) and order.terms == doors() and order.revision == 3
+  } else {
+    expect desk.state.order is none
+    expect desk.state.change.approvals.map(given => "{given.role}") == ["architect"]
+  }
+}
+
+test "an approval that's given back counts only if its approver still holds the role" {
+  var desk = desk_with(Edits {})
+  desk.ask("ann", approval("manager", 1))
+  desk.ask("fay", :revise(Edits { cost: 9000 }))
+  desk.ask("bob", approval("architect", 2))
+  desk.edit_policy(`["ann", "bob"]`, `["cho"]`)
+  desk.ask("fay", :undo(2))
+  expect desk.state.order is none and desk.state.change.approvals.size == 2
 }
 
 test "requests are granted, and orders issued, as in a plain model" (seed: u32, is_amended: Bool) {

@@ -1,6 +1,6 @@
 // Which requests are granted, and what each does, as `requests.decide` is proved to have it. These
 // call none of the code that decides, so that a slip there can't change them too.
-import ./change { Change }
+import ./change { Approval, Change, is_restorable }
 import ./order { fills_role, is_full_set }
 import ./policy { Person, Policy, Role }
 import ./requests { Reading, Request }
@@ -28,6 +28,9 @@ pub spec fn is_fair(
   match request {
     :revise(edits) => policy.trades.has(edits.trade else change.terms.trade)
       and revised(change.terms, edits) != change.terms
+    :undo(revision) => revision == change.revisions.size
+      and revision > 1
+      and policy.trades.has(change.revisions[revision - 2].trade)
     :withdraw(role) => any given in change.approvals { given.role == role and given.is_from(by) }
     :approve(name, seen) => is_confirmed(policy, change, seen) and any role in policy.roles {
       role.name == name and may_approve(policy, earlier, change, role, by, seen.revision)
@@ -51,6 +54,16 @@ pub spec fn would_overspend(
           any given in change.approvals {
             fills_role(policy, terms, role, given)
               and every value in given.values { terms.has(value) }
+          }
+        }
+      }
+    }
+    :undo(_) => {
+      terms = change.revisions.get(change.revisions.size - 2) else return false
+      policy.is_overspent_by(terms, earlier) and every role in policy.roles {
+        if role.is_called_for(terms, earlier) {
+          any given: Approval {
+            stands_after_undo(change, terms, given) and fills_role(policy, terms, role, given)
           }
         }
       }
@@ -123,6 +136,15 @@ pub spec fn is_revision(before: Change, after: Change, edits: Edits) -> Bool {
         after.terms.get(value.field()) == before.terms.get(value.field())
       }
     }
+}
+
+// An undo that goes back to these terms keeps the approvals that they match. It gives back those
+// that the undone revision canceled, except where one that it keeps has the same person or role.
+spec fn stands_after_undo(before: Change, terms: Terms, given: Approval) -> Bool {
+  if before.approvals.has(given) { return given.matches(terms) }
+  is_restorable(before.history, given) and every kept in before.approvals {
+    if kept.matches(terms) { kept.role != given.role and not kept.is_from(given.by) }
+  }
 }
 
 // It ends the asker's approval in that role, and no other.
