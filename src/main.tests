@@ -6,7 +6,7 @@ import server/scenarios {
   CommandResult, check_all_or_nothing, check_concurrent, main_host, power_loss, read_file,
   run_command, set_disk_fault, write_file,
 }
-import ./samples { contract_json, school_json, with_contract }
+import ./samples { contract_json, person, school_json, with_contract }
 
 fn with_machine(scene: fn()) {
   scenarios.run(main, autostart: false, files: [("school.json", school_json)], scene)
@@ -1297,5 +1297,150 @@ test "an undo can issue the order, and history shows what it canceled and gave b
 
     move_file("job/changes/doors", "archived")
     expect ok("log").contains("doors   Gym doors  1,900.50     0  1,900.50\n")
+  })
+}
+
+const five_role_policy = `{"job": "Maple Street School", "practice": true, `
+  + `"trades": ["general", "fire"], "people": [{"name": "ann", "uid": 1001}, `
+  + `{"name": "bob", "uid": 1002}, {"name": "cho", "uid": 1003}, {"name": "dee", "uid": 1004}, `
+  + `{"name": "eli", "uid": 1005}, {"name": "fay", "uid": 1006}], "roles": [`
+  + `{"name": "manager", "held_by": ["ann"], "cares_about": ["cost", "days"], `
+  + `"needed": ["always"]}, `
+  + `{"name": "architect", "held_by": ["bob"], "cares_about": ["scope"], "needed": ["always"]}, `
+  + `{"name": "inspector", "held_by": ["cho"], "cares_about": ["scope"], `
+  + `"needed": [{"trade": "fire"}]}, `
+  + `{"name": "principal", "held_by": ["dee"], "cares_about": ["days"], `
+  + `"needed": [{"days_at_least": 5}]}, `
+  + `{"name": "board", "held_by": ["eli"], "cares_about": ["cost"], `
+  + `"needed": [{"cost_at_least": 25000}]}]}`
+
+// Each entry is a person and an action. They're a day apart, from January 2.
+fn OldChange.write_history(self, entries: [(Str, Text)]) {
+  for earlier, (name, action) in entries {
+    by = "\"by\": \{\"name\": \"{name}\", \"uid\": {person(name).uid}}, "
+      + "\"at\": \"2027-01-0{earlier + 2}T09:00:00Z\""
+    write_file("job/changes/{@name}/000{earlier + 1}.json", @entry(earlier + 1, by, action))
+  }
+}
+
+fn OldChange.revision(self) -> Text { `"revised": ` + @terms() }
+
+test "a mistake that was made under an earlier build is undone, and so is the undo" with scenarios {
+  roof = OldChange { name: "roof", title: "Roof", scope: "Patch", cost: 900 }
+  lockers = OldChange { name: "lockers", title: "Lockers", scope: "Add ten", cost: 1000 }
+  gym = OldChange { name: "doors", title: "Gym doors", scope: "Widen both", cost: 4002.5, days: 5 }
+  mistake = OldChange { ..gym, cost: 40_025, days: 6 }
+  with_machine(() => {
+    write_file("job/policy.json", five_role_policy)
+    write_file("job/id", "{old_job_id}\n")
+    roof.write_proposal()
+    lockers.write_folder()
+    lockers.write_order(1)
+    gym.write_history([
+      ("fay", gym.revision().replace("general", "fire")),
+      ("dee", `"approved": ["principal", [{"days": 5}]]`),
+      ("ann", `"approved": ["manager", [{"cost": 4002.5}, {"days": 5}]]`),
+      ("bob", `"approved": ["architect", [{"scope": "Widen both"}]]`),
+      ("fay", mistake.revision().replace("general", "fire")),
+      ("eli", mistake.approval("board")),
+    ])
+
+    expect_failure(
+      "--as fay undo doors --revision 1",
+      1,
+      "only the latest revision can be undone, and that's revision 2",
+    )
+
+    expect ok("--as fay undo doors --revision 2") == """
+      Canceled: eli's approval as board.
+      Restored: dee's approval as principal.
+      Restored: ann's approval as manager.
+      doors, revision 3, fingerprint 5b01251e4ee93369dccffbfc842edbea
+        title  Gym doors
+        scope  Widen both
+        trade  fire
+        cost   4,002.50
+        days   5
+
+      Approvals
+        manager    approved by ann on 2027-01-04
+        architect  approved by bob on 2027-01-05
+        inspector  waiting for cho
+        principal  approved by dee on 2027-01-03
+
+      """
+
+    expect ok("--as bob undo doors --revision 3") == """
+      Canceled: dee's approval as principal.
+      Canceled: ann's approval as manager.
+      Restored: eli's approval as board.
+      doors, revision 4, fingerprint 593391b0b1a653aa6cd555e445c3f27e
+        title  Gym doors
+        scope  Widen both
+        trade  fire
+        cost   40,025.00
+        days   6
+
+      Approvals
+        manager    waiting for ann
+        architect  approved by bob on 2027-01-05
+        inspector  waiting for cho
+        principal  waiting for dee
+        board      approved by eli on 2027-01-07
+
+      """
+
+    expect ok("--as fay revise doors --cost 4002.50 --days 5") == """
+      Canceled: eli's approval as board.
+      doors, revision 5, fingerprint 5b01251e4ee93369dccffbfc842edbea
+        title  Gym doors
+        scope  Widen both
+        trade  fire
+        cost   4,002.50
+        days   5
+
+      Approvals
+        manager    waiting for ann
+        architect  approved by bob on 2027-01-05
+        inspector  waiting for cho
+        principal  waiting for dee
+
+      """
+
+    expect_failure(
+      "--as fay undo roof --revision 1",
+      1,
+      "there's nothing to undo, since revision 1 is the proposal",
+    )
+
+    for revision in 1..=2 {
+      expect_failure(
+        "--as fay undo lockers --revision {revision}",
+        1,
+        "too late: this change has been issued as order 1",
+      )
+    }
+  })
+}
+
+test "an undo whose order would overspend is refused, and saves nothing" with scenarios {
+  boiler = OldChange { name: "boiler", title: "Boiler", scope: "Replace", cost: 20_000 }
+  with_machine(() => {
+    write_file("job/policy.json", with_contract(five_role_policy, "75000", "15000"))
+    write_file("job/id", "{old_job_id}\n")
+    write_file("job/orders/README.txt", "Orders go here.\n")
+    boiler.write_history([
+      ("fay", boiler.revision()),
+      ("ann", `"approved": ["manager", [{"cost": 20000}, {"days": 0}]]`),
+      ("fay", OldChange { ..boiler, cost: 2000 }.revision()),
+      ("bob", `"approved": ["architect", [{"scope": "Replace"}]]`),
+    ])
+
+    expect_failure(
+      "--as fay undo boiler --revision 2",
+      1,
+      "the order would overspend the contingency by 5,000.00",
+    )
+    expect ok("list") == "boiler  Boiler  2,000.00  needs manager\n"
   })
 }
