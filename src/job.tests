@@ -359,7 +359,7 @@ test "a change is damaged while others' entries are gone or replaced, until they
   expect state_of("doors") == before
 }
 
-test "an approval stays gone once its approver is told that there's none to withdraw" {
+test "removing an entry revives no approval once its approver is told there's none to withdraw" {
   start("doors")
   if each(true, false) {
     write_entry("ann", 3, :withdrew("manager"))  // Her first try was killed just after this.
@@ -367,7 +367,7 @@ test "an approval stays gone once its approver is told that there's none to with
     _ = ask("fay", :revise(Edits { cost: 1 }))
   }
 
-  expect ask("ann", :withdraw("manager")) fails :nothing_to_withdraw(_)
+  expect ask("ann", :withdraw("manager")) fails :nothing_to_withdraw(_, _)
   io.remove("job/changes/doors/0003.json")
   cover_tracks()
   expect ask("bob", approve("architect")) fails Damage { .. }

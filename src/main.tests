@@ -1444,3 +1444,25 @@ test "an undo whose order would overspend is refused, and saves nothing" with sc
     expect ok("list") == "boiler  Boiler  2,000.00  needs manager\n"
   })
 }
+
+test "someone whose approval an undo could give back is told so, and can prevent it"
+    with scenarios {
+  with_job(() => {
+    _ = ok(as_manager)
+    _ = ok("--as fay revise doors --cost 2000")
+    nothing = "you have no approval as manager to withdraw"
+    expect_failure("--as bob withdraw doors manager", 1, nothing)
+    expect_failure(
+      "--as ann withdraw doors manager",
+      1,
+      "{nothing}, but an undo could give back the one that the latest revision canceled "
+        + "(revise the change again to prevent that)",
+    )
+
+    _ = ok("--as ann revise doors --title Doors")
+    expect_failure("--as ann withdraw doors manager", 1, nothing)
+    for revision in 3..=4 {
+      expect not ok("--as fay undo doors --revision {revision}").contains("Restored")
+    }
+  })
+}

@@ -30,7 +30,7 @@ pub type Refusal =
   | nothing_revised
   | not_latest(latest: Int)
   | nothing_to_undo
-  | nothing_to_withdraw(Name)
+  | nothing_to_withdraw(role: Name, could_return: Bool)
   | over_contingency(excess: Cents)
 
 // A change, and its order once it has one.
@@ -267,7 +267,8 @@ fn check_no_other_role(policy: Policy, earlier: Totals, change: Change, role: Ro
 
 fn withdraw(change: Change, by: Person, role: Name) -> Action {
   if not change.approvals.any(given => given.role == role and given.by.is_same_as(by)) {
-    fail Refusal.nothing_to_withdraw(role)
+    could_return = change.restorable().any(ended => ended.role == role and ended.by.is_same_as(by))
+    fail Refusal.nothing_to_withdraw(role, could_return)
   }
 
   :withdrew(role)
