@@ -143,6 +143,9 @@ fn Rulebook.figures(self, terms: Terms) -> Figures? {
 
 data Signature { role: Name, by: Person, fields: List<Text> }
 
+// A signature, with how many came before it.
+data Numbered { number: Int, given: Signature }
+
 fn Signature.is_by(self, person: Person) -> Bool {
   @by.name == person.name or @by.uid == person.uid
 }
@@ -152,7 +155,9 @@ pub type Model {
   terms: Terms,
   shown: List<Terms>,                // each revision's values
   touched: List<List<Text>> = [[]],  // the fields that each revision changed
-  signed: List<Signature> = [],
+  signed: List<Numbered> = [],
+  signature_count: Int = 0,
+  lost: List<Numbered> = [],  // what the latest revision canceled
   pub readonly is_issued: Bool = false,
   ordered: List<Signature> = [],
   figures: Figures? = none,
@@ -160,8 +165,10 @@ pub type Model {
 
 pub fn Model.new(terms: Terms) -> Model { Model { terms, shown: [terms] } }
 
+fn Model.signatures(self) -> List<Signature> { @signed.map(numbered => numbered.given) }
+
 fn Model.occupant(self, book: Rulebook, seat: Seat) -> Signature? {
-  @signed.first_where(given => {
+  @signatures().first_where(given => {
     given.role == seat.role
       and given.by == book.person(given.by.name)
       and seat.holders.has(given.by.name)
@@ -196,13 +203,15 @@ fn Model.approve(edit self, book: Rulebook, by: Person, seat: Seat, seen: Int) -
     if (other == seat or given.by == by) and not is_repeat { return false }
   }
 
-  @signed.retain(given => given.role != seat.role and not given.is_by(by))
-  @signed.push(Signature { role: seat.role, by, fields: seat.fields })
+  @signed.retain(held => held.given.role != seat.role and not held.given.is_by(by))
+  given = Signature { role: seat.role, by, fields: seat.fields }
+  @signed.push(Numbered { number: @signature_count, given })
+  @signature_count += 1
   @settle(book)
   true
 }
 
-fn Model.revise(edit self, book: Rulebook, terms: Terms) -> Bool {
+fn Model.revise(edit self, book: Rulebook, terms: Terms, returning: List<Numbered> = []) -> Bool {
   if @is_issued or terms == @terms { return false }
   if terms.trade == "fire" and not book.has_fire_trade { return false }
 
@@ -216,17 +225,31 @@ fn Model.revise(edit self, book: Rulebook, terms: Terms) -> Bool {
   @terms = terms
   @shown.push(terms)
   @touched.push(fields)
-  @signed.retain(given => not given.fields.any(field => fields.has(field)))
+  @lost = @signed.filter(held => held.given.fields.any(field => fields.has(field)))
+  @signed.retain(held => not @lost.has(held))
+  for back in returning {
+    if @signatures()
+        .all(given => given.role != back.given.role and not given.is_by(back.given.by)) {
+      @signed.push(back)
+    }
+  }
+
+  @signed.sort_by(held => held.number)
   @settle(book)
   true
 }
 
+fn Model.undo(edit self, book: Rulebook, revision: Int) -> Bool {
+  revision == @shown.size and revision != 1 and @revise(book, @shown[revision - 2], @lost)
+}
+
 fn Model.withdraw(edit self, by: Person, seat: Seat) -> Bool {
-  if @is_issued or not @signed.any(given => given.role == seat.role and given.is_by(by)) {
+  if @is_issued or not @signatures().any(given => given.role == seat.role and given.is_by(by)) {
     return false
   }
 
-  @signed.retain(given => given.role != seat.role)
+  @signed.retain(held => held.given.role != seat.role)
+  @lost.retain(held => held.given.role != seat.role or not held.given.is_by(by))
   true
 }
 
@@ -281,12 +304,16 @@ pub fn Model.play(edit self, edit rng: Rng, book: Rulebook) -> Move {
 fn Model.play_at_any_cost(edit self, edit rng: Rng, book: Rulebook) -> Move {
   seat = pick(edit rng, book.seats)
   by = book.person(pick(edit rng, if rng.below(4) == 0 { names } else { seat.holders }))
-  match rng.below(16) {
+  match rng.below(19) {
     0..=3 => {
       (edits, terms) = make_up_edits(edit rng, @terms)
       Move { by, request: :revise(edits), is_granted: @revise(book, terms) }
     }
     4 | 5 => Move { by, request: :withdraw(seat.role), is_granted: @withdraw(by, seat) }
+    6..=8 => {
+      revision = @shown.size + pick(edit rng, [0, 0, 0, 0, -1, 1])
+      Move { by, request: :undo(revision), is_granted: @undo(book, revision) }
+    }
     else => {
       seen = max(1, @touched.size - pick(edit rng, [0, 0, 1, 2]))
       quoted: Terms? = match rng.below(16) {
@@ -310,7 +337,7 @@ fn signature(approval: Approval) -> Signature {
 
 pub fn Model.expect_to_match(self, state: ChangeState) {
   expect state.change.terms == @terms
-  expect state.change.approvals.map(signature) == @signed
+  expect state.change.approvals.map(signature) == @signatures()
   expect (state.order is not none) == @is_issued
   if state.order is some(order) {
     expect order.terms == @terms and order.revision == @touched.size
