@@ -137,6 +137,16 @@ test "nobody can act as someone else" {
   expect submit("job", "doors", approve("architect"), "bob") fails :not_a_practice_job
 }
 
+test "an undo, even one that's written by hand, doesn't bring back what was withdrawn" {
+  start("doors")
+  _ = ask("ann", :withdraw("manager"))
+  _ = ask("fay", :revise(Edits { cost: 1 }))
+  if each(true, false) { _ = ask("fay", :undo(2)) } else { write_entry("fay", 5, :undid(2)) }
+
+  after = ask("bob", approve("architect"))
+  expect after.change.terms == doors() and after.order is none
+}
+
 test "an approval that someone else could have written isn't believed" {
   start("doors")
   approval: Path = "job/changes/doors/0002.json"

@@ -1466,3 +1466,47 @@ test "someone whose approval an undo could give back is told so, and can prevent
     }
   })
 }
+
+const undoing = "job --as fay undo doors --revision 2"
+
+// Revision 2 has canceled ann's approval. If the architect has approved, its undo issues the order.
+fn with_undo_due(is_last: Bool, scene: fn()) {
+  with_last_approvals_due(() => {
+    _ = ok("--as fay revise doors --cost 190050")
+    _ = ok("--as eli approve doors board --revision 2")
+    if is_last { _ = ok(as_architect) }
+    scene()
+  })
+}
+
+test "whatever fails, an undo happens completely or not at all" with scenarios {
+  set_time_limit(300s)
+  with_undo_due(each(false, true), () => check_all_or_nothing(undoing, reads: reads))
+}
+
+test "an undo takes its turn" with scenarios {
+  set_time_limit(300s)
+  (is_last, other) = each(
+    (false, undoing),
+    (false, Writer.new_cost.arguments),
+    (false, Writer.last_approval.arguments),
+    (true, "job --as bob withdraw doors architect"),
+    (true, Writer.other_order.arguments),
+  )
+
+  (first, second) = each((undoing, other), (other, undoing))
+  with_undo_due(is_last, () => check_concurrent(first, second, reads: reads))
+}
+
+test "people who undo the same mistake at once don't undo each other" with scenarios {
+  is_last = each(false, true)
+  with_undo_due(is_last, () => {
+    racers = ["ann", "bob", "fay"].map(name => undoing.replace("fay", name))
+    sim.set_max_delay(1s)
+    results = simulate(only: [], () => tasks.map(racers, racer => run_command(racer)))
+    expect results.count(raced => raced.stdout.contains("Restored: ann's")) == 1
+    reason = if is_last { "too late" } else { "latest" }
+    expect results.count(raced => raced.exit_code == 1 and raced.stderr.contains(reason)) == 2
+    expect ok("status doors").contains("doors, revision 3")
+  })
+}

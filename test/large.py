@@ -85,10 +85,12 @@ run("policy policy.json")
 
 run("--as ann propose last --title T --scope S --trade general --cost 1 --days 0")
 run(f"--as ann revise last --cost {money(MOST).replace(',', '')}")
+run("--as ann undo last --revision 2")
+run("--as ann undo last --revision 3")
 run("--as ann withdraw last manager", exit_code=1)
 assert shows(run("status last"), "earlier orders", money(total))
 
-order = run("--as ann approve last manager --revision 2")
+order = run("--as ann approve last manager --revision 4")
 assert shows(order, "new sum", money(500 + total + MOST)), order
 assert shows(order, "completion", "out of range"), order
 assert run("status last") == order
