@@ -54,11 +54,35 @@ pub type Change {
   claim every approval in @approvals { approval.matches(@terms) }
 
   // A person has one approval at most, and so has a role.
-  claim every first in @approvals {
-    every second in @approvals {
+  claim are_separate(@approvals) and are_separate(@prior)
+
+  // Nobody is shown with an approval that they didn't give, of those values and at that time.
+  claim every approval in @approvals { was_given(@history, approval) }
+  claim every approval in @prior { was_given(@history, approval) }
+
+  claim every approval in @prior {
+    @revisions.size > 1 and approval.matches(@revisions[@revisions.size - 2])
+  }
+
+  claim every approval: Approval {
+    is_restorable(@history, approval) == (@prior.has(approval) and not approval.matches(@terms))
+  }
+
+spec fn are_separate(approvals: [Approval]) -> Bool {
+  every first in approvals {
+    every second in approvals {
       first == second or (first.role != second.role and not first.by.is_same_as(second.by))
     }
   }
+}
+
+spec fn was_given(history: [Event], approval: Approval) -> Bool {
+  any event in history {
+    event.entry.by == approval.by
+      and event.entry.at == approval.at
+      and event.entry.action == :approved(approval.role, approval.values)
+  }
+}
 
 // The entry can't have followed the ones before it, so someone has altered the history.
 pub data ImpossibleEntry {}
@@ -99,15 +123,54 @@ pub spec fn Change.allows(self, entry: Entry) -> Bool {
   }
 }
 
+// An undo that goes back to these terms keeps the approvals that they match. It gives back those
+// that the undone revision canceled, except where one that it keeps has the same person or role.
+pub spec fn stands_after_undo(before: Change, terms: Terms, given: Approval) -> Bool {
+  if before.approvals.has(given) { return given.matches(terms) }
+  is_restorable(before.history, given) and every kept in before.approvals {
+    if kept.matches(terms) { kept.role != given.role and not kept.is_from(given.by) }
+  }
+}
+
 pub fn Change.add(edit self, entry: Entry) {
   claim succeeds == (old self).allows(entry)
   claim if fails { self == old self }
-  claim if succeeds { @history.last() is some(event) and event.entry == entry }
+  claim if succeeds {
+    @history.last() is some(event) and event.entry == entry and @history == old @history + [event]
+  }
+
   claim @name == old @name
-  claim @terms == if entry.action is :revised(terms) { terms } else { old @terms }
+  claim if succeeds {
+    @terms == match entry.action {
+      :revised(terms) => terms
+      :undid(revision) => (old @revisions)[revision - 2]
+      :approved(_, _) | :withdrew(_) => old @terms
+    }
+  }
+
+  claim if succeeds {
+    @revisions
+      == if entry.action is :revised(_) | :undid(_) {
+        old @revisions + [@terms]
+      } else {
+        old @revisions
+      }
+  }
+
+  // The history says just which approvals each entry ended, and which it gave back.
+  claim if succeeds and @history.last() is some(event) {
+    every approval: Approval {
+      stood = (old @approvals).has(approval)
+      stands = @approvals.has(approval)
+      event.restored.has(approval) == (entry.action is :undid(_) and stands and not stood)
+        and if entry.action is not :approved(_, _) {
+          event.canceled.has(approval) == (stood and not stands)
+        }
+    }
+  }
 
   // A revision keeps exactly those approvals whose fields it leaves as they were.
-  claim if entry.action is :revised(_) {
+  claim if entry.action is :revised(_) | :undid(_) {
     every approval in old @approvals {
       @approvals.has(approval) == every value in approval.values {
         @terms.get(value.field()) == (old @terms).get(value.field())
@@ -115,10 +178,31 @@ pub fn Change.add(edit self, entry: Entry) {
     }
   }
 
-  // An approval only ever comes from its own entry, so one that was canceled doesn't come back.
+  // An approval only comes from its own entry, or from an undo of the revision that canceled it.
   claim every approval in @approvals {
     (old @approvals).has(approval)
-      or (approval.by == entry.by and entry.action == :approved(approval.role, approval.values))
+      or (approval.by == entry.by
+        and approval.at == entry.at
+        and entry.action == :approved(approval.role, approval.values))
+      or (entry.action is :undid(_) and is_restorable(old @history, approval))
+  }
+
+  claim if succeeds and entry.action is :approved(role, values) {
+    @approvals.has(Approval { role, by: entry.by, at: entry.at, values })
+  }
+
+  // These are just the approvals that each kind of entry leaves.
+  claim if succeeds {
+    every given: Approval {
+      stood = (old @approvals).has(given)
+      @approvals.has(given) == match entry.action {
+        :revised(_) => stood and given.matches(@terms)
+        :undid(_) => stands_after_undo(old self, @terms, given)
+        :withdrew(role) => stood and not (given.role == role and given.is_from(entry.by))
+        :approved(role, values) => given == Approval { role, by: entry.by, at: entry.at, values }
+          or (stood and given.role != role and not given.is_from(entry.by))
+      }
+    }
   }
 
   terms = match entry.action {

@@ -1,5 +1,5 @@
 // Decides what becomes of a person's request. Nothing here touches a file or a clock.
-import ./change { Action, Change, Entry }
+import ./change { Action, Change, Entry, is_restorable }
 import ./order { Order, OrderNumber, approval_for, is_full_set, missing_roles }
 import ./policy { Person, Policy, Role }
 import ./rules
@@ -102,8 +102,16 @@ pub fn decide(
     issued.is_backed_by(result.after.change) and issued.can_follow(result.entry)
   }
 
-  // A new approval is in the name of the person who asked, and only of values that they saw.
-  claim if succeeds {
+  // An undo gives back only what the undone revision canceled, as it was given.
+  claim if succeeds and request is :undo(_) {
+    every approval in result.after.change.approvals {
+      state.change.approvals.has(approval) or is_restorable(state.change.history, approval)
+    }
+  }
+
+  // Any other new approval is in the name of the person who asked, and only of values that they
+  // saw.
+  claim if succeeds and request is not :undo(_) {
     every approval in result.after.change.approvals {
       state.change.approvals.has(approval)
         or (request is :approve(role, seen)
@@ -116,7 +124,7 @@ pub fn decide(
   }
 
   // In a real job, the approver has quoted the fingerprint of values that include all of those.
-  claim if succeeds and not policy.practice {
+  claim if succeeds and request is not :undo(_) and not policy.practice {
     every approval in result.after.change.approvals {
       state.change.approvals.has(approval)
         or (request is :approve(_, seen) and any terms in state.change.revisions {
@@ -128,6 +136,10 @@ pub fn decide(
   // A request does what was asked, and nothing else.
   claim if succeeds and request is :revise(edits) {
     rules.is_revision(state.change, result.after.change, edits)
+  }
+
+  claim if succeeds and request is :undo(revision) {
+    rules.is_undo(state.change, result.after.change, revision)
   }
 
   claim if succeeds and request is :approve(name, _) {
@@ -164,6 +176,12 @@ pub fn decide(
   prove state.change.allows(entry)  // So a granted request is never read back as damage.
   var change = state.change
   change.add(entry) catch _ { panic("an approval records the current values") }
+
+  spec would_issue = policy.is_overspent_by(change.terms, earlier)
+    and is_full_set(policy, change.terms, earlier, change.approvals)
+  prove if request is :revise(_) { would_overspend == would_issue }
+  prove if request is :undo(_) { would_overspend == would_issue }
+  prove if request is :approve(_, _) { would_overspend == would_issue }
 
   // A set that was completed by something else isn't issued by someone who is backing out.
   order = if request is :withdraw(_) { none } else { Order.issue(policy, change, number, earlier) }

@@ -1,6 +1,6 @@
 // Which requests are granted, and what each does, as `requests.decide` is proved to have it. These
 // call none of the code that decides, so that a slip there can't change them too.
-import ./change { Approval, Change, is_restorable }
+import ./change { Approval, Change, stands_after_undo }
 import ./order { fills_role, is_full_set }
 import ./policy { Person, Policy, Role }
 import ./requests { Reading, Request }
@@ -138,13 +138,13 @@ pub spec fn is_revision(before: Change, after: Change, edits: Edits) -> Bool {
     }
 }
 
-// An undo that goes back to these terms keeps the approvals that they match. It gives back those
-// that the undone revision canceled, except where one that it keeps has the same person or role.
-spec fn stands_after_undo(before: Change, terms: Terms, given: Approval) -> Bool {
-  if before.approvals.has(given) { return given.matches(terms) }
-  is_restorable(before.history, given) and every kept in before.approvals {
-    if kept.matches(terms) { kept.role != given.role and not kept.is_from(given.by) }
-  }
+// It's a new revision with the values of the one before, and leaves just these approvals.
+pub spec fn is_undo(before: Change, after: Change, revision: Int) -> Bool {
+  before.revisions.get(revision - 2) == after.terms
+    and after.revisions == before.revisions + [after.terms]
+    and every given: Approval {
+      after.approvals.has(given) == stands_after_undo(before, after.terms, given)
+    }
 }
 
 // It ends the asker's approval in that role, and no other.
