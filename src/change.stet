@@ -60,6 +60,7 @@ pub type Change {
   claim every approval in @approvals { was_given(@history, approval) }
   claim every approval in @prior { was_given(@history, approval) }
 
+  // What an undo can give back is of the values that it returns to, and is what the history says.
   claim every approval in @prior {
     @revisions.size > 1 and approval.matches(@revisions[@revisions.size - 2])
   }
@@ -187,6 +188,7 @@ pub fn Change.add(edit self, entry: Entry) {
       or (entry.action is :undid(_) and is_restorable(old @history, approval))
   }
 
+  // This follows from the next claim, but callers' proofs need the new approval named.
   claim if succeeds and entry.action is :approved(role, values) {
     @approvals.has(Approval { role, by: entry.by, at: entry.at, values })
   }
