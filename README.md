@@ -48,6 +48,25 @@ hex digits of the SHA-256 of the five values as they're printed, each followed b
 It exits with 1 if a request is refused, with 2 for a bad command line or policy, and with 3 if the
 files are unreadable, damaged or busy, or can't be saved. After a 3, `status` shows what was saved.
 
+## Undoing a revision
+
+    approvals JOB undo CHANGE --revision N
+
+N has to be the latest revision, and not the first. This adds a revision with the values of the one
+before N, and gives back the approvals that N canceled, with their own approvers and dates:
+
+    Canceled: eli's approval as board.
+    Restored: ann's approval as manager.
+
+Otherwise it's like any revision. It cancels approvals of the values that it changes, may issue the
+order, and can itself be undone. Going back to old values with `revise` gives nothing back.
+
+An approval isn't given back if its approver has since withdrawn from that role, or if the undo
+leaves standing a newer one of the same person or role. A canceled approval can't be withdrawn, so to
+keep yours from being given back, revise the change again.
+
+Earlier builds can't read a change that has an undo, so upgrade everyone together.
+
 ## The total and the contract
 
 A job's total is the net cost of all its orders, even those that are archived or in doubt. A role
@@ -59,9 +78,9 @@ A policy may also have a contract:
 
     "contract": {"sum": 4200000, "contingency": 75000, "completion": "2027-08-13"}
 
-An approval or a revision is then refused if it would issue a charge that leaves the total above the
-contingency. Open changes show today's figures, which the fingerprint doesn't cover, and an order
-keeps those that it was issued with:
+An approval, a revision or an undo is then refused if it would issue a charge that leaves the total
+above the contingency. Open changes show today's figures, which the fingerprint doesn't cover, and an
+order keeps those that it was issued with:
 
     Contract
       original sum      4,200,000.00
@@ -132,8 +151,8 @@ Proved of what's decided, for every policy, history, total and request:
 - Every order, whether issued or read back, has an approval, its approvals match its final values,
   and no name or account fills two of its roles.
 - A role is needed exactly when one of its conditions is met.
-- An approval or a revision that's granted issues the order exactly when every needed role has been
-  approved, by someone who holds it, on every field that it cares about.
+- An approval, a revision or an undo that's granted issues the order exactly when every needed role
+  has been approved, by someone who holds it, on every field that it cares about.
 - A change that has an order refuses every request as too late. An open one grants just the requests
   that [src/rules.stet](src/rules.stet) calls fair, except those that would issue a charge and leave
   the total above the contingency. That's the reason given only when there's no other.
@@ -141,6 +160,10 @@ Proved of what's decided, for every policy, history, total and request:
   and the earlier orders' cost and days. Printing them is only tested.
 - A revision gives the values that were asked for, and keeps exactly those approvals whose fields it
   leaves alone.
+- An undo gives the values of the revision before, and keeps approvals as a revision does. It gives
+  back exactly those that the undone revision canceled, but for the exceptions above.
+- Each of a change's approvals, even one that's given back, has the approver, date, role and values
+  of an entry in its history.
 - An approval or a withdrawal changes no value, and ends no approval of anyone else's that counts.
 - A new approval is in the name of whoever asked, and records just its role's fields, with the values
   that they had in the revision that was named. In a real job, they quoted that revision's
@@ -158,9 +181,9 @@ Proved of each command, given what the kernel and the files tell it:
   and has the right figures, all by the exact sums of just the orders numbered before it. Reading
   those from their files is only tested.
 - Outside a practice job, whoever asks is the person in the policy who has the process's uid.
-- Approving, revising and withdrawing are decided for that person, by the policy and the change as
-  they were read once the job was locked. Each saves once at most, and passes the save just what was
-  decided.
+- Approving, revising, undoing and withdrawing are decided for that person, by the policy and the
+  change as they were read once the job was locked. Each saves once at most, and passes the save just
+  what was decided.
 - An entry that issues no order gets a receipt, after it's saved and before the command succeeds.
 - `policy` replaces the policy only after saving a copy of the one that it read, named for just the
   orders that there were.
@@ -176,6 +199,8 @@ Only tested:
 - Races, and the wait for a busy job. Pairs of commands are interleaved at each file operation on a
   simulated machine, and real processes are raced and killed.
 - Kills, power cuts and failing disks, and the receipt of a killed issuer, on the simulated machine.
+  That includes an undo's being saved whole or not at all.
+- Which reason a refused undo is given, and that approvals are listed oldest first.
 - The printed text, including the warnings on an order that's in doubt and in a history.
 - The log, and which commands an unreadable order stops.
 - That each command takes under a second with 1,000 orders.
