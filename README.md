@@ -148,50 +148,59 @@ order's own file, so they also count one that has no history to bear it out.
 ## How sure it is
 
 Proved of what's decided, for every policy, history, total and request:
-- Every order, whether issued or read back, has an approval, its approvals match its final values,
-  and no name or account fills two of its roles.
+- Every order has at least one approval, its approvals match its final values, and no name or account
+  fills two of its roles.
 - A role is needed exactly when one of its conditions is met.
 - An approval, a revision or an undo that's granted issues the order exactly when every needed role
   has been approved, by someone who holds it, on every field that it cares about.
-- A change that has an order refuses every request as too late. An open one grants just the requests
-  that [src/rules.stet](src/rules.stet) calls fair, except those that would issue a charge and leave
-  the total above the contingency. That's the reason given only when there's no other.
-- An order has figures just if its policy has a contract, and they follow from that, its own values
-  and the earlier orders' cost and days. Printing them is only tested.
+- A change that has an order refuses every request as too late.
+- An open change grants every request that meets the rules in [src/rules.stet](src/rules.stet), and no
+  other, unless it would issue a charge that leaves the total above the contingency. A refusal blames
+  the contingency only if nothing else is wrong.
+- An order is issued with the contract's figures exactly when the policy has a contract. They follow
+  from that contract, the order's own values, and the earlier orders' cost and days.
 - A revision gives the values that were asked for, and keeps exactly those approvals whose fields it
   leaves alone.
 - An undo gives the values of the revision before, and keeps approvals as a revision does. It gives
-  back exactly those that the undone revision canceled, but for the exceptions above.
+  back exactly those that the undone revision canceled, except for the two cases under
+  [Undoing a revision](#undoing-a-revision).
 - Each of a change's approvals, even one that's given back, has the approver, date, role and values
   of an entry in its history.
-- An approval or a withdrawal changes no value, and ends no approval of anyone else's that counts.
+- An approval or a withdrawal changes no value. It never ends someone else's approval, unless the
+  policy had already stopped counting that one.
 - A new approval is in the name of whoever asked, and records just its role's fields, with the values
-  that they had in the revision that was named. In a real job, they quoted that revision's
+  that they had in the revision that was named. In a real job, the approver quoted that revision's
   fingerprint. How a fingerprint is worked out is only tested.
-- An order is free of doubt exactly when the policy for its number needs no other role, has the
-  contingency for it, and bears out each of its approvals, its issuer, its trade, its job's name, its
-  figures and whether it's practice. That reports pass in the right total and issuer is only tested.
-- Keeping the outgoing policy for the orders so far leaves each of them under the policy that it had,
-  and puts every later one under the new policy.
+- An order is free of doubt exactly when it agrees with the policy that was in force for its number.
+  That is, it has every needed role, each approval would count, it doesn't overspend, and its issuer,
+  trade, job name, figures and practice mark all fit. That the reports check it with the right total
+  and issuer is only tested.
+- Replacing the policy leaves each earlier order under the policy that it had, and puts every later
+  one under the new policy.
+
+**Being free of doubt doesn't prove that an order's approvals were given.** Only its change's history
+shows that, so trust an order once `status` prints it with no note. A made-up order that has no
+history can look like any other in `log`, and it counts toward the total in every rule here.
 
 Proved of each command, given what the kernel and the files tell it:
 - It saves no entry for a change that has a file in `orders/`. A new order takes the next number,
   which no order or receipt there has, and is saved under the name that later commands look for.
-- An order that it saves has every role that the total calls for, doesn't overspend the contingency,
-  and has the right figures, all by the exact sums of just the orders numbered before it. Reading
-  those from their files is only tested.
-- Outside a practice job, whoever asks is the person in the policy who has the process's uid.
-- Approving, revising, undoing and withdrawing are decided for that person, by the policy and the
-  change as they were read once the job was locked. Each saves once at most, and passes the save just
-  what was decided.
-- An entry that issues no order gets a receipt, after it's saved and before the command succeeds.
-- `policy` replaces the policy only after saving a copy of the one that it read, named for just the
-  orders that there were.
+- An order that it saves has every needed role, doesn't overspend the contingency, and has the right
+  figures. The total for all three is the exact sum of the orders numbered before it. Reading those
+  from their files is only tested.
+- In a real job, a proposal, an approval, a revision, an undo or a withdrawal is made in the name of
+  the person in the policy who has the process's uid.
+- Approving, revising, undoing and withdrawing go by the policy and the change as they were read once
+  the job was locked. Each saves one entry at most. What it asks to save is just what was decided.
+- After saving an entry that issues no order, it runs the step that leaves a receipt, and succeeds
+  only if that does. That the step really leaves one is only tested.
+- `policy` replaces the policy only after saving a copy of the one that it read, under a name that
+  says how many orders there were.
 
 The proofs stop at one command. They don't show that it never panics, that the lock keeps other
-commands out, or that a file holds what was saved. So a change gets one order, a number is used once,
-and racing changes stay within the contingency only as long as the lock and the files work as they do
-in the tests.
+commands out until it has saved, or that a file holds what was decided. So a change gets one order, a
+number is used once, and racing changes stay within the contingency only as long as the lock and the
+files work as they do in the tests.
 
 Only tested:
 - Reading the command line and the policy's JSON, and writing a history and reading it back. Requests
@@ -216,5 +225,6 @@ Checked on every read:
 - Who owns each entry of a real job or a real order, and that it isn't marked as practice.
 - That each entry is in its own job, change and position, and could have followed the ones before it.
 - That a change's history is still what each of its receipts says it was.
-- That an order keeps the first rule above, and agrees with its change's history if that's read too.
+- That an order has an approval, that each matches its values, and that nobody fills two roles.
+- That an order agrees with its change's history, if that's read too.
 - That order numbers have no gap or repeat.
