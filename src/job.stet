@@ -229,8 +229,11 @@ fn parse_entry_file(name: Str) -> Int? {
   if name == entry_file(position) { position } else { none }
 }
 
-fn count_entries(folder: io.Folder) -> Int {
-  positions = durable_names(folder).filter_map(name => parse_entry_file(name)).sorted()
+fn count_entries(folder: io.Folder, is_issued: Bool) -> Int {
+  // An issuer syncs the folder before saving the order, and no command adds to it afterward.
+  // Syncing it again would make `list` and `log` wait for the disk once for every order.
+  names = if is_issued { folder.list_names() } else { durable_names(folder) }
+  positions = names.filter_map(name => parse_entry_file(name)).sorted()
   for earlier, position in positions {
     if position != earlier + 1 {
       fail damage(folder, entry_file(position), "{entry_file(earlier + 1)} should have come next")
@@ -295,7 +298,7 @@ fn Job.read_folder(self, name: Name, is_practice: Bool) -> Change {
 
   if not @changes.exists(name) { fail JobError.unknown_change(name) }
   folder = @changes.subfolder(name)
-  entry_count = count_entries(folder)
+  entry_count = count_entries(folder, is_issued: @index.number_of(name) is not none)
 
   proposal = @read_entry(folder, entry_file(1), name, 1, is_practice).entry
   var change = Change.new(name, proposal) catch _ {

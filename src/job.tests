@@ -61,6 +61,15 @@ test "people are their accounts, and an order reads back as it was issued" {
   expect not order.is_practice and state_of("doors").order == order
 }
 
+// `list` and `log` read every change, and each sync may have to wait for a busy disk.
+test "an issued change is read without a sync" {
+  _ = issue("doors")
+  job = Job.open_to_read("job")
+  syncs_and_writes = Fs.changes_tried
+  expect job.read_change("doors").order is not none
+  expect Fs.changes_tried == syncs_and_writes
+}
+
 test "a real order is still real once its job is used for practice" {
   issued = issue("doors")
   Fs.files["job/policy.json"] = school_json

@@ -536,6 +536,16 @@ test "an order that anyone has seen survives a power cut, even if its issuer was
   })
 }
 
+test "an order's history survives a power cut, even if its last reviser was killed" with scenarios {
+  with_last_approvals_due(() => {
+    _ = simulate(only: [:crash], () => run_command(Writer.new_title.arguments))
+    order = ok(as_architect)
+    expect order.starts_with("CHANGE ORDER 1 ")
+    power_loss()
+    expect ok("status doors") == order
+  })
+}
+
 test "a proposal or a revision that anyone has seen survives a power cut" with scenarios {
   writer = each(Writer.proposal, :new_cost)
   with_last_approvals_due(() => {
