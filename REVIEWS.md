@@ -1,7 +1,7 @@
 # Reviews
 
 ## 2027-01-08, after the undo
-One small bug was found, and none in the undo.
+One small bug was found, and none in the undo. The gate then found a second, which has been fixed.
 
 Tried on the built program, under one account, so what needs several accounts was only read:
 - About 35,000 random approvals, revisions, undos and withdrawals, with the policy replaced now and
@@ -33,6 +33,12 @@ folder is gone.
 **What it did:** `list` printed nothing, `log` printed `Open changes: 0, costing 0.00`, and both
 exited with 0. So the open changes' cost is understated. A plain file in the folder's place does the
 same. The orders' total isn't affected.
+
+### Fixed: `list` and `log` were too slow on a busy disk
+With 1,000 orders, every command has to take under a second. While the other test scripts were
+writing, `list` took 1 to 2 s, so test/large.py failed. It and `log` waited for the disk once for each
+change, and now do that only for open ones. They take under 0.1 s under the same load. This is the
+only code that the review changed, since nothing could land while the gate failed.
 
 ### For the owner to decide
 README.md or NOTES.md allows each of these, but they could hurt someone. Each was seen. Worst first:
