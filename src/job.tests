@@ -392,21 +392,32 @@ test "removing an entry revives no approval once its approver is told there's no
   expect ask("bob", approve("architect")) fails Damage { .. }
 }
 
-test "a receipt that another member planted isn't relied on" {
+// fay removes the third entry of doors and her own files, and bob tries to issue it.
+fn expect_withdrawal_to_stay() {
+  io.remove("job/changes/doors/0003.json")
+  cover_tracks()
+  expect ask("bob", approve("architect")) fails Damage { path: "job/changes/doors/0003.json", .. }
+}
+
+test "a planted receipt isn't relied on, and doesn't keep a withdrawal from getting its own" {
   start("doors")
   write_entry("ann", 3, :withdrew("manager"))
   log_in("fay")
   io.save_new("job/changes/{Receipt.of(state_of("doors").change, person("ann").uid).file()}", [])
-  expect ask("ann", :withdraw("manager")) fails io.Error { reason: :exists, .. }
+  expect ask("ann", :withdraw("manager")) fails :nothing_to_withdraw(_, _)
+  expect_withdrawal_to_stay()
 }
 
-test "a planted draft that stops someone from saving is named" {
+test "a planted draft doesn't stop a withdrawal, or its receipt" {
   start("doors")
-  io.save_new("job/changes/doors/.draft-1001", [])
-  Fs.denied = ["job/changes/doors/.draft-1001"]
-  expect ask("ann", :withdraw("manager")) fails SaveFailed {
-    cause: io.Error { path: "job/changes/doors/.draft-1001", .. },
-  }
+  planted = each("job/changes/.draft-1001", "job/changes/doors/.draft-1001")
+  Fs.user = person("fay").uid
+  Fs.write_file(planted, [])
+  Fs.denied = [planted]  // The folder is sticky, so ann can't remove it.
+  expect ask("ann", :withdraw("manager")).change.approvals.is_empty()
+
+  Fs.denied = []
+  expect_withdrawal_to_stay()
 }
 
 test "an open change's name stays taken when its folder goes" {
