@@ -1520,3 +1520,90 @@ test "people who undo the same mistake at once don't undo each other" with scena
     expect ok("status doors").contains("doors, revision 3")
   })
 }
+
+fn all_files() -> Map<Text, List<u8>> { main_host().edit_disk(disk => copy disk.files) }
+
+fn restore_files(files: Map<Text, List<u8>>) {
+  main_host().edit_disk(disk => { disk.files = files })
+}
+
+fn remove_file(path: Str) {
+  main_host().edit_disk(disk => { _ = disk.files.swap_remove(path) })
+}
+
+// Calls `meddle` just before this file operation of a command. It's none if there are fewer.
+fn run_around<T>(
+  command: Str,
+  operation: Int,
+  meddle: concurrent fn() -> T,
+) -> (CommandResult, T)? {
+  (result, meddled) =
+    sim.pause_at_file_operation(operation, 1m, () => run_command(command), _ => meddle())
+  (result, try meddled)
+}
+
+// The files that a command makes, even for a moment, under the same name in more than one run.
+fn foreseeable_files(command: Str) -> List<Text> {
+  before = all_files()
+  var sightings = Map<Text, Int>(), operation = 1
+  while run_around(command, operation, () => all_files().keys()) is some((_, midway)) {
+    for path in Set.of(midway + all_files().keys()) { sightings.increment(path) }
+    restore_files(before)
+    operation += 1
+  }
+
+  restore_files(before)
+  sightings.filter_map((path, count) => if count > 1 and not before.has(path) {
+    path
+  } else {
+    none
+  })
+}
+
+// Makes a file under fay's account, and returns whether its name was free.
+fn plant(path: Str) -> Bool {
+  main_host().edit_disk(disk => {
+    if disk.files.has(path) { return false }
+    disk.user = person("fay").uid
+    disk.write_file(path, "fay's")
+    disk.user = 0
+    true
+  })
+}
+
+test "whatever is planted, and whenever, a withdrawal stays or the change can't be issued"
+    with scenarios {
+  set_time_limit(300s)
+  is_second_try = each(false, true)
+  withdrawal = Writer.withdrawal.arguments
+  with_last_approvals_due(() => {
+    // She has an order's receipt to leave too, and her first try may have left none of its own.
+    _ = ok(finishing("roof"))
+    if is_second_try { expect run_command(withdrawal).exit_code == 0 }
+    for path in all_files().keys() {
+      if path.contains("/.issued-") or path.contains("/.doors.0003.") { remove_file(path) }
+    }
+
+    before = all_files()
+    paths = foreseeable_files(withdrawal)
+    expect not paths.is_empty()
+    for path in paths {
+      var operation = 1
+      while run_around(withdrawal, operation, () => plant(path)) is some((result, is_planted)) {
+        // The simulated folders aren't sticky, but a real one wouldn't let her remove it.
+        if is_planted { expect read_file(path) == "fay's" }
+
+        if result.exit_code == if is_second_try { 1 } else { 0 } {
+          if is_planted { remove_file(path) }
+          remove_file("job/changes/doors/0003.json")
+        }
+
+        expect run_command(Writer.last_approval.arguments).exit_code == 3
+        restore_files(before)
+        operation += 1
+      }
+
+      restore_files(before)
+    }
+  })
+}
