@@ -21,7 +21,8 @@
    changes after the order.
 6. In a real job, nobody is shown as approving values that they didn't read.
 7. The command that completes the set issues the order. A crash leaves both done or neither.
-8. No other member can bring back an approval that someone withdrew.
+8. No other member can bring back an approval that someone withdrew. While a planted file stops a
+   withdrawal, it stops the change's order too.
 9. Replacing the policy by the command never changes whether an issued order is in doubt.
 10. No command issues an order that costs above zero and leaves the total above the contingency, even
     when different changes race.

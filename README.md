@@ -131,6 +131,16 @@ hidden receipt in `changes/`, which covers that entry and all those before it. I
 removed or replaced, that change is damaged until it's put back. **If your `withdraw` is killed or
 exits with 3, run it again,** even if `status` shows it. That leaves the receipt.
 
+No planted file can stop a withdrawal or its receipt while letting the order through. But a member
+can still block one in these ways, and your approval stands until you've run it again:
+- The proposer can take away your access to the change's folder, as with `chmod`, and so can an
+  entry's author to their entry. **The order can be issued meanwhile,** as it's saved in `orders/`.
+- The proposer can remove your entry's draft, in the moment before it's saved.
+- Anyone can stall the job or the change, and lift that once you've given up. They could plant a file
+  that damages it, hold the lock or fill the disk, and the proposer could move its folder away.
+
+`withdraw` never exits with 0 when it's blocked. Tell the job's owner and the other approvers at once.
+
 The job's owner and root can remove any file, so a contractor shouldn't be either. Nor can these be
 detected, and people are trusted not to do them:
 - An author's removal or rewrite of their own latest entry, together with its receipt, before anyone

@@ -150,16 +150,20 @@ fn Job.open_to_edit(path: Path) -> Job {
 
 fn Job.leave_order_receipt(self, number: OrderNumber) {
   file = receipt_file(number)
-  if not @orders.exists(file) { shared_files.publish(@orders, file, []) }
+  if @orders.exists(file) { return }
+
+  // Anyone's will do, even one that has only just been planted.
+  shared_files.publish(@orders, file, []) catch io.Error { reason: :exists, .. } {}
 }
 
 fn Job.leave_receipt(self, change: Change) {
   uid = Process.user()
-  file = Receipt.of(change, uid).file()
+  receipt = Receipt.of(change, uid)
+  if file_details.metadata_in(@changes, receipt.file())?.user == uid { return }
 
-  // If another member has planted this name, so as to remove it later, then publishing fails.
-  if file_details.metadata_in(@changes, file)?.user != uid {
-    shared_files.publish(@changes, file, [])
+  // Another member may have planted this name, so as to remove it later.
+  shared_files.publish(@changes, receipt.file(), []) catch io.Error { reason: :exists, .. } {
+    shared_files.publish(@changes, receipt.with_random_tag().file(), [])
   }
 }
 

@@ -15,7 +15,7 @@ test "an entry is hashed the same once it has been saved and read back" (saved: 
 
 test "the longest receipt fits in a file's name, and reads back" {
   change = Change.new(Name("a".repeat(200)), entry("fay", :revised(doors())))
-  receipt = Receipt { ..Receipt.of(change, 0xffff_fffe), position: 999_999_999 }
+  receipt = Receipt { ..Receipt.of(change, 1001), tag: tag_count - 1, position: 999_999_999 }
   expect receipt.file().size <= 255 and Receipt.parse(receipt.file()) == receipt
 }
 
