@@ -1335,6 +1335,24 @@ fn OldChange.write_history(self, entries: [(Str, Text)]) {
 
 fn OldChange.revision(self) -> Text { `"revised": ` + @terms() }
 
+// An approval of all that the example's manager cares about.
+fn OldChange.manager_approval(self) -> Text {
+  """
+    "approved": ["manager",
+      [\{"scope": "{@scope}"}, \{"trade": "general"}, \{"cost": {@cost}}, \{"days": {@days}}]]
+    """
+}
+
+// A job that has the example's policy, and no changes yet.
+fn with_old_job(scene: fn()) {
+  with_machine(() => {
+    write_file("job/policy.json", school_json)
+    write_file("job/id", "{old_job_id}\n")
+    write_file("job/orders/README.txt", "Orders go here.\n")
+    scene()
+  })
+}
+
 test "a mistake that was made under an earlier build is undone, and so is the undo" with scenarios {
   roof = OldChange { name: "roof", title: "Roof", scope: "Patch", cost: 900 }
   lockers = OldChange { name: "lockers", title: "Lockers", scope: "Add ten", cost: 1000 }
@@ -1455,22 +1473,66 @@ test "an undo whose order would overspend is refused, and saves nothing" with sc
   })
 }
 
-test "someone whose approval an undo could give back is told so, and can prevent it"
+test "an approval that the latest revision canceled is withdrawn once, and isn't given back"
+    with scenarios {
+  gym = OldChange { name: "doors", title: "Gym doors", scope: "Widen both", cost: 4002.5 }
+  with_old_job(() => {
+    gym.write_history([
+      ("fay", gym.revision()),
+      ("ann", gym.manager_approval()),
+      ("fay", OldChange { ..gym, cost: 40_025 }.revision()),
+      ("bob", `"approved": ["architect", [{"scope": "Widen both"}]]`),
+    ])
+
+    nothing = "you have no approval as manager to withdraw"
+    expect_failure("--as bob withdraw doors manager", 1, nothing)
+    expect ok("--as ann withdraw doors manager") == """
+      Canceled: ann's approval as manager.
+      doors, revision 2, fingerprint 5e4a4b724c3a93e448ffb55efd3e6a93
+        title  Gym doors
+        scope  Widen both
+        trade  general
+        cost   40,025.00
+        days   0
+
+      Approvals
+        manager    waiting for ann
+        architect  approved by bob on 2027-01-05
+        board      waiting for dee or eli
+
+      """
+
+    expect_failure("--as ann withdraw doors manager", 1, nothing)
+    expect ok("history doors")
+      .ends_with("ann (uid 1001) withdrew as manager\n  Canceled: ann's approval as manager.\n")
+
+    expect ok("--as fay undo doors --revision 2") == """
+      doors, revision 3, fingerprint a0b807f42f1fd77d077f342fb1837a25
+        title  Gym doors
+        scope  Widen both
+        trade  general
+        cost   4,002.50
+        days   0
+
+      Approvals
+        manager    waiting for ann
+        architect  approved by bob on 2027-01-05
+
+      """
+  })
+}
+
+test "an approval that an earlier revision canceled can't be withdrawn, or given back"
     with scenarios {
   with_job(() => {
     _ = ok(as_manager)
     _ = ok("--as fay revise doors --cost 2000")
-    nothing = "you have no approval as manager to withdraw"
-    expect_failure("--as bob withdraw doors manager", 1, nothing)
+    _ = ok("--as ann revise doors --title Doors")
     expect_failure(
       "--as ann withdraw doors manager",
       1,
-      "{nothing}, but an undo could give back the one that the latest revision canceled "
-        + "(revise the change again to prevent that)",
+      "you have no approval as manager to withdraw",
     )
-
-    _ = ok("--as ann revise doors --title Doors")
-    expect_failure("--as ann withdraw doors manager", 1, nothing)
     for revision in 3..=4 {
       expect not ok("--as fay undo doors --revision {revision}").contains("Restored")
     }
