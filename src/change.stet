@@ -56,9 +56,10 @@ pub type Change {
   // A person has one approval at most, and so has a role.
   claim are_separate(@approvals) and are_separate(@prior)
 
-  // Nobody is shown with an approval that they didn't give, of those values and at that time.
-  claim every approval in @approvals { was_given(@history, approval) }
-  claim every approval in @prior { was_given(@history, approval) }
+  // Nobody is shown with an approval that they didn't give, of those values and at that time, or
+  // that they've withdrawn since.
+  claim every approval in @approvals { was_given_and_kept(@history, approval) }
+  claim every approval in @prior { was_given_and_kept(@history, approval) }
 
   // What an undo can give back is of the values that it returns to, and is what the history says.
   claim every approval in @prior {
@@ -77,11 +78,13 @@ spec fn are_separate(approvals: [Approval]) -> Bool {
   }
 }
 
-spec fn was_given(history: [Event], approval: Approval) -> Bool {
-  any event in history {
-    event.entry.by == approval.by
-      and event.entry.at == approval.at
-      and event.entry.action == :approved(approval.role, approval.values)
+spec fn was_given_and_kept(history: [Event], approval: Approval) -> Bool {
+  entry = history.last()?.entry else return false
+  match entry.action {
+    :approved(role, values) if approval == Approval { role, by: entry.by, at: entry.at, values } =>
+      true
+    :withdrew(role) if role == approval.role and approval.is_from(entry.by) => false
+    else => was_given_and_kept(history[..history.size - 1], approval)
   }
 }
 

@@ -244,12 +244,11 @@ fn Model.undo(edit self, book: Rulebook, revision: Int) -> Bool {
 }
 
 fn Model.withdraw(edit self, by: Person, seat: Seat) -> Bool {
-  if @is_issued or not @signatures().any(given => given.role == seat.role and given.is_by(by)) {
-    return false
-  }
+  theirs = (@signed + @lost).filter(held => held.given.role == seat.role and held.given.is_by(by))
+  if @is_issued or theirs.is_empty() { return false }
 
-  @signed.retain(held => held.given.role != seat.role)
-  @lost.retain(held => held.given.role != seat.role or not held.given.is_by(by))
+  @signed.retain(held => not theirs.has(held))
+  @lost.retain(held => not theirs.has(held))
   true
 }
 

@@ -109,6 +109,11 @@ pub fn decide(
     }
   }
 
+  // Once someone has asked to withdraw in time, whatever they're told, their approval is gone.
+  claim if state.order is none and request is :withdraw(role) {
+    rules.is_rid_of(if succeeds { result.after.change } else { state.change }, role, by)
+  }
+
   // Any other new approval is in the name of the person who asked, and only of values that they
   // saw.
   claim if succeeds and request is not :undo(_) {
