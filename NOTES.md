@@ -1,14 +1,7 @@
 # Notes
 
 ## Open questions
-- **Should an undo give back an approval whose approver has since acted again?** In two cases it
-  doesn't, as rules 3, 4 and 8 outrank it, and that role then waits for a fresh approval:
-  - They've approved in another role, or someone has approved in theirs, and the undo leaves that
-    newer approval standing. This is so even if the newer one's role is no longer needed.
-  - They've withdrawn from that role, even though what they withdrew was a newer approval.
-- **Should people be able to withdraw an approval that's canceled, but that an undo could give
-  back?** `withdraw` still refuses, so a later undo does give it back, and may issue the order. The
-  refusal warns of that. Any further revision puts the approval beyond an undo's reach.
+None.
 
 ## Rules that always hold
 1. A change gets one order at most, and no two orders have the same number.
@@ -21,8 +14,8 @@
    changes after the order.
 6. In a real job, nobody is shown as approving values that they didn't read.
 7. The command that completes the set issues the order. A crash leaves both done or neither.
-8. No other member can bring back an approval that someone withdrew. While a planted file stops a
-   withdrawal, it stops the change's order too.
+8. No other member can bring back an approval that someone withdrew, even by an undo. While a
+   planted file stops a withdrawal, it stops the change's order too.
 9. Replacing the policy by the command never changes whether an issued order is in doubt.
 10. No command issues an order that costs above zero and leaves the total above the contingency, even
     when different changes race.
@@ -49,6 +42,9 @@
   no revision has), then if that's revision 1, and then for whatever would refuse a revision.
 - An approval that's given back keeps its age, which goes by its place in the history. `Canceled:`
   and `Restored:` lines are both oldest first.
+- A newer approval that an undo leaves standing outranks one that it would give back, even if the
+  newer one's role is no longer needed.
+- One withdrawal covers both a standing approval and a canceled one in that role, with one line.
 - An undo gives an approval back whatever the policy says now. It then counts as any other would.
 - An approval whose role is no longer needed is kept in case it's needed again, but is left off the
   order. It's canceled if its approver fills another role.

@@ -62,10 +62,10 @@ Otherwise it's like any revision. It cancels approvals of the values that it cha
 order, and can itself be undone. Going back to old values with `revise` gives nothing back.
 
 An approval isn't given back if its approver has since withdrawn from that role, or if the undo
-leaves standing a newer one of the same person or role. A canceled approval can't be withdrawn, so to
-keep yours from being given back, revise the change again.
+leaves standing a newer one of the same person or role. So if the latest revision canceled yours, you
+can still `withdraw` it, and no undo will give it back.
 
-Earlier builds can't read a change that has an undo, so upgrade everyone together.
+Earlier builds can't read a change that has an undo or such a withdrawal, so upgrade everyone together.
 
 ## The total and the contract
 
@@ -175,7 +175,9 @@ Proved of what's decided, for every policy, history, total and request:
   back exactly those that the undone revision canceled, except for the two cases under
   [Undoing a revision](#undoing-a-revision).
 - Each of a change's approvals, even one that's given back, has the approver, date, role and values
-  of an entry in its history.
+  of an entry in its history, and that approver hasn't withdrawn from that role since.
+- Once someone asks to withdraw from an open change, they have no approval in that role, and no undo
+  could give them one. That's so whether the request is granted or refused.
 - An approval or a withdrawal changes no value. It never ends someone else's approval, unless the
   policy had already stopped counting that one.
 - A new approval is in the name of whoever asked, and records just its role's fields, with the values

@@ -25,7 +25,8 @@ fn Approval.clashes_with(self, other: Approval) -> Bool {
   @role == other.role or @by.is_same_as(other.by)
 }
 
-// An entry, with the earlier approvals that it ended, and those that it gave back.
+// An entry, with the earlier approvals that it ended, and those that it gave back. A withdrawal
+// that finds none standing ends the one that an undo could have given back.
 pub data Event { entry: Entry, canceled: List<Approval>, restored: List<Approval> = [] }
 
 // The latest revision canceled it, and its approver hasn't withdrawn from that role since.
@@ -104,8 +105,15 @@ pub fn Change.terms_before(self, revision: Int) -> Terms? {
 
 // The approvals that the latest revision canceled, except where their approvers have since
 // withdrawn from those roles.
-pub fn Change.restorable(self) -> List<Approval> {
+fn Change.restorable(self) -> List<Approval> {
   @prior.filter(approval => not approval.matches(@terms))
+}
+
+// What this person's withdrawal from this role would end.
+pub fn Change.withdrawable(self, role: Name, by: Person) -> List<Approval> {
+  standing = @approvals.filter(given => given.role == role and given.by.is_same_as(by))
+  if not standing.is_empty() { return standing }
+  @restorable().filter(given => given.role == role and given.by.is_same_as(by))
 }
 
 // `terms` are the change's values once this entry has been added.
@@ -123,7 +131,16 @@ pub spec fn Change.allows(self, entry: Entry) -> Bool {
     :revised(terms) => terms != @terms
     :undid(revision) => revision == @revisions.size and revision > 1
     :approved(_, values) => values.size > 0 and every value in values { @terms.has(value) }
-    :withdrew(role) => any given in @approvals { given.role == role and given.is_from(entry.by) }
+    :withdrew(role) => not @is_rid_of(role, entry.by)
+  }
+}
+
+// The person has no approval in this role, and no undo could give them one.
+pub spec fn Change.is_rid_of(self, role: Name, by: Person) -> Bool {
+  every given: Approval {
+    if given.role == role and given.is_from(by) {
+      not @approvals.has(given) and not is_restorable(@history, given)
+    }
   }
 }
 
@@ -167,8 +184,11 @@ pub fn Change.add(edit self, entry: Entry) {
       stood = (old @approvals).has(approval)
       stands = @approvals.has(approval)
       event.restored.has(approval) == (entry.action is :undid(_) and stands and not stood)
-        and if entry.action is not :approved(_, _) {
-          event.canceled.has(approval) == (stood and not stands)
+        and match entry.action {
+          :approved(_, _) => true
+          :withdrew(_) if @approvals == old @approvals => event.canceled.has(approval)
+            == (is_restorable(old @history, approval) and not is_restorable(@history, approval))
+          else => event.canceled.has(approval) == (stood and not stands)
         }
     }
   }
@@ -217,7 +237,7 @@ pub fn Change.add(edit self, entry: Entry) {
   }
 
   var approvals = @approvals.filter(approval => not entry.cancels(approval, terms))
-  canceled = @approvals.filter(approval => entry.cancels(approval, terms))
+  var canceled = @approvals.filter(approval => entry.cancels(approval, terms))
   var restored = List<Approval>()
   match entry.action {
     :revised(_) => if terms == @terms { fail ImpossibleEntry {} }
@@ -231,7 +251,8 @@ pub fn Change.add(edit self, entry: Entry) {
       if values.is_empty() or not approval.matches(@terms) { fail ImpossibleEntry {} }
       approvals.push(approval)
     }
-    :withdrew(_) => {
+    :withdrew(role) => {
+      canceled = @withdrawable(role, entry.by)
       if canceled.is_empty() { fail ImpossibleEntry {} }
       @prior.retain(approval => not entry.cancels(approval, terms))
     }

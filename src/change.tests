@@ -98,6 +98,17 @@ test "an undo gives nobody back a role that they've withdrawn from" {
   expect change.roles() == expected
 }
 
+test "withdrawing a canceled approval spares whoever has filled the role since" {
+  var change = with_mistake()
+  change.add(entry("cho", :approved("manager", [:cost(9000)])))
+  change.add(entry("ann", :withdrew("manager")))
+  expect change.roles() == "architect manager"
+  expect change.add(entry("ann", :withdrew("manager"))) fails ImpossibleEntry {}
+
+  change.add(entry("fay", :undid(2)))
+  expect change.roles() == "architect"
+}
+
 test "an approval that's given back and then withdrawn stays gone, however often that's undone" {
   var change = with_mistake()
   change.add(entry("ann", :approved("manager", [:cost(9000)])))

@@ -577,7 +577,7 @@ pub fn submit(path: Path, name: Name, request: Request, acting_as: Name?) -> Out
   ) catch refusal {
     // They'll rely on this as on a withdrawal, but the entry that ended their approval may be
     // someone else's, or from a command that was killed before it left a receipt.
-    if refusal is :nothing_to_withdraw(_, _) { job.leave_receipt(state.change) }
+    if refusal is :nothing_to_withdraw(_) { job.leave_receipt(state.change) }
     fail refusal
   }
 

@@ -384,12 +384,22 @@ test "removing an entry revives no approval once its approver is told there's no
     write_entry("ann", 3, :withdrew("manager"))  // Her first try was killed just after this.
   } else {
     _ = ask("fay", :revise(Edits { cost: 1 }))
+    _ = ask("fay", :revise(Edits { cost: 2 }))
   }
 
-  expect ask("ann", :withdraw("manager")) fails :nothing_to_withdraw(_, _)
-  io.remove("job/changes/doors/0003.json")
+  expect ask("ann", :withdraw("manager")) fails :nothing_to_withdraw(_)
+  for position in 3..=4 { io.remove("job/changes/doors/{entry_file(position)}") }
   cover_tracks()
   expect ask("bob", approve("architect")) fails Damage { .. }
+}
+
+test "a proposer can't remove the withdrawal of a canceled approval, so as to undo the revision" {
+  start("doors")
+  _ = ask("fay", :revise(Edits { cost: 1 }))
+  _ = ask("ann", :withdraw("manager"))
+  io.remove("job/changes/doors/0004.json")
+  cover_tracks()
+  expect ask("fay", :undo(2)) fails Damage { path: "job/changes/doors/0004.json", .. }
 }
 
 // fay removes the third entry of doors and her own files, and bob tries to issue it.
@@ -404,7 +414,7 @@ test "a planted receipt isn't relied on, and doesn't keep a withdrawal from gett
   write_entry("ann", 3, :withdrew("manager"))
   log_in("fay")
   io.save_new("job/changes/{Receipt.of(state_of("doors").change, person("ann").uid).file()}", [])
-  expect ask("ann", :withdraw("manager")) fails :nothing_to_withdraw(_, _)
+  expect ask("ann", :withdraw("manager")) fails :nothing_to_withdraw(_)
   expect_withdrawal_to_stay()
 }
 

@@ -1563,6 +1563,7 @@ test "an undo takes its turn" with scenarios {
     (false, Writer.new_cost.arguments),
     (false, Writer.last_approval.arguments),
     (true, "job --as bob withdraw doors architect"),
+    (true, Writer.withdrawal.arguments),
     (true, Writer.other_order.arguments),
   )
 

@@ -22,11 +22,7 @@ pub fn of_request(refusal: Refusal) -> Text {
     :nothing_revised => "that revision would change nothing"
     :not_latest(latest) => "only the latest revision can be undone, and that's revision {latest}"
     :nothing_to_undo => "there's nothing to undo, since revision 1 is the proposal"
-    :nothing_to_withdraw(role, false) => "you have no approval as {role} to withdraw"
-    :nothing_to_withdraw(role, true) => {
-      "you have no approval as {role} to withdraw, but an undo could give back the one that the "
-        + "latest revision canceled (revise the change again to prevent that)"
-    }
+    :nothing_to_withdraw(role) => "you have no approval as {role} to withdraw"
     :over_contingency(excess) => "the order would overspend the contingency by {money_text(excess)}"
   }
 }

@@ -30,7 +30,7 @@ pub type Refusal =
   | nothing_revised
   | not_latest(latest: Int)
   | nothing_to_undo
-  | nothing_to_withdraw(role: Name, could_return: Bool)
+  | nothing_to_withdraw(role: Name)
   | over_contingency(excess: Cents)
 
 // A change, and its order once it has one.
@@ -111,7 +111,11 @@ pub fn decide(
 
   // Once someone has asked to withdraw in time, whatever they're told, their approval is gone.
   claim if state.order is none and request is :withdraw(role) {
-    rules.is_rid_of(if succeeds { result.after.change } else { state.change }, role, by)
+    if succeeds {
+      result.after.change.is_rid_of(role, by)
+    } else {
+      state.change.is_rid_of(role, by)
+    }
   }
 
   // Any other new approval is in the name of the person who asked, and only of values that they
@@ -289,10 +293,6 @@ fn check_no_other_role(policy: Policy, earlier: Totals, change: Change, role: Ro
 }
 
 fn withdraw(change: Change, by: Person, role: Name) -> Action {
-  if not change.approvals.any(given => given.role == role and given.by.is_same_as(by)) {
-    could_return = change.restorable().any(ended => ended.role == role and ended.by.is_same_as(by))
-    fail Refusal.nothing_to_withdraw(role, could_return)
-  }
-
+  if change.withdrawable(role, by).is_empty() { fail Refusal.nothing_to_withdraw(role) }
   :withdrew(role)
 }

@@ -54,7 +54,7 @@ test "requests that make no sense are refused" {
 
   desk.ask("ann", approval("manager", 1))
   expect desk.ask(each("ann", "bob"), approval("manager", 1)) fails :role_is_filled(_, _)
-  expect desk.ask("bob", :withdraw("manager")) fails :nothing_to_withdraw(_, false)
+  expect desk.ask("bob", :withdraw("manager")) fails :nothing_to_withdraw(_)
 }
 
 test "a fingerprint is no good with another revision's number" {

@@ -1,6 +1,6 @@
 // Which requests are granted, and what each does, as `requests.decide` is proved to have it. These
 // call none of the code that decides, so that a slip there can't change them too.
-import ./change { Approval, Change, is_restorable, stands_after_undo }
+import ./change { Approval, Change, stands_after_undo }
 import ./order { fills_role, is_full_set }
 import ./policy { Person, Policy, Role }
 import ./requests { Reading, Request }
@@ -31,7 +31,7 @@ pub spec fn is_fair(
     :undo(revision) => revision == change.revisions.size
       and revision > 1
       and policy.trades.has(change.revisions[revision - 2].trade)
-    :withdraw(role) => any given in change.approvals { given.role == role and given.is_from(by) }
+    :withdraw(role) => not change.is_rid_of(role, by)
     :approve(name, seen) => is_confirmed(policy, change, seen) and any role in policy.roles {
       role.name == name and may_approve(policy, earlier, change, role, by, seen.revision)
     }
@@ -151,15 +151,6 @@ pub spec fn is_undo(before: Change, after: Change, revision: Int) -> Bool {
 pub spec fn is_withdrawal(before: Change, after: Change, role: Name, by: Person) -> Bool {
   has_same_values(before, after) and every given in before.approvals {
     after.approvals.has(given) == not (given.role == role and given.is_from(by))
-  }
-}
-
-// The person has no approval in this role, and no undo could give them one.
-pub spec fn is_rid_of(change: Change, role: Name, by: Person) -> Bool {
-  every given: Approval {
-    if given.role == role and given.is_from(by) {
-      not change.approvals.has(given) and not is_restorable(change.history, given)
-    }
   }
 }
 
