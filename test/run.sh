@@ -63,6 +63,27 @@ name=$(printf '%0200d' 0)
   "$(fingerprint Long Long general -92,233,720,368,547,758.07 9223372036854775807)" > order
 "$PROGRAM" job status "$name" | diff order -
 
+# A command that waits while the job is swapped for a copy acts on the copy, or saves nothing.
+"$PROGRAM" job propose roof --title Roof --scope Patch --trade general --cost 1 --days 0
+exec 9< job
+flock 9
+cp -a job job.new
+"$PROGRAM" job approve roof manager --revision 1 \
+  --fingerprint "$(fingerprint Roof Patch general 1.00 0)" > order 9<&- &
+sleep 0.5
+mv job job.old
+mv job.new job
+exec 9<&-
+code=0
+wait $! || code=$?
+if [ $code = 0 ]; then
+  "$PROGRAM" job status roof | diff order -
+else
+  [ $code = 3 ]
+  [ ! -s order ]
+  diff -r job job.old
+fi
+
 # A planted link or pipe is refused, and isn't followed or waited for.
 mkdir elsewhere job/changes/piped
 ln -s ../../elsewhere job/changes/linked
