@@ -32,6 +32,10 @@ fn move_file(from: Path, to: Path) {
   main_host().run_function(() => io.rename(from, to) catch e { panic("{e}") })
 }
 
+fn make_link(target: Path, at: Path) {
+  main_host().run_function(() => file_details.make_symlink(target, at) catch e { panic("{e}") })
+}
+
 test "init makes folders that a group can share, and replaces no policy" with scenarios {
   with_machine(() => {
     expect ok("init school.json") == "Set up Maple Street School.\n"
@@ -598,6 +602,54 @@ test "a command waits 30 seconds for a busy job, and then gives up with nothing 
       == CommandResult { exit_code: 3, stderr: "approvals: job: it's busy\n" }
     expect ok("list") == before
     expect run_while_locked(command, 29s).exit_code == 0
+  })
+}
+
+// Puts the folder `next` at job, by moving it or by pointing a link at it, while holding the lock.
+fn swap_job(next: Path, is_link: Bool) {
+  _lock = io.lock("job/")
+  _ = tasks.sleep(1s)
+  io.rename("job", "former")
+  if is_link { file_details.make_symlink(next, "job") } else { io.rename(next, "job") }
+}
+
+test "no command that has waited acts on a folder that's no longer the job" with scenarios {
+  command = each(
+    "job init school.json",
+    "job policy school.json",
+    "job --as fay undo doors --revision 2",
+    Writer.proposal.arguments,
+    Writer.new_cost.arguments,
+    Writer.last_approval.arguments,
+    Writer.withdrawal.arguments,
+    "job status doors",
+    "job history doors",
+    "job list",
+    "job log",
+  )
+
+  is_link = each(false, true)
+  with_last_approvals_due(() => {
+    _ = ok("--as fay revise doors --title Doors")
+    expect run_command("next init school.json").exit_code == 0
+    if is_link {
+      move_file("job", "first")
+      make_link("first", "job")
+    }
+
+    before = all_files().values().sorted()
+    (_, result) = tasks.all(
+      () => main_host().run_function(() => swap_job("next", is_link) catch e { panic("{e}") }),
+      () => {
+        _ = tasks.sleep(100ms)
+        run_command(command)
+      },
+    )
+
+    message = "approvals: job was replaced while this command waited, so nothing was done\n"
+    expect result == CommandResult { exit_code: 3, stderr: message }
+    expect all_files().values().sorted() == before
+    expect ok("list") == ""
   })
 }
 
