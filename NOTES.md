@@ -23,6 +23,8 @@ None.
 12. An undo gives back no approval but those that the undone revision canceled, and each is of just
     the values that its approver saw.
 13. An undo is saved whole or not at all.
+14. An order that's printed as issued is in the job that was named, even if its folder was swapped
+    under `flock`.
 
 ## Other rules
 - A person is a Linux account, so someone who has two in the policy counts as two people.
@@ -94,5 +96,6 @@ None.
   one back by removing an entry.
 - An entry or an order of more than 64 MB is neither saved nor read.
 - Other files may be kept in a change's folder, unless they're named like entries, as 0007.json is.
-- A command waits 30 seconds for its turn, and then says that the job is busy.
+- A command waits 30 seconds for its turn, and then says that the job is busy. If the job's folder
+  has been replaced by the time that its turn comes, it exits with 3 and does nothing.
 - Dates and times are in UTC.

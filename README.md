@@ -123,7 +123,8 @@ Each revision or approval is a read-only file in `changes/NAME/`, which is belie
 where it was made, and only if the uid that it gives owns it. The last one is saved with its order,
 in `orders/`. Commands take turns by an flock on the job's folder, and each takes effect by one
 rename, which never replaces an entry or an order. So back the whole folder up under `flock`, with its
-hidden files, and keep their owners and modes.
+hidden files, and keep their owners and modes. You can swap the folder for a copy under `flock` too.
+Commands that were waiting then exit with 3, having saved nothing, and can be run again.
 
 The folders are sticky, so a file can be removed only by its author, the folder's owner or root. But
 a change's folder is owned by whoever proposed it. So a command that adds an entry there also leaves a

@@ -55,6 +55,9 @@ pub fn Damage.message(self) -> Text { "{@path} can't be trusted: {@problem}" }
 // The failure may have come after the rename, so the step may have been saved all the same.
 pub data SaveFailed { cause: io.Error }
 
+// The folder that a command opened is no longer the job's.
+pub data JobReplaced { path: Text }
+
 // An entry says where it belongs, so that it's no good under another name.
 data SavedEntry {
   job_id: Text? = none,
@@ -82,11 +85,19 @@ pub type Job {
   lock: io.Lock,
 }
 
+// A lock goes with its folder, which whoever held it may have moved away and replaced.
+pub fn take_turn(path: Path, top: io.Folder, is_shared: Bool = false) -> io.Lock {
+  lock = top.lock(wait: lock_wait, shared: is_shared)
+  (locked, named) = (file_details.metadata_of(top), file_details.metadata(path, follow: true))
+  if named?.is_same_file(locked) != true { fail JobReplaced { path: top.name } }
+  lock
+}
+
 // Running this again with the same policy finishes a run that was cut short.
 pub fn init(path: Path, policy_source: [u8]) -> Policy {
   policy = Policy.parse(policy_source)
   top = io.Folder.open_or_create(path)
-  _lock = top.lock(wait: lock_wait)
+  _lock = take_turn(path, top)
   has_policy = top.exists(policy_file)
   if has_policy and top.read(policy_file) != policy_source { fail JobError.already_a_job }
 
@@ -132,7 +143,7 @@ fn is_owner_or_root(top: io.Folder, uid: Int?) -> Bool {
 
 pub fn Job.open_to_read(path: Path) -> Job {
   top = io.Folder.open_to_read(path)
-  lock = top.lock(wait: lock_wait, shared: true)
+  lock = take_turn(path, top, is_shared: true)
   Job.load(top, lock)
 }
 
@@ -140,7 +151,7 @@ fn Job.open_to_edit(path: Path) -> Job {
   claim before Job.load(_, _) { io.Folder.lock(shared: false) returned _ }
 
   top = io.Folder.open_to_edit(path)
-  lock = top.lock(wait: lock_wait)
+  lock = take_turn(path, top)
   job = Job.load(top, lock)
 
   // The latest issuer may have been killed before leaving one.

@@ -2,7 +2,7 @@
 import cli
 import io
 import system
-import ./job { Damage, Job, JobError, SaveFailed }
+import ./job { Damage, Job, JobError, JobReplaced, SaveFailed }
 import ./policy { InvalidPolicy }
 import ./refusals
 import ./reports
@@ -53,6 +53,9 @@ Arguments is cli.Cli {
 
 // No other command saves an entry or an order.
 claim never uses Job.save except [job.propose, job.submit]
+
+// No command locks the job without then checking that it's still the one that was named.
+claim never uses io.Folder.lock except [job.take_turn]
 
 claim never uses files except [
   files.read,
@@ -181,6 +184,12 @@ fn main() -> u8 {
       JobError(e) => complain(refused, refusals.of_job(e))
       InvalidPolicy(e) => complain(bad_input, "the policy has a mistake: {e.reason}")
       Damage(e) => complain(file_trouble, e.message())
+      JobReplaced(e) => {
+        complain(
+          file_trouble,
+          "{e.path} was replaced while this command waited, so nothing was done",
+        )
+      }
       SaveFailed(e) => complain(file_trouble, "{e.cause.unquoted()} (status shows what was saved)")
       io.Error(e) => complain(file_trouble, e.unquoted())
     }
