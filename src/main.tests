@@ -324,6 +324,20 @@ test "init doesn't reopen issued changes by replacing a lost orders folder" with
   })
 }
 
+test "init doesn't replace a lost id, and an empty one stops a proposal" with scenarios {
+  roof = OldChange { name: "roof", title: "Roof", scope: "Patch it", cost: 1900 }
+  is_emptied = each(false, true)
+  with_old_job(() => {
+    roof.write_proposal()
+    if is_emptied { write_file("job/id", "") } else { remove_file("job/id") }
+    before = all_files()
+    stopped =
+      run_command(if is_emptied { Writer.proposal.arguments } else { "job init school.json" })
+    expect (stopped.exit_code, stopped.stdout) == (3, "") and stopped.stderr.contains("job/id")
+    expect all_files() == before
+  })
+}
+
 test "a stray receipt that stops the job is named" with scenarios {
   with_job(() => {
     write_file("job/orders/.issued-7", "")
