@@ -1,7 +1,11 @@
 # Notes
 
 ## Open questions
-None.
+- **Should `init` give an id to a job whose entries it can't all check?** If `id` is missing and a
+  change is a link, or an entry can't be opened, it refuses and names that too, as rule 15 outranks
+  giving an old job its id. A damaged entry stops it only if that still has a `job_id`.
+- **Should there be a way to mend a job that an earlier build has already split?** Its entries name
+  two ids, and neither is right for all of them.
 
 ## Rules that always hold
 1. A change gets one order at most, and no two orders have the same number.
@@ -25,6 +29,8 @@ None.
 13. An undo is saved whole or not at all.
 14. An order that's printed as issued is in the job that was named, even if its folder was swapped
     under `flock`.
+15. Putting back a lost or emptied `id` mends the job, so long as any of its entries or orders named
+    that id. If none does, `init` can't tell it from a job that never had one, and makes a new one.
 
 ## Other rules
 - A person is a Linux account, so someone who has two in the policy counts as two people.
@@ -80,7 +86,8 @@ None.
   practice entry is damaged. Earlier builds didn't mark those, so theirs go by their owners alone.
 - A change can't be moved to another job, since its entries name the `id` that `init` gave their own.
   A job from an earlier build gets one when `init` is run again, which covers its later entries.
-  A lost `id` has to be put back, from a backup or from any entry's `job_id`.
+- An `id` of only white space is empty. An entry whose `job_id` is empty names no job.
+- While `id` is missing, commands other than `init` work on changes that name none, such as new ones.
 - A history is damaged if it has an entry that no command makes: a revision that changes nothing, an
   approval of no values or of other values, a withdrawal of nothing, or an undo of revision 1 or of
   any but the latest.

@@ -126,6 +126,9 @@ rename, which never replaces an entry or an order. So back the whole folder up u
 hidden files, and keep their owners and modes. You can swap the folder for a copy under `flock` too.
 Commands that were waiting then exit with 3, having saved nothing, and can be run again.
 
+Entries name the job's `id`. If that file is lost, `init` won't replace it, and if it's emptied, every
+command stops. Put it back from a backup, or from any entry's `job_id`.
+
 The folders are sticky, so a file can be removed only by its author, the folder's owner or root. But
 a change's folder is owned by whoever proposed it. So a command that adds an entry there also leaves a
 hidden receipt in `changes/`, which covers that entry and all those before it. If one of them is

@@ -19,7 +19,7 @@ import ./change { Change, Entry }
 import ./kept_policies { KeptPolicy, in_force }
 import ./ledger { IssuedOrder, Ledger, is_sum_of }
 import ./order { Order, OrderNumber, is_full_set }
-import ./order_index { OrderIndex, order_file, receipt_file }
+import ./order_index { OrderIndex, order_file, parse_order_file, receipt_file }
 import ./policy { Person, Policy }
 import ./policy_files { policy_file }
 import ./receipts { Receipt, first_unmet }
@@ -70,6 +70,11 @@ data SavedEntry {
 
 SavedEntry is Json { is_saved = true }
 
+// Earlier builds saved an empty one while the job's id was empty.
+fn SavedEntry.named_id(self) -> Text? {
+  if @job_id == "" { none } else { @job_id }
+}
+
 // One command's turn at a job. The kernel ends it when this is dropped, or the process dies.
 pub type Job {
   pub readonly policy: Policy,
@@ -98,6 +103,9 @@ pub fn init(path: Path, policy_source: [u8]) -> Policy {
   policy = Policy.parse(policy_source)
   top = io.Folder.open_or_create(path)
   _lock = take_turn(path, top)
+  needs_id = read_id(top) is none
+  if needs_id { check_id_was_not_lost(top) }
+
   has_policy = top.exists(policy_file)
   if has_policy and top.read(policy_file) != policy_source { fail JobError.already_a_job }
 
@@ -111,7 +119,7 @@ pub fn init(path: Path, policy_source: [u8]) -> Policy {
   shared_files.protect(top)
   shared_files.make_shared_folder(top, orders_folder)
   shared_files.make_shared_folder(top, changes_folder)
-  if not top.exists(id_file) {
+  if needs_id {
     shared_files.publish(top, id_file, "{uuid.v4(Random.bytes(16))}\n")
   }
 
@@ -121,6 +129,54 @@ pub fn init(path: Path, policy_source: [u8]) -> Policy {
 
   if not policy.practice { check_keepers(top) }
   policy
+}
+
+fn read_id(top: io.Folder) -> Text? {
+  if not top.exists(id_file) { return none }
+  id = top.read_text(id_file).trim()
+  if id.is_empty() { fail damage(top, id_file, "it's empty") }
+  id
+}
+
+// A new id would split the job for good, so an entry that's out of reach stops this too.
+fn check_id_was_not_lost(top: io.Folder) {
+  found = find_file_that_names_id(top) catch e {
+    fail damage(top, id_file, "it's missing, and an entry may name one ({e.unquoted()})")
+  }
+
+  if found is some(file) {
+    fail damage(top, id_file, "it has gone missing, though {top.name_of(file)} names one")
+  }
+}
+
+fn find_file_that_names_id(top: io.Folder) -> Text? {
+  var files = names_in(top, orders_folder)
+    .filter(name => parse_order_file(name) is not none)
+    .map(name => "{orders_folder}/{name}")
+  for change in names_in(top, changes_folder).filter_map(name => Name.of(name)) {
+    files += entry_files(top, change)
+  }
+
+  files.first_where(file => names_an_id(shared_files.read_authored(top, file).contents))
+}
+
+// There are none if the folder is missing, or a plain file is in its place.
+fn names_in(top: io.Folder, folder: Str) -> List<Text> {
+  top.list_names(folder) catch io.Error { reason: :missing | :not_folder, .. } { [] }
+}
+
+// The paths of a change's entries, from the top of the job.
+fn entry_files(top: io.Folder, change: Name) -> List<Text> {
+  folder = "{changes_folder}/{change}"
+  names_in(top, folder)
+    .filter(name => parse_entry_file(name) is not none)
+    .map(name => "{folder}/{name}")
+}
+
+fn names_an_id(contents: [u8]) -> Bool {
+  // A damaged entry may yet be mended.
+  saved = json.decode_saved<SavedEntry>(contents) catch _ { return contents.contains(`"job_id"`) }
+  saved.named_id() is not none
 }
 
 // Whoever controls one of these could choose the approvers, or take an order back.
@@ -201,7 +257,7 @@ fn Job.load(take top: io.Folder, take lock: io.Lock) -> Job {
   policy_files.Current { source, policy } = policy_files.read_current(top)
   if not policy.practice { check_keepers(top) }
 
-  id: Text? = if top.exists(id_file) { top.read_text(id_file).trim() } else { none }
+  id = read_id(top)
   changes = top.subfolder(changes_folder)
   receipts = durable_names(changes)
     .filter_map(file => Receipt.parse(file))
@@ -275,7 +331,10 @@ fn Job.read_entry(
     result.change == change and (position is none or result.position == position)
   }
 
-  claim if succeeds { result.job_id is none or result.job_id == @id }
+  claim if succeeds {
+    result.job_id is none or result.job_id == "" or result.job_id == @id
+  }
+
   claim if succeeds and not is_practice { not result.is_practice }
   claim if succeeds and not is_practice {
     last shared_files.read_authored returned authored and authored.author == result.entry.by.uid
@@ -283,7 +342,7 @@ fn Job.read_entry(
 
   found = shared_files.read_authored(folder, file)
   saved = json.decode_saved<SavedEntry>(found.contents) catch e { fail damage(folder, file, "{e}") }
-  if saved.job_id is not none and saved.job_id != @id {
+  if saved.named_id() is some(id) and id != @id {
     fail damage(folder, file, "it belongs to another job")
   }
 

@@ -21,7 +21,7 @@ const receipt_prefix = ".issued-"
 // the latest order would leave no gap to notice.
 pub fn receipt_file(number: OrderNumber) -> Text { "{receipt_prefix}{number.zero_pad(4)}" }
 
-fn parse_order_file(file: Str) -> (OrderNumber, Name)? {
+pub fn parse_order_file(file: Str) -> (OrderNumber, Name)? {
   claim every number: OrderNumber {
     every change: Name {
       (result == (number, change)) == (file == order_file(number, change))
