@@ -491,6 +491,20 @@ test "list shows where each change stands, even beside a damaged one" with scena
   })
 }
 
+test "list reports a plain file in changes as a change that can't be read" with scenarios {
+  with_job(() => {
+    _ = propose("roof", "1900")
+    write_file("job/changes/paving", "Moved to the big disk.\n")
+    listed = run_command("job list")
+    expect listed.exit_code == 3 and listed.stdout == """
+      doors   Gym doors  1,900.50  needs manager, architect
+      paving                       can't be read (status says why)
+      roof    Work       1,900.00  needs manager, architect
+
+      """
+  })
+}
+
 test "a set that a policy edit completes is pointed out" with scenarios {
   with_job(() => {
     _ = ok("--as fay revise doors --days 5")
