@@ -1078,6 +1078,37 @@ test "the log names a change that can't be read, and still prints" with scenario
   })
 }
 
+test "list and log report a change just if status can't read it, whatever is in its place"
+    with scenarios {
+  change: Name = each("doors", "roof", "wall")  // One is open, one issued and one never proposed.
+  kind = each("nothing", "file", "folder", "pipe", "link", "broken link")
+  with_two_orders(() => {
+    path: Path = "job/changes/{change}"
+    if change != "wall" { move_file(path, "job/moved") }
+    match kind {
+      "file" => write_file("job/changes/{change}", "")
+      "folder" => write_file("job/changes/{change}/quote.txt", "")
+      "pipe" =>
+        main_host().run_function(() => file_details.make_pipe(path, 0o644) catch e { panic("{e}") })
+      "link" => make_link(if change == "wall" { "doors" } else { "../moved" }, path)
+      "broken link" => make_link("nowhere", path)
+      else => {}
+    }
+
+    write_file("job/changes/README.txt", "No change could have this name.")
+    is_unreadable = kind != "nothing"
+    expect run_command("job status {change}").exit_code == if is_unreadable { 3 } else { 1 }
+
+    (listed, logged) = (run_command("job list"), run_command("job log"))
+    exit_code = if is_unreadable { 3 } else { 0 }
+    expect listed.exit_code == exit_code and logged.exit_code == exit_code
+    expect listed.stdout.contains(change) == is_unreadable and listed.stdout.contains("order 2")
+    expect logged.stderr.starts_with("approvals: {change} can't be read: ") == is_unreadable
+    open = if change == "doors" { "0, costing 0.00" } else { "1, costing 1,900.50" }
+    expect logged.stdout == log_of_two.replace("1, costing 1,900.50", open)
+  })
+}
+
 test "an order that can't be read stops the log, and no more of a plain job" with scenarios {
   with_two_orders(() => {
     move_file("job/changes/roof", "archived")
