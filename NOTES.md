@@ -98,6 +98,8 @@
 - An issued change's folder may be archived, and its name stays taken. It leaves `list` but not
   `log`, and other commands say that there's no such change. An open change whose folder is gone
   leaves both, and keeps its name as long as it has a receipt.
+- Anything in `changes/` that's named as a change could be counts as one. If it isn't a folder,
+  `list` and `log` report it as a change that can't be read.
 - Entries from an earlier build have no receipts, and are covered once their change gets another.
 - A withdrawal that finds no approval to withdraw still leaves a receipt, so that nobody can bring
   one back by removing an entry.

@@ -505,10 +505,9 @@ pub fn Job.totals_before(edit self, name: Name) -> Totals {
   @ledger.totals_before(number)
 }
 
+// Whatever has such a name counts, so that a link or a file in a folder's place gets reported.
 pub fn Job.change_names(self) -> List<Name> {
-  @changes.list_names()
-    .filter_map(name => Name.of(name))
-    .filter(name => @changes.stat(name)?.kind == :folder)
+  @changes.list_names().filter_map(name => Name.of(name))
 }
 
 fn Job.save(self, step: Step, earlier: Totals) {
