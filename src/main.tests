@@ -1143,7 +1143,7 @@ test "another change's order can call for a role, or complete a set" with scenar
     expect ok("history doors") == history and ok("list").contains("ready to issue")
     expect ok("status doors")
       .ends_with("\nThis set is complete. Any of these can approve again to issue it.\n")
-    expect ok(as_manager).starts_with("Canceled: ann's approval as manager.\nCHANGE ORDER 3 ")
+    expect ok(as_manager).starts_with("CHANGE ORDER 3 ")
 
     // Later orders don't bear on an earlier one.
     _ = issue("wall", "1")
@@ -1650,6 +1650,34 @@ test "a mistake that was made under an earlier build is undone, and so is the un
         "too late: this change has been issued as order 1",
       )
     }
+  })
+}
+
+test "history doesn't call an approval canceled when its approver only gave it again"
+    with scenarios {
+  roof = OldChange { name: "roof", title: "Roof", scope: "Patch it", cost: 1900 }
+  with_old_job(() => {
+    approval = roof.manager_approval()
+    roof.write_history([("fay", roof.revision()), ("ann", approval), ("ann", approval)])
+    expect ok("history roof") == """
+      2027-01-02T09:00:00Z fay (uid 1006) made revision 1
+        title  Roof
+        scope  Patch it
+        trade  general
+        cost   1,900.00
+        days   0
+      2027-01-03T09:00:00Z ann (uid 1001) approved as manager
+        scope  Patch it
+        trade  general
+        cost   1,900.00
+        days   0
+      2027-01-04T09:00:00Z ann (uid 1001) approved as manager
+        scope  Patch it
+        trade  general
+        cost   1,900.00
+        days   0
+
+      """
   })
 }
 
