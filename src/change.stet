@@ -185,7 +185,11 @@ pub fn Change.add(edit self, entry: Entry) {
       stands = @approvals.has(approval)
       event.restored.has(approval) == (entry.action is :undid(_) and stands and not stood)
         and match entry.action {
-          :approved(_, _) => true
+          // Nobody is told that they've lost a role which they still fill.
+          :approved(_, _) => event.canceled.has(approval)
+            == (stood and every given in @approvals {
+              given.role != approval.role or not given.is_from(approval.by)
+            })
           :withdrew(_) if @approvals == old @approvals => event.canceled.has(approval)
             == (is_restorable(old @history, approval) and not is_restorable(@history, approval))
           else => event.canceled.has(approval) == (stood and not stands)
