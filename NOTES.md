@@ -48,6 +48,8 @@
   approval.
 - An undo is refused as too late, then if it doesn't name the latest revision (even by a number that
   no revision has), then if that's revision 1, and then for whatever would refuse a revision.
+- An approval that replaces the same person's in the same role has no `Canceled:` line. The same name
+  or the same uid is enough for that, as it is for a withdrawal.
 - An approval that's given back keeps its age, which goes by its place in the history. `Canceled:`
   and `Restored:` lines are both oldest first.
 - A newer approval that an undo leaves standing outranks one that it would give back, even if the

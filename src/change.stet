@@ -249,11 +249,17 @@ pub fn Change.add(edit self, entry: Entry) {
       // A newer approval that still stands keeps its person and its role.
       restored = @restorable().filter(ended => not approvals.any(kept => kept.clashes_with(ended)))
       approvals = (restored + approvals).sorted_by(given => @prior.find(given) else @prior.size)
+      prove every given: Approval {
+        approvals.has(given) == stands_after_undo(self, terms, given)
+      }
     }
     :approved(role, values) => {
       approval = Approval { role, by: entry.by, at: entry.at, values }
       if values.is_empty() or not approval.matches(@terms) { fail ImpossibleEntry {} }
       approvals.push(approval)
+
+      // Approving again only renews it.
+      canceled.retain(ended => ended.role != role or not ended.by.is_same_as(entry.by))
     }
     :withdrew(role) => {
       canceled = @withdrawable(role, entry.by)
