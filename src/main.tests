@@ -106,6 +106,39 @@ test "a bad proposal makes no change" with scenarios {
   })
 }
 
+test "a proposal is told of another change only if there's one, or else what's in its way"
+    with scenarios {
+  (file, is_a_change): (Str?, Bool) = each(
+    (none, false),
+    ("fence", false),
+    ("fence/quote.txt", false),
+    ("fence/0001.json", true),
+    ("fence/0002.json", true),
+  )
+
+  has_receipt = each(false, true)
+  with_job(() => {
+    if has_receipt {
+      _ = propose("fence", "500")
+      move_file("job/changes/fence", "archived")
+    }
+
+    if file is some(path) {
+      write_file("job/changes/{path}", "500.00\n")
+    } else {
+      main_host().run_function(() => io.make_folders("job/changes/fence") catch e { panic("{e}") })
+    }
+
+    message = if is_a_change or has_receipt {
+      "there's already a change named fence"
+    } else {
+      "job/changes/fence is in the way, though it has no entries"
+    }
+
+    expect_failure("--as fay propose fence {doors}", 1, message)
+  })
+}
+
 const as_manager = "--as ann approve doors manager --revision 1"
 const as_architect = "--as bob approve doors architect --revision 1"
 
