@@ -102,6 +102,8 @@
   leaves both, and keeps its name as long as it has a receipt.
 - Anything in `changes/` that's named as a change could be counts as one. If it isn't a folder,
   `list` and `log` report it as a change that can't be read.
+- `propose` names the path of a plain file, or a folder with no entries, that's in its way, unless a
+  receipt or an order has taken the name anyway.
 - Entries from an earlier build have no receipts, and are covered once their change gets another.
 - A withdrawal that finds no approval to withdraw still leaves a receipt, so that nobody can bring
   one back by removing an entry.

@@ -40,6 +40,7 @@ const lock_wait = 30s
 pub type JobError =
   | already_a_job
   | name_is_taken(Name)
+  | in_the_way(path: Text)
   | unknown_change(Name)
   | unknown_account(uid: Int)
   | unknown_person(Name)
@@ -588,7 +589,14 @@ pub fn propose(path: Path, name: Name, terms: Terms, acting_as: Name?) -> Outcom
 
   var job = Job.open_to_edit(path)
   by = job.identify(acting_as)
-  if job.changes.exists(name) or job.receipts.has(name) or job.index.number_of(name) is not none {
+  if job.receipts.has(name) or job.index.number_of(name) is not none {
+    fail JobError.name_is_taken(name)
+  }
+
+  if job.changes.exists(name) {
+    // What can't be looked into, such as a link, may well be a change.
+    has_no_entries = entry_files(job.top, name).is_empty() catch _ { false }
+    if has_no_entries { fail JobError.in_the_way(job.changes.name_of(name)) }
     fail JobError.name_is_taken(name)
   }
 

@@ -31,6 +31,7 @@ pub fn of_job(error: JobError) -> Text {
   match error {
     :already_a_job => "that folder already has another policy"
     :name_is_taken(name) => "there's already a change named {name}"
+    :in_the_way(path) => "{path} is in the way, though it has no entries"
     :unknown_change(name) => "there's no change named {name}"
     :unknown_account(uid) => "your account (uid {uid}) isn't in the policy"
     :unknown_person(name) => "the policy has nobody named {name}"
