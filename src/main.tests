@@ -139,6 +139,36 @@ test "a proposal is told of another change only if there's one, or else what's i
   })
 }
 
+test "a cost that's refused is refused for what's wrong with it" with scenarios {
+  (comma, large) = ("can't have a comma", "is too large")
+  places = "has to be a number with at most 2 decimal places"
+  costs: List<(Text, Str)> = [
+    ("24,000.00", comma),
+    ("-1,900", comma),
+    ("12,50", comma),
+    ("99999999999999999999", large),
+    ("-99999999999999999999.50", large),
+    ("92233720368547758.08", large),
+    ("-92233720368547758.09", large),
+    ("9".repeat(400), large),
+    ("1e17", large),
+    ("1e999", large),
+    ("1.005", places),
+    ("92233720368547758.001", places),
+    ("1e-3", places),
+    ("ten", places),
+    ("inf", places),
+    ("''", places),
+  ]
+
+  command = each("propose gate {title_and_scope} --days 0", "revise doors")
+  with_job(() => {
+    for (cost, reason) in costs {
+      expect_failure("--as fay {command} --cost {cost}", 2, "--cost {reason} (see --help)")
+    }
+  })
+}
+
 const as_manager = "--as ann approve doors manager --revision 1"
 const as_architect = "--as bob approve doors architect --revision 1"
 
