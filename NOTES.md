@@ -40,7 +40,8 @@
 - The job's owner may be a member, and is trusted. An issuer is trusted not to rewrite their order.
 - Anyone in the policy may propose, revise or undo, and may approve their own proposal or revision.
 - Cost and day limits count both ways, so a credit of 25,000 needs what a charge of 25,000 does.
-- A change has one trade, which has to be in the policy. A cost has two decimal places at most.
+- A change has one trade, which has to be in the policy. A cost has two decimal places at most,
+  and no comma. A bad one is refused for a comma first, then for its size, and then for its form.
 - Names have up to 200 of a-z, 0-9, - and _, and don't start with -. A title or a scope is one line.
 - A fingerprint is checked after "too late", and before the role. One that's malformed, or in
   capitals, is refused like any other wrong one.

@@ -173,9 +173,19 @@ fn complain(exit_code: u8, message: Str) -> u8 {
   io.report(exit_code, "approvals: {system.unquoted_line(message)}")
 }
 
+// The reader blames a cost's decimal places, whatever is wrong with it.
+fn reworded(error: cli.Error) -> cli.Error? {
+  if error.reason != :invalid or "{error.name}" != "--cost" { return none }
+  arguments = Env.args()
+  written = (try arguments.get(try error.position)).trim_prefix("--cost=")
+  if written.contains(",") { return cli.invalid("approvals", "--cost can't have a comma") }
+  if terms.is_too_large(written) { return cli.invalid("approvals", "--cost is too large") }
+  none
+}
+
 fn main() -> u8 {
   arguments = cli.read<Arguments>("approvals", reject_repeats: true) catch e {
-    return cli.report(e)
+    return cli.report(reworded(e) else e)
   }
 
   output = run(arguments.job.path(), arguments.command, arguments.acting_as) catch failure {

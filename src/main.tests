@@ -162,9 +162,10 @@ test "a cost that's refused is refused for what's wrong with it" with scenarios 
   ]
 
   command = each("propose gate {title_and_scope} --days 0", "revise doors")
+  joint = each(" ", "=")
   with_job(() => {
     for (cost, reason) in costs {
-      expect_failure("--as fay {command} --cost {cost}", 2, "--cost {reason} (see --help)")
+      expect_failure("--as fay {command} --cost{joint}{cost}", 2, "--cost {reason} (see --help)")
     }
   })
 }

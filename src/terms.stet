@@ -1,4 +1,5 @@
 // What a change asks for, and the fields of it that an approval can record.
+import decimal { Unbounded }
 import json { Json }
 import sha256 { Sha256 }
 import ./digest
@@ -15,6 +16,13 @@ pub type Name = Text
 pub type Line = Text where is_line(it), "has to be one line of printable text"
 
 pub type Money = Decimal(2)
+
+// It's a number, but beyond the largest charge or credit that Money holds.
+pub fn is_too_large(written: Str) -> Bool {
+  number = Unbounded.read(written) else return false
+  number.compare(Unbounded.of(Money.units(Int.max_value()))) > 0
+    or number.compare(Unbounded.of(Money.units(Int.min_value()))) < 0
+}
 
 fn is_name(text: Str) -> Bool {
   1 <= text.size <= max_name_bytes

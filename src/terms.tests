@@ -33,3 +33,8 @@ test "other values have another fingerprint" (terms: Terms, edits: Edits) {
   other = terms.edited(edits)
   expect (other.fingerprint() == terms.fingerprint()) == (other == terms)
 }
+
+test "no amount that Money holds is called too large" (cost: Money) {
+  expect not is_too_large(cost.text())
+  expect not is_too_large(each("92233720368547758.07", "-92233720368547758.08"))
+}
