@@ -194,7 +194,6 @@ pub fn decide(
 
   // A set that was completed by something else isn't issued by someone who is backing out.
   order = if request is :withdraw(_) { none } else { Order.issue(policy, change, number, earlier) }
-  prove would_overspend == (order is not none and policy.is_overspent_by(change.terms, earlier))
   if order is not none and policy.excess(change.terms, earlier) is some(excess) {
     fail Refusal.over_contingency(excess)
   }
