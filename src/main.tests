@@ -1918,11 +1918,11 @@ fn foreseeable_files(command: Str) -> List<Text> {
 }
 
 // Makes a file under fay's account, and returns whether its name was free.
-fn plant(path: Str) -> Bool {
+fn plant(path: Str, contents: Str) -> Bool {
   main_host().edit_disk(disk => {
     if disk.files.has(path) { return false }
     disk.user = person("fay").uid
-    disk.write_file(path, "fay's")
+    disk.write_file(path, contents)
     disk.user = 0
     true
   })
@@ -1931,7 +1931,7 @@ fn plant(path: Str) -> Bool {
 test "whatever is planted, and whenever, a withdrawal stays or the change can't be issued"
     with scenarios {
   set_time_limit(300s)
-  is_second_try = each(false, true)
+  (is_second_try, is_an_entry) = each((false, false), (false, true), (true, false))
   withdrawal = Writer.withdrawal.arguments
   with_last_approvals_due(() => {
     // She has an order's receipt to leave too, and her first try may have left none of its own.
@@ -1941,18 +1941,22 @@ test "whatever is planted, and whenever, a withdrawal stays or the change can't 
       if path.contains("/.issued-") or path.contains("/.doors.0003.") { remove_file(path) }
     }
 
+    proposal = read_file("job/changes/doors/0001.json") else panic("fay has proposed")
+    revision = proposal.replace(`"position": 1`, `"position": 3`).replace("Gym doors", "Doors")
+    contents = if is_an_entry { revision } else { "junk" }
     before = all_files()
     paths = foreseeable_files(withdrawal)
     expect not paths.is_empty()
     for path in paths {
       var operation = 1
-      while run_around(withdrawal, operation, () => plant(path)) is some((result, is_planted)) {
+      while run_around(withdrawal, operation, () => plant(path, contents))
+          is some((result, is_planted)) {
         // The simulated folders aren't sticky, but a real one wouldn't let her remove it.
-        if is_planted { expect read_file(path) == "fay's" }
+        if is_planted { expect read_file(path) == contents }
 
         if result.exit_code == if is_second_try { 1 } else { 0 } {
           if is_planted { remove_file(path) }
-          remove_file("job/changes/doors/0003.json")
+          for position in 3..=4 { remove_file("job/changes/doors/000{position}.json") }
         }
 
         expect run_command(Writer.last_approval.arguments).exit_code == 3
