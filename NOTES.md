@@ -1,6 +1,9 @@
 # Notes
 
 ## Open questions
+- **Should a withdrawal that's denied access to its change stop that change from being issued?** It
+  doesn't, so a proposer's `chmod` can still block one while the order goes ahead, as README.md says.
+  It could leave the change damaged, but so would an honest mistake in a folder's mode.
 - **Should `init` give an id to a job whose entries it can't all check?** If `id` is missing and a
   change is a link, or an entry can't be opened, it refuses and names that too, as rule 15 outranks
   giving an old job its id. A damaged entry stops it only if that still has a `job_id`.
@@ -19,7 +22,8 @@
 6. In a real job, nobody is shown as approving values that they didn't read.
 7. The command that completes the set issues the order. A crash leaves both done or neither.
 8. No other member can bring back an approval that someone withdrew, even by an undo. While a
-   planted file stops a withdrawal, it stops the change's order too.
+   planted file stops a withdrawal, it stops the change's order too, unless it does so by giving the
+   two people different access.
 9. Replacing the policy by the command never changes whether an issued order is in doubt.
 10. No command issues an order that costs above zero and leaves the total above the contingency, even
     when different changes race.

@@ -135,10 +135,14 @@ hidden receipt in `changes/`, which covers that entry and all those before it. I
 removed or replaced, that change is damaged until it's put back. **If your `withdraw` is killed or
 exits with 3, run it again,** even if `status` shows it. That leaves the receipt.
 
-No planted file can stop a withdrawal or its receipt while letting the order through. But a member
-can still block one in these ways, and your approval stands until you've run it again:
-- The proposer can take away your access to the change's folder, as with `chmod`, and so can an
-  entry's author to their entry. **The order can be issued meanwhile,** as it's saved in `orders/`.
+A planted file can't stop a withdrawal or its receipt while letting the order through. If one takes
+the withdrawal's place just as it's being saved, the change is left damaged. To mend that, remove the
+receipt that `status` names, which is yours, and withdraw again.
+
+A member can still block a withdrawal in these ways, and the approval stands until it's run again:
+- The proposer can take away your access to the change's folder, as with `chmod`, and the author of an
+  entry, even a planted one, can take away your access to that. **The order can be issued meanwhile,**
+  by someone who can still read the change, as it's saved in `orders/`.
 - The proposer can remove your entry's draft, in the moment before it's saved.
 - Anyone can stall the job or the change, and lift that once you've given up. They could plant a file
   that damages it, hold the lock or fill the disk, and the proposer could move its folder away.

@@ -658,7 +658,13 @@ pub fn submit(path: Path, name: Name, request: Request, acting_as: Name?) -> Out
     fail refusal
   }
 
-  job.save(step, earlier) catch cause { fail SaveFailed { cause } }
+  job.save(step, earlier) catch cause {
+    // Someone has ignored the lock and planted an entry in the withdrawal's place. Its receipt then
+    // shows that the history has been tampered with, so the approval can't go on an order.
+    if request is :withdraw(_) and cause.reason is :exists { job.leave_receipt(step.after.change) }
+    fail SaveFailed { cause }
+  }
+
   Outcome { policy: job.policy, earlier, step }
 }
 
