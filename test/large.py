@@ -101,3 +101,10 @@ log = run("log")
 assert "in doubt" not in log and log.count("\n") == ORDERS + 5
 assert log.splitlines()[ORDERS].endswith(f" {money(total)}")
 assert shows(log, "Contingency left:", money(100 - total - MOST))
+
+# Only the last change names the id, so init has to read all the other orders before it refuses.
+job_id = Path("job/id").read_text()
+Path("job/id").unlink()
+assert "job/id" in run("init policy.json", exit_code=3)
+Path("job/id").write_text(job_id)
+assert run("log") == log
