@@ -65,7 +65,8 @@ An approval isn't given back if its approver has since withdrawn from that role,
 leaves standing a newer one of the same person or role. So if the latest revision canceled yours, you
 can still `withdraw` it, and no undo will give it back.
 
-Earlier builds can't read a change that has an undo or such a withdrawal, so upgrade everyone together.
+Earlier builds can't read a change that has an undo or such a withdrawal, so upgrade everyone
+together.
 
 ## The total and the contract
 
@@ -126,8 +127,9 @@ rename, which never replaces an entry or an order. So back the whole folder up u
 hidden files, and keep their owners and modes. You can swap the folder for a copy under `flock` too.
 Commands that were waiting then exit with 3, having saved nothing, and can be run again.
 
-Entries name the job's `id`. If that file is lost, `init` won't replace it, and if it's emptied, every
-command stops. Put it back from a backup, or from any entry's `job_id`.
+Entries name the job's `id`. If that file is lost, `init` won't replace it while an entry or an order
+names it, and if it's emptied, every command stops. Put it back from a backup, or from any entry's
+`job_id`.
 
 The folders are sticky, so a file can be removed only by its author, the folder's owner or root. But
 a change's folder is owned by whoever proposed it. So a command that adds an entry there also leaves a
@@ -184,8 +186,8 @@ Proved of what's decided, for every policy, history, total and request:
   [Undoing a revision](#undoing-a-revision).
 - Each of a change's approvals, even one that's given back, has the approver, date, role and values
   of an entry in its history, and that approver hasn't withdrawn from that role since.
-- Once someone asks to withdraw from an open change, they have no approval in that role, and no undo
-  could give them one. That's so whether the request is granted or refused.
+- A withdrawal from an open change leaves that person no approval in that role, and none that an undo
+  could give back. It's refused only if they had neither. That it's saved and stays is only tested.
 - An approval or a withdrawal changes no value. It never ends someone else's approval, unless the
   policy had already stopped counting that one.
 - A new approval is in the name of whoever asked, and records just its role's fields, with the values
@@ -225,6 +227,7 @@ files work as they do in the tests.
 Only tested:
 - Reading the command line and the policy's JSON, and writing a history and reading it back. Requests
   are compared with a plain model, in memory and through a job's files, while the policy is edited.
+- That a command which has waited leaves a swapped job alone.
 - Races, and the wait for a busy job. Pairs of commands are interleaved at each file operation on a
   simulated machine, and real processes are raced and killed.
 - Kills, power cuts and failing disks, and the receipt of a killed issuer, on the simulated machine.
@@ -234,7 +237,10 @@ Only tested:
 - The log, and which commands an unreadable order stops.
 - That each command takes under a second with 1,000 orders.
 - Setting a job up, again after a loss too, and marking each entry with its job and as practice.
+- That putting back a lost or emptied `id` mends the job.
 - That receipts show up any entry which is removed or replaced, and keep a change's name taken.
+- Withdrawals against planted files. Each name that can be foreseen is planted at each file operation.
+- That `list` and `log` report whatever is in a change's place.
 - Who may replace the policy and with what, that it happens wholly or not at all, and reading the
   kept policies back.
 - Files' owners and modes. Several accounts have only been simulated. The built program has been run
