@@ -1,15 +1,5 @@
 # Notes
 
-## Open questions
-- **Should a withdrawal that's denied access to its change stop that change from being issued?** It
-  doesn't, so a proposer's `chmod` can still block one while the order goes ahead, as README.md says.
-  It could leave the change damaged, but so would an honest mistake in a folder's mode.
-- **Should `init` give an id to a job whose entries it can't all check?** If `id` is missing and a
-  change is a link, or an entry can't be opened, it refuses and names that too, as rule 15 outranks
-  giving an old job its id. A damaged entry stops it only if that still has a `job_id`.
-- **Should there be a way to mend a job that an earlier build has already split?** Its entries name
-  two ids, and neither is right for all of them.
-
 ## Rules that always hold
 1. A change gets one order at most, and no two orders have the same number.
 2. An order has an approval for every role that its final values and the total before it call for,
@@ -37,71 +27,53 @@
     that id. If none does, `init` can't tell it from a job that never had one, and makes a new one.
 
 ## Other rules
+
+### People and the policy
 - A person is a Linux account, so someone who has two in the policy counts as two people.
-- A revision that drops the only role still missing issues the order.
-- Members are trusted not to stall the job, as by holding its lock or planting a file. Whenever a
-  file's presence stops a job or a change, the message names it, or both files if two clash.
-- The job's owner may be a member, and is trusted. An issuer is trusted not to rewrite their order.
 - Anyone in the policy may propose, revise or undo, and may approve their own proposal or revision.
+- A policy has to have a role that's always needed, and can't list a name or a uid twice.
 - Cost and day limits count both ways, so a credit of 25,000 needs what a charge of 25,000 does.
-- A change has one trade, which has to be in the policy. A cost has two decimal places at most,
-  and no comma. A bad one is refused for a comma first, then for its size, and then for its form.
+- `policy` goes by the caller's account, which needn't be in the policy, and ignores `--as`. It exits
+  with 2 if the current policy has a mistake too, so that has to be mended by hand first.
+
+### Values
 - Names have up to 200 of a-z, 0-9, - and _, and don't start with -. A title or a scope is one line.
-- A fingerprint is checked after "too late", and before the role. One that's malformed, or in
-  capitals, is refused like any other wrong one.
-- A revision that changes nothing is refused. Going back to old values by `revise` revives no
-  approval.
-- An undo is refused as too late, then if it doesn't name the latest revision (even by a number that
-  no revision has), then if that's revision 1, and then for whatever would refuse a revision.
-- An approval that replaces the same person's in the same role has no `Canceled:` line. The same name
-  or the same uid is enough for that, as it is for a withdrawal.
-- An approval that's given back keeps its age, which goes by its place in the history. `Canceled:`
-  and `Restored:` lines are both oldest first.
-- A newer approval that an undo leaves standing outranks one that it would give back, even if the
-  newer one's role is no longer needed.
-- One withdrawal covers both a standing approval and a canceled one in that role, with one line.
-- An undo gives an approval back whatever the policy says now. It then counts as any other would.
+  A change has one trade, which has to be in the policy.
+- A cost has two decimal places at most, and no comma, and so do a policy's amounts. A bad cost is
+  refused for a comma first, then for its size, and then for its form.
+- Dates and times are in UTC. Year 0 is an impossible date.
+
+### Approvals and withdrawals
+- An approval doesn't count while its approver lacks the role, or the role cares about a field that
+  it didn't record. That goes for one that an undo gives back too, which it does whatever the policy.
 - An approval whose role is no longer needed is kept in case it's needed again, but is left off the
   order. It's canceled if its approver fills another role.
-- A policy needs a role that's always needed, and can't list a name or a uid twice.
-- Open changes follow the policy as it is now. An approval doesn't count while its approver lacks
-  the role, or the role cares about a field that it didn't record.
+- A fingerprint is checked after "too late", and before the role. One that's malformed, or in
+  capitals, is refused like any other wrong one.
+- An approval that replaces the same person's in the same role has no `Canceled:` line. The same name
+  or the same uid is enough for that, as it is for a withdrawal.
 - If an edit to the policy or another change's order completes a set, any of its approvers issues it
   by approving again. It's shown as complete even while the contingency would refuse that.
-- Every order counts toward the total, even a credit that was written by hand. `log` shows them all.
-- A contract's amounts and `total_at_least` are written as a cost is. Year 0 is an impossible date.
-- An order's cost is read from its own file, so it counts even if its change's folder is damaged.
-- Under a policy with a contract or a `total_at_least`, an open change needs every order's cost, and
-  an order needs those before it. If one can't be read, nothing is saved, not even a withdrawal, and
-  `list` marks the rows that need it. An open change's `history` and "too late" need none.
-- In any job, a `list` that exits with 3 names the first order that can't be read, if there is one.
-- `log` prints nothing if an order can't be read. If an issued change's folder is damaged, its order
-  keeps its row, and the change is named as an open one would be.
-- An issued order is judged by the policy that was in force when its number was used, whatever date
-  it gives, and by the orders before it. `status`, `history`, `list` and `log` show it as in doubt,
-  and still exit with 0, if it lacks a role by those or breaks the contingency, or they don't bear
-  out one of its approvals, its issuer, its trade, its job's name, its figures, or whether it's
-  practice. Figures are wrong too if that policy has no contract.
-- `history` notes each entry whose name and uid aren't together in any policy, kept or current.
-- `policy` goes by the caller's account, which needn't be in the policy, and ignores `--as`. It
-  exits with 2 if the current policy has a mistake too, so that has to be mended by hand first.
-- No job, even a practice one, can be used while a kept policy is unreadable, follows a gap, covers
-  an order that's missing, or could be changed by anyone but the job's owner or root.
-- A real job can't be used while anyone but its folder's owner or root could rewrite its policy or
-  its id, or replace what's in that folder, `changes/` or `orders/`. Mend the owner or the mode.
-- Practice doesn't count for real, whichever account did it. In a real job, a change that has a
-  practice entry is damaged. Earlier builds didn't mark those, so theirs go by their owners alone.
-- A change can't be moved to another job, since its entries name the `id` that `init` gave their own.
-  A job from an earlier build gets one when `init` is run again, which covers its later entries.
-- An `id` of only white space is empty. An entry whose `job_id` is empty names no job.
-- While `id` is missing, commands other than `init` work on changes that name none, such as new ones.
-- A history is damaged if it has an entry that no command makes: a revision that changes nothing, an
-  approval of no values or of other values, a withdrawal of nothing, or an undo of revision 1 or of
-  any but the latest.
-- If an issuer is killed before leaving its receipt, the next request or proposal leaves it, even if
-  that's refused. `status`, `history`, `list` and `log` write nothing.
-- Orders are numbered from 1 across the job. While one is missing, the job can't be used, and `init`
-  won't replace a lost `orders/`.
+- One withdrawal covers both a standing approval and a canceled one in that role, with one line.
+- A withdrawal that's denied access to its change doesn't freeze that change.
+
+### Revisions and undos
+- A revision that changes nothing is refused. One that drops the only missing role issues the order.
+- An undo is refused as too late, then if it doesn't name the latest revision (even by a number that
+  no revision has), then if that's revision 1, and then for whatever would refuse a revision.
+- A newer approval that an undo leaves standing outranks one that it would give back, even if the
+  newer one's role is no longer needed.
+- An approval that's given back keeps its age, which goes by its place in the history. `Canceled:`
+  and `Restored:` lines are both oldest first.
+
+### Orders
+- Orders are numbered from 1 across the job. Each counts toward the total from its own file, even if
+  it's a credit that was written by hand, or its change's folder is damaged.
+- An order is judged by its number, whatever date it gives. Being in doubt doesn't change a command's
+  exit code. Figures put an order in doubt if its policy has no contract.
+
+### A change's folder and name
+- Other files may be kept in a change's folder, unless they're named like entries, as 0007.json is.
 - An issued change's folder may be archived, and its name stays taken. It leaves `list` but not
   `log`, and other commands say that there's no such change. An open change whose folder is gone
   leaves both, and keeps its name as long as it has a receipt.
@@ -109,11 +81,42 @@
   `list` and `log` report it as a change that can't be read.
 - `propose` names the path of a plain file, or a folder with no entries, that's in its way, unless a
   receipt or an order has taken the name anyway.
-- Entries from an earlier build have no receipts, and are covered once their change gets another.
-- A withdrawal that finds no approval to withdraw still leaves a receipt, so that nobody can bring
-  one back by removing an entry.
+
+### Damage
+- A history is damaged if it has an entry that no command makes: a revision that changes nothing, an
+  approval of no values or of other values, a withdrawal of nothing, or an undo of revision 1 or of
+  any but the latest. In a real job, it's also damaged by a practice entry, whichever account made it.
 - An entry or an order of more than 64 MB is neither saved nor read.
-- Other files may be kept in a change's folder, unless they're named like entries, as 0007.json is.
-- A command waits 30 seconds for its turn, and then says that the job is busy. If the job's folder
-  has been replaced by the time that its turn comes, it exits with 3 and does nothing.
-- Dates and times are in UTC.
+- No job can be used while an order is missing, and `init` won't replace a lost `orders/`. Nor can
+  one be used while a kept policy is unreadable, follows a gap, covers an order that's missing, or
+  could be changed by anyone but the job's owner or root.
+- A real job can't be used while anyone but its folder's owner or root could rewrite its policy or
+  its id, or replace what's in that folder, `changes/` or `orders/`. Mend the owner or the mode.
+- Whenever a file's presence stops a job or a change, the message names it, or both if two clash.
+- Under a policy with a contract or a `total_at_least`, an open change needs every order's cost, and
+  an order needs those before it. If one can't be read, nothing is saved, not even a withdrawal, and
+  `list` marks the rows that need it. An open change's `history` and "too late" need none.
+- In any job, an order that can't be read stops `log` from printing anything, and a `list` that exits
+  with 3 names the first such order. `log` names a damaged change, and keeps its order's row.
+
+### The job's id
+- A change can't be moved to another job, since its entries name the `id` of their own. An `id` of
+  only white space is empty, and an entry whose `job_id` is empty names no job.
+- While `id` is missing, commands other than `init` work on changes that name none, such as new ones.
+  `init` refuses if it can't check every entry, as when a change is a link, and names what it
+  couldn't. A damaged entry stops it only if that still has a `job_id`.
+
+### Taking turns
+- A command waits 30 seconds for its turn, and then says that the job is busy.
+- `status`, `history`, `list` and `log` write nothing. A request that's refused may still leave a
+  receipt: a withdrawal that finds no approval leaves its change's, so that nobody can bring one back
+  by removing an entry, and any request or proposal leaves the one that a killed issuer didn't.
+
+### Trust
+- Members are trusted not to stall the job. The job's owner may be a member, and is trusted.
+
+### Earlier builds
+- Their practice entries aren't marked, and go by their owners alone. Their entries have no receipts,
+  and are covered once their change gets another.
+- A job that has no id gets one when `init` is run again, which covers its later entries. One that an
+  earlier build has already split between two ids isn't mended.
