@@ -7,37 +7,18 @@ import server/scenarios {
   run_command, set_disk_fault, write_file,
 }
 import ./samples { contract_json, person, school_json, with_contract }
+import ./end_to_end/jobs {
+  Writer, as_architect, as_manager, doors, doors_fingerprint, finishing, issue, log_of_two, propose,
+  reads, start, title_and_scope, use_contingency, use_total_limit, with_job,
+  with_last_approvals_due, with_two_orders,
+}
+import ./end_to_end/machine {
+  all_files, deny, expect_failure, make_link, mode_of, move_file, ok, remove_file, restore_files,
+  rewrite,
+}
 
-fn with_machine(scene: fn()) {
+pub fn with_machine(scene: fn()) {
   scenarios.run(main, autostart: false, files: [("school.json", school_json)], scene)
-}
-
-// Runs a command that has to succeed, and returns what it prints.
-fn ok(command: Str) -> Text {
-  result = run_command("job {command}")
-  expect (result.exit_code, result.stderr) == (0, "")
-  result.stdout
-}
-
-fn expect_failure(command: Str, exit_code: Int, message: Str) {
-  expect run_command("job {command}")
-    == CommandResult { exit_code, stderr: "approvals: {message}\n" }
-}
-
-fn mode_of(path: Path) -> Int? {
-  main_host().run_function(() => file_details.metadata(path, follow: false)?.mode catch _ { none })
-}
-
-fn move_file(from: Path, to: Path) {
-  main_host().run_function(() => io.rename(from, to) catch e { panic("{e}") })
-}
-
-fn make_link(target: Path, at: Path) {
-  main_host().run_function(() => file_details.make_symlink(target, at) catch e { panic("{e}") })
-}
-
-fn deny(paths: List<Text>) {
-  main_host().edit_disk(disk => { disk.denied = paths })
 }
 
 test "init makes folders that a group can share, and replaces no policy" with scenarios {
@@ -58,17 +39,6 @@ test "init makes nothing from a bad policy" with scenarios {
     expect_failure("init bad.json", 2, "the policy has a mistake: the role manager is listed twice")
     expect_failure("init gone.json", 3, "gone.json: no such file or folder")
     expect mode_of("job") is none
-  })
-}
-
-const doors = "--title 'Gym doors' --scope 'Widen both' --trade general --cost 1900.5 --days 0"
-
-// A practice job, with one change that needs the manager and the architect.
-fn with_job(scene: fn()) {
-  with_machine(() => {
-    _ = ok("init school.json")
-    _ = ok("--as fay propose doors {doors}")
-    scene()
   })
 }
 
@@ -170,9 +140,6 @@ test "a cost that's refused is refused for what's wrong with it" with scenarios 
   })
 }
 
-const as_manager = "--as ann approve doors manager --revision 1"
-const as_architect = "--as bob approve doors architect --revision 1"
-
 test "a revision cancels some approvals and calls for others, and the last issues" with scenarios {
   with_job(() => {
     _ = ok("--as fay revise doors --days 5")
@@ -269,8 +236,6 @@ test "a refusal says why, and saves nothing" with scenarios {
   })
 }
 
-const doors_fingerprint = "4eb69ed99a8e745de511d6ef986e3f13"
-
 test "a practice job checks a fingerprint that's given, and doesn't tell the right one"
     with scenarios {
   with_job(() => {
@@ -357,11 +322,6 @@ test "an order's notes say what today's policy doesn't bear out" with scenarios 
     rewrite("job/policy.json", before, after)
     expect ok("status doors").contains("\nNote: {note}.\n")
   })
-}
-
-fn rewrite(path: Str, replacing: Str, by: Str) {
-  contents = read_file(path) else panic("no such file")
-  write_file(path, contents.replace(replacing, by))
 }
 
 test "a practice order can't be made real, by editing it or the policy" with scenarios {
@@ -610,16 +570,6 @@ test "history shows who did what" with scenarios {
   })
 }
 
-// Two changes, doors and roof, that each lack only the architect.
-fn with_last_approvals_due(scene: fn()) {
-  with_job(() => {
-    _ = ok(as_manager)
-    _ = ok("--as fay propose roof {doors}")
-    _ = ok("--as ann approve roof manager --revision 1")
-    scene()
-  })
-}
-
 test "a withdrawal that's removed is missed, even after a power cut" with scenarios {
   with_last_approvals_due(() => {
     _ = ok("--as ann withdraw roof manager")
@@ -637,18 +587,6 @@ test "a withdrawal that's removed is missed, even after a power cut" with scenar
     expect ok("status roof") == withdrawn
   })
 }
-
-table Writer    | arguments: Str {
-  last_approval | "job --as bob approve doors architect --revision 1"
-  other_order   | "job --as bob approve roof architect --revision 1"
-  new_scope     | "job --as fay revise doors --scope 'Widen one'"
-  new_cost      | "job --as fay revise doors --cost 30000"
-  new_title     | "job --as fay revise doors --title Doors"
-  withdrawal    | "job --as ann withdraw doors manager"
-  proposal      | "job --as fay propose wall --title Wall --scope Paint --trade fire --cost 1 --days 1"
-}
-
-const reads: List<Text> = ["job list", "job status doors"]
 
 test "two commands at once act as if one ran after the other" with scenarios {
   set_time_limit(300s)
@@ -1072,43 +1010,6 @@ test "an earlier build's job gets a new architect, which puts only later orders 
   })
 }
 
-const title_and_scope = "--title Work --scope Some --trade general"
-
-fn propose(change: Str, cost: Str, days: Int = 0) -> Text {
-  ok("--as fay propose {change} {title_and_scope} --cost {cost} --days {days}")
-}
-
-// Leaves a change that lacks the architect, and any role that isn't always needed.
-fn start(change: Str, cost: Str, days: Int = 0) {
-  _ = propose(change, cost, days)
-  _ = ok("--as ann approve {change} manager --revision 1")
-}
-
-fn finishing(change: Str) -> Text { "--as bob approve {change} architect --revision 1" }
-
-fn issue(change: Str, cost: Str, days: Int = 0) -> Text {
-  start(change, cost, days)
-  ok(finishing(change))
-}
-
-const log_of_two = """
-  order  issued      change  title       cost  days      total
-      1  2027-03-01  roof    Work   24,999.00     2  24,999.00
-      2  2027-03-01  attic   Work       -0.50    -1  24,998.50
-
-  Open changes: 1, costing 1,900.50
-
-  """
-
-// Doors is still open.
-fn with_two_orders(scene: fn()) {
-  with_job(() => {
-    _ = issue("roof", "24999", 2)
-    _ = issue("attic", "-0.5", -1)
-    scene()
-  })
-}
-
 test "the log of a new job has only its heading" with scenarios {
   with_machine(() => {
     _ = ok("init school.json")
@@ -1186,12 +1087,6 @@ test "an order that can't be read stops the log, and no more of a plain job" wit
   })
 }
 
-// The board is needed once the total reaches 25,000, and not for a change's own cost.
-fn use_total_limit() {
-  write_file("new.json", school_json.replace("cost_at_least", "total_at_least"))
-  _ = ok("policy new.json")
-}
-
 test "another change's order can call for a role, or complete a set" with scenarios {
   with_job(() => {
     use_total_limit()
@@ -1250,11 +1145,6 @@ test "an order that can't be read stops just what needs its cost, and is named" 
     move_file("taken", "job/orders/0002-roof.json")
     expect ok("list") == before and not ok("history doors").contains("approved")
   })
-}
-
-fn use_contingency(amount: Str) {
-  write_file("new.json", with_contract(school_json, "75000", amount))
-  _ = ok("policy new.json")
 }
 
 test "an open change shows today's figures, and an order keeps its own" with scenarios {
@@ -1876,16 +1766,6 @@ test "people who undo the same mistake at once don't undo each other" with scena
     expect results.count(raced => raced.exit_code == 1 and raced.stderr.contains(reason)) == 2
     expect ok("status doors").contains("doors, revision 3")
   })
-}
-
-fn all_files() -> Map<Text, List<u8>> { main_host().edit_disk(disk => copy disk.files) }
-
-fn restore_files(files: Map<Text, List<u8>>) {
-  main_host().edit_disk(disk => { disk.files = files })
-}
-
-fn remove_file(path: Str) {
-  main_host().edit_disk(disk => { _ = disk.files.swap_remove(path) })
 }
 
 // Calls `meddle` just before this file operation of a command. It's none if there are fewer.
