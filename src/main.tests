@@ -7,6 +7,7 @@ import server/scenarios {
   run_command, set_disk_fault, write_file,
 }
 import ./samples { contract_json, person, school_json, with_contract }
+import ./end_to_end/by_hand { HandWritten, Signed, manager_fields, with_hand_written_job }
 import ./end_to_end/jobs {
   Writer, as_architect, as_manager, doors, doors_fingerprint, finishing, issue, log_of_two, propose,
   reads, start, title_and_scope, use_contingency, use_total_limit, with_job,
@@ -353,9 +354,9 @@ test "init doesn't reopen issued changes by replacing a lost orders folder" with
 }
 
 test "init doesn't replace a lost id, and an empty one stops a proposal" with scenarios {
-  roof = OldChange { name: "roof", title: "Roof", scope: "Patch it", cost: 1900 }
+  roof = HandWritten { name: "roof", title: "Roof", scope: "Patch it", cost: 1900 }
   is_emptied = each(false, true)
-  with_old_job(() => {
+  with_hand_written_job(school_json, () => {
     roof.write_proposal()
     if is_emptied { write_file("job/id", "") } else { remove_file("job/id") }
     before = all_files()
@@ -894,61 +895,22 @@ const small_policy = `{"job": "Maple Street School", "practice": true, "trades":
   + `{"name": "manager", "held_by": ["ann"], "cares_about": ["cost"], "needed": ["always"]}, `
   + `{"name": "architect", "held_by": ["bob"], "cares_about": ["scope"], "needed": ["always"]}]}`
 
-const old_job_id = "c2a733c2-888a-48d1-ac9d-aea90871c5b5"
-
-// A change whose files are written here, as a build from before receipts would have left them.
-data OldChange { name: Text, title: Text, scope: Text, cost: Money, days: Int = 0 }
-
-const by_fay = `"by": {"name": "fay", "uid": 1006}, "at": "2027-01-04T09:00:00Z"`
-const by_bob = `"by": {"name": "bob", "uid": 1002}, "at": "2027-01-05T09:00:00Z"`
-const by_ann = `"by": {"name": "ann", "uid": 1001}, "at": "2027-01-06T09:00:00Z"`
-
-fn OldChange.terms(self) -> Text {
-  """
-    \{"title": "{@title}", "scope": "{@scope}", "trade": "general", "cost": {@cost}, "days": {@days}}
-    """
-}
-
-fn OldChange.entry(self, position: Int, by: Str, action: Str, order: Str = "null") -> Text {
-  """
-    \{"job_id": "{old_job_id}", "is_practice": true, "change": "{@name}", "position": {position},
-      "entry": \{{by}, "action": \{{action}}}, "order": {order}}
-    """
-}
-
-fn OldChange.write_proposal(self) {
-  write_file("job/changes/{@name}/0001.json", @entry(1, by_fay, `"revised": ` + @terms()))
-}
-
-fn OldChange.write_folder(self) {
-  @write_proposal()
-  approval = `"approved": ["architect", [{"scope": "` + @scope + `"}]]`
-  write_file("job/changes/{@name}/0002.json", @entry(2, by_bob, approval))
-}
-
-fn OldChange.write_order(self, number: Int) {
-  order = """
-    \{"number": {number}, "job": "Maple Street School", "is_practice": true, "change": "{@name}",
-      "revision": 1, "terms": {@terms()}, "approvals": [
-        \{"role": "manager", {by_ann}, "values": [\{"cost": {@cost}}]},
-        \{"role": "architect", {by_bob}, "values": [\{"scope": "{@scope}"}]}]}
-    """
-
-  approval = `"approved": ["manager", [{"cost": ` + "{@cost}}]]"
-  write_file("job/orders/000{number}-{@name}.json", @entry(3, by_ann, approval, order))
-  write_file("job/orders/.issued-000{number}", "")
-}
-
 test "an earlier build's job gets a new architect, which puts only later orders in doubt"
     with scenarios {
-  roof = OldChange { name: "roof", title: "Roof", scope: "Patch", cost: 900 }
-  gym = OldChange { name: "doors", title: "Gym doors", scope: "Widen both", cost: 24_000 }
-  with_machine(() => {
-    write_file("job/policy.json", small_policy)
-    write_file("job/id", "{old_job_id}\n")
-    roof.write_folder()
-    roof.write_order(1)
-    gym.write_folder()
+  roof = HandWritten { name: "roof", title: "Roof", scope: "Patch", cost: 900 }
+  gym = HandWritten { name: "doors", title: "Gym doors", scope: "Widen both", cost: 24_000 }
+  approvals = [
+    Signed { role: "manager", by: "ann", day: 6, fields: ["cost"] },
+    Signed { role: "architect", by: "bob", day: 5, fields: ["scope"] },
+  ]
+
+  with_hand_written_job(small_policy, () => {
+    for change in [roof, gym] {
+      approval = change.approval("architect", ["scope"])
+      change.write_history([("fay", change.revision()), ("bob", approval)], first_day: 4)
+    }
+
+    roof.write_order(1, approvals)
     expect ok("status doors") == """
       doors, revision 1, fingerprint f017726a107ade43801e3d316e58319a
         title  Gym doors
@@ -1001,7 +963,7 @@ test "an earlier build's job gets a new architect, which puts only later orders 
 
       """
 
-    gym.write_order(2)
+    gym.write_order(2, approvals)
     expect ok("list") == """
       doors  Gym doors  24,000.00  order 2 (in doubt, status says why)
       roof   Roof          900.00  order 1
@@ -1280,31 +1242,10 @@ const board_policy = `{"job": "Maple Street School", "practice": true, "trades":
   + `{"name": "board", "held_by": ["eli"], "cares_about": ["cost"], `
   + `"needed": [{"cost_at_least": 25000}]}]}`
 
-fn OldChange.approval(self, role: Str) -> Text {
-  `"approved": ["` + role + `", [{"cost": ` + "{@cost}}]]"
-}
-
-// Each approver is a role and a signature. The last of them issues the order.
-fn OldChange.write_order_by(self, number: Int, approvers: [(Str, Str)]) {
-  approvals = approvers.map(((role, by)) => {
-    "\{\"role\": \"{role}\", {by}, \"values\": [\{\"cost\": {@cost}}]}"
-  })
-
-  order = """
-    \{"number": {number}, "job": "Maple Street School", "is_practice": true, "change": "{@name}",
-      "revision": 1, "terms": {@terms()}, "approvals": [{approvals.join(", ")}]}
-    """
-
-  (role, by) = approvers[approvers.size - 1]
-  issuing = @entry(approvers.size + 1, by, @approval(role), order)
-  write_file("job/orders/000{number}-{@name}.json", issuing)
-  write_file("job/orders/.issued-000{number}", "")
-}
-
 test "an earlier build's job gets a contract, which counts the orders that it had" with scenarios {
-  roof = OldChange { name: "roof", title: "Roof", scope: "Patch", cost: 24_999, days: 2 }
-  paving = OldChange { name: "paving", title: "Bus lane", scope: "Repave", cost: 24_999, days: 5 }
-  lockers = OldChange {
+  roof = HandWritten { name: "roof", title: "Roof", scope: "Patch", cost: 24_999, days: 2 }
+  paving = HandWritten { name: "paving", title: "Bus lane", scope: "Repave", cost: 24_999, days: 5 }
+  lockers = HandWritten {
     name: "lockers",
     title: "Lockers",
     scope: "Omit ten",
@@ -1312,16 +1253,23 @@ test "an earlier build's job gets a contract, which counts the orders that it ha
     days: -1,
   }
 
-  gym = OldChange { name: "doors", title: "Gym doors", scope: "Widen both", cost: 4002.5, days: 3 }
-  boiler = OldChange { name: "boiler", title: "Boiler", scope: "Replace", cost: 30_000, days: 20 }
-  with_machine(() => {
-    write_file("job/policy.json", board_policy)
-    write_file("job/id", "{old_job_id}\n")
-    for change in [roof, lockers, gym, boiler] { change.write_proposal() }
-    write_file("job/changes/boiler/0002.json", boiler.entry(2, by_ann, boiler.approval("manager")))
-    roof.write_order_by(1, [("manager", by_ann.replace("01-06", "01-04"))])
-    paving.write_order_by(2, [("manager", by_ann.replace("01-06", "01-05"))])
-    lockers.write_order_by(3, [("manager", by_ann)])
+  gym = HandWritten {
+    name: "doors",
+    title: "Gym doors",
+    scope: "Widen both",
+    cost: 4002.5,
+    days: 3,
+  }
+
+  boiler = HandWritten { name: "boiler", title: "Boiler", scope: "Replace", cost: 30_000, days: 20 }
+  by_ann = Signed { role: "manager", by: "ann", day: 6, fields: ["cost"] }
+  with_hand_written_job(board_policy, () => {
+    for change in [roof, lockers, gym] { change.write_proposal() }
+    approval = boiler.approval("manager", ["cost"])
+    boiler.write_history([("fay", boiler.revision()), ("ann", approval)], first_day: 5)
+    roof.write_order(1, [Signed { ..by_ann, day: 4 }])
+    paving.write_order(2, [Signed { ..by_ann, day: 5 }])
+    lockers.write_order(3, [by_ann])
 
     with_total = board_policy.replace("25000}", `25000}, {"total_at_least": 50000}`)
     write_file("new.json", with_contract(with_total))
@@ -1412,8 +1360,7 @@ test "an earlier build's job gets a contract, which counts the orders that it ha
 
       """
 
-    by_eli = `"by": {"name": "eli", "uid": 1005}, "at": "2027-01-07T09:00:00Z"`
-    boiler.write_order_by(4, [("manager", by_ann), ("board", by_eli)])
+    boiler.write_order(4, [by_ann, Signed { role: "board", by: "eli", day: 7, fields: ["cost"] }])
     expect ok("log") == """
       order  issued      change   title          cost  days      total
           1  2027-01-04  roof     Roof      24,999.00     2  24,999.00
@@ -1480,53 +1427,35 @@ const five_role_policy = `{"job": "Maple Street School", "practice": true, `
   + `{"name": "board", "held_by": ["eli"], "cares_about": ["cost"], `
   + `"needed": [{"cost_at_least": 25000}]}]}`
 
-// Each entry is a person and an action. They're a day apart, from January 2.
-fn OldChange.write_history(self, entries: [(Str, Text)]) {
-  for earlier, (name, action) in entries {
-    by = "\"by\": \{\"name\": \"{name}\", \"uid\": {person(name).uid}}, "
-      + "\"at\": \"2027-01-0{earlier + 2}T09:00:00Z\""
-    write_file("job/changes/{@name}/000{earlier + 1}.json", @entry(earlier + 1, by, action))
-  }
-}
-
-fn OldChange.revision(self) -> Text { `"revised": ` + @terms() }
-
-// An approval of all that the example's manager cares about.
-fn OldChange.manager_approval(self) -> Text {
-  """
-    "approved": ["manager",
-      [\{"scope": "{@scope}"}, \{"trade": "general"}, \{"cost": {@cost}}, \{"days": {@days}}]]
-    """
-}
-
-// A job that has the example's policy, and no changes yet.
-fn with_old_job(scene: fn()) {
-  with_machine(() => {
-    write_file("job/policy.json", school_json)
-    write_file("job/id", "{old_job_id}\n")
-    write_file("job/orders/README.txt", "Orders go here.\n")
-    scene()
-  })
-}
-
 test "a mistake that was made under an earlier build is undone, and so is the undo" with scenarios {
-  roof = OldChange { name: "roof", title: "Roof", scope: "Patch", cost: 900 }
-  lockers = OldChange { name: "lockers", title: "Lockers", scope: "Add ten", cost: 1000 }
-  gym = OldChange { name: "doors", title: "Gym doors", scope: "Widen both", cost: 4002.5, days: 5 }
-  mistake = OldChange { ..gym, cost: 40_025, days: 6 }
-  with_machine(() => {
-    write_file("job/policy.json", five_role_policy)
-    write_file("job/id", "{old_job_id}\n")
+  roof = HandWritten { name: "roof", title: "Roof", scope: "Patch", cost: 900 }
+  lockers = HandWritten { name: "lockers", title: "Lockers", scope: "Add ten", cost: 1000 }
+  gym = HandWritten {
+    name: "doors",
+    title: "Gym doors",
+    scope: "Widen both",
+    trade: "fire",
+    cost: 4002.5,
+    days: 5,
+  }
+
+  mistake = HandWritten { ..gym, cost: 40_025, days: 6 }
+  with_hand_written_job(five_role_policy, () => {
     roof.write_proposal()
-    lockers.write_folder()
-    lockers.write_order(1)
+    approval = lockers.approval("architect", ["scope"])
+    lockers.write_history([("fay", lockers.revision()), ("bob", approval)])
+    lockers.write_order(1, [
+      Signed { role: "manager", by: "ann", day: 6, fields: ["cost"] },
+      Signed { role: "architect", by: "bob", day: 3, fields: ["scope"] },
+    ])
+
     gym.write_history([
-      ("fay", gym.revision().replace("general", "fire")),
-      ("dee", `"approved": ["principal", [{"days": 5}]]`),
-      ("ann", `"approved": ["manager", [{"cost": 4002.5}, {"days": 5}]]`),
-      ("bob", `"approved": ["architect", [{"scope": "Widen both"}]]`),
-      ("fay", mistake.revision().replace("general", "fire")),
-      ("eli", mistake.approval("board")),
+      ("fay", gym.revision()),
+      ("dee", gym.approval("principal", ["days"])),
+      ("ann", gym.approval("manager", ["cost", "days"])),
+      ("bob", gym.approval("architect", ["scope"])),
+      ("fay", mistake.revision()),
+      ("eli", mistake.approval("board", ["cost"])),
     ])
 
     expect_failure(
@@ -1609,9 +1538,9 @@ test "a mistake that was made under an earlier build is undone, and so is the un
 
 test "history doesn't call an approval canceled when its approver only gave it again"
     with scenarios {
-  roof = OldChange { name: "roof", title: "Roof", scope: "Patch it", cost: 1900 }
-  with_old_job(() => {
-    approval = roof.manager_approval()
+  roof = HandWritten { name: "roof", title: "Roof", scope: "Patch it", cost: 1900 }
+  with_hand_written_job(school_json, () => {
+    approval = roof.approval("manager", manager_fields)
     roof.write_history([("fay", roof.revision()), ("ann", approval), ("ann", approval)])
     expect ok("history roof") == """
       2027-01-02T09:00:00Z fay (uid 1006) made revision 1
@@ -1636,16 +1565,13 @@ test "history doesn't call an approval canceled when its approver only gave it a
 }
 
 test "an undo whose order would overspend is refused, and saves nothing" with scenarios {
-  boiler = OldChange { name: "boiler", title: "Boiler", scope: "Replace", cost: 20_000 }
-  with_machine(() => {
-    write_file("job/policy.json", with_contract(five_role_policy, "75000", "15000"))
-    write_file("job/id", "{old_job_id}\n")
-    write_file("job/orders/README.txt", "Orders go here.\n")
+  boiler = HandWritten { name: "boiler", title: "Boiler", scope: "Replace", cost: 20_000 }
+  with_hand_written_job(with_contract(five_role_policy, "75000", "15000"), () => {
     boiler.write_history([
       ("fay", boiler.revision()),
-      ("ann", `"approved": ["manager", [{"cost": 20000}, {"days": 0}]]`),
-      ("fay", OldChange { ..boiler, cost: 2000 }.revision()),
-      ("bob", `"approved": ["architect", [{"scope": "Replace"}]]`),
+      ("ann", boiler.approval("manager", ["cost", "days"])),
+      ("fay", HandWritten { ..boiler, cost: 2000 }.revision()),
+      ("bob", boiler.approval("architect", ["scope"])),
     ])
 
     expect_failure(
@@ -1659,13 +1585,13 @@ test "an undo whose order would overspend is refused, and saves nothing" with sc
 
 test "an approval that the latest revision canceled is withdrawn once, and isn't given back"
     with scenarios {
-  gym = OldChange { name: "doors", title: "Gym doors", scope: "Widen both", cost: 4002.5 }
-  with_old_job(() => {
+  gym = HandWritten { name: "doors", title: "Gym doors", scope: "Widen both", cost: 4002.5 }
+  with_hand_written_job(school_json, () => {
     gym.write_history([
       ("fay", gym.revision()),
-      ("ann", gym.manager_approval()),
-      ("fay", OldChange { ..gym, cost: 40_025 }.revision()),
-      ("bob", `"approved": ["architect", [{"scope": "Widen both"}]]`),
+      ("ann", gym.approval("manager", manager_fields)),
+      ("fay", HandWritten { ..gym, cost: 40_025 }.revision()),
+      ("bob", gym.approval("architect", ["scope"])),
     ])
 
     nothing = "you have no approval as manager to withdraw"
