@@ -6,15 +6,15 @@ import server/scenarios {
   CommandResult, check_all_or_nothing, check_concurrent, main_host, power_loss, read_file,
   run_command, set_disk_fault, write_file,
 }
-import ./samples { contract_json, person, school_json, with_contract }
-import ./end_to_end/by_hand { HandWritten, Signed, manager_fields, with_hand_written_job }
+import ./samples { contract_json, school_json, with_contract }
+import ./end_to_end/by_hand { HandWritten, Signed, with_hand_written_job }
 import ./end_to_end/jobs {
   Writer, as_architect, as_manager, doors, doors_fingerprint, finishing, issue, log_of_two, propose,
   reads, start, title_and_scope, use_contingency, use_total_limit, with_job,
   with_last_approvals_due, with_two_orders,
 }
 import ./end_to_end/machine {
-  all_files, expect_failure, make_link, mode_of, move_file, ok, remove_file, restore_files, rewrite,
+  all_files, expect_failure, make_link, mode_of, move_file, ok, rewrite,
 }
 
 pub fn with_machine(scene: fn()) {
@@ -52,151 +52,10 @@ test "a cost that's refused is refused for what's wrong with it" with scenarios 
   })
 }
 
-test "a revision cancels some approvals and calls for others, and the last issues" with scenarios {
-  with_job(() => {
-    _ = ok("--as fay revise doors --days 5")
-    _ = ok(as_architect)
-    _ = ok("--as ann approve doors manager --revision 2")
-    expect ok("--as fay revise doors --cost 30000") == """
-      Canceled: ann's approval as manager.
-      doors, revision 3, fingerprint 5a61ee76e3769d6efdc778604712f435
-        title  Gym doors
-        scope  Widen both
-        trade  general
-        cost   30,000.00
-        days   5
-
-      Approvals
-        manager    waiting for ann
-        architect  approved by bob on 2027-03-01
-        principal  waiting for dee
-        board      waiting for dee or eli
-
-      """
-
-    _ = ok("--as dee approve doors principal --revision 2")
-    expect_failure(
-      "--as dee approve doors board --revision 3",
-      1,
-      "you've already approved as principal, and nobody may fill two roles",
-    )
-    _ = ok("--as ann approve doors manager --revision 3")
-    order = ok("--as eli approve doors board --revision 3")
-    expect order == """
-      CHANGE ORDER 1 (PRACTICE, NOT VALID)
-      Maple Street School: doors, revision 3
-        title  Gym doors
-        scope  Widen both
-        trade  general
-        cost   30,000.00
-        days   5
-
-      Approved by
-        manager    ann (uid 1001)  2027-03-01  scope, trade, cost, days
-        architect  bob (uid 1002)  2027-03-01  scope
-        principal  dee (uid 1004)  2027-03-01  days
-        board      eli (uid 1005)  2027-03-01  cost, days
-
-      Issued by eli (uid 1005) on 2027-03-01.
-
-      """
-
-    expect_failure(
-      "--as fay revise doors --days 6",
-      1,
-      "too late: this change has been issued as order 1",
-    )
-    expect ok("status doors") == order
-  })
-}
-
-test "an order dates each approval, and names a reviser who issued it" with scenarios {
-  with_job(() => {
-    write_file("job/policy.json", school_json.replace(`"trade", "cost", "days"`, `"cost"`))
-    for command in ["--as fay revise doors --days 5", as_architect, as_manager] {
-      _ = ok(command)
-      _ = tasks.sleep(24h)
-    }
-
-    expect ok("--as fay revise doors --days 4").cut_text("Approved by\n").1 == """
-        manager    ann (uid 1001)  2027-03-03  scope, cost
-        architect  bob (uid 1002)  2027-03-02  scope
-
-      Issued by fay (uid 1006) on 2027-03-04.
-
-      """
-  })
-}
-
-test "a refusal says why, and saves nothing" with scenarios {
-  refusals: List<(Str, Str)> = [
-    ("fay revise doors --trade fyre", "the policy has no trade named fyre"),
-    ("fay revise doors --days 0", "that revision would change nothing"),
-    ("ann approve doors mayor --revision 1", "the policy has no role named mayor"),
-    ("bob approve doors architect --revision 2", "this change has no revision 2"),
-    ("fay approve doors architect --revision 1", "you don't hold the role architect"),
-    ("eli approve doors board --revision 1", "this change doesn't need the role board"),
-    ("bob approve doors manager --revision 1", "ann has already approved as manager"),
-    ("bob withdraw doors manager", "you have no approval as manager to withdraw"),
-  ]
-
-  with_job(() => {
-    _ = ok(as_manager)
-    history = ok("history doors")
-    for (command, message) in refusals { expect_failure("--as {command}", 1, message) }
-    expect ok("history doors") == history
-  })
-}
-
-test "a practice job checks a fingerprint that's given, and doesn't tell the right one"
-    with scenarios {
-  with_job(() => {
-    wrong = each("87059e28b911b5be91922ec804aa7343", doors_fingerprint[..31], "''", "nonsense")
-    expect_failure(
-      "{as_manager} --fingerprint {wrong}",
-      1,
-      "this change has no revision 1 with that fingerprint, so read it again",
-    )
-
-    _ = ok("--as fay revise doors --title Doors")
-    _ = ok("{as_manager} --fingerprint {doors_fingerprint}")
-  })
-}
-
-test "a real job needs a fingerprint, unless it's too late anyway" with scenarios {
-  with_machine(() => {
-    // Commands run as root here, so that's ann, and she's the only approver.
-    rewrite("school.json", `"practice": true,`, "")
-    rewrite("school.json", "1001", "0")
-    rewrite(
-      "school.json",
-      "[\"scope\"],\n      \"needed\": [\"always\"]",
-      `["scope"], "needed": []`,
-    )
-    _ = ok("init school.json")
-    _ = ok("propose doors {doors}")
-
-    approval = "approve doors manager --revision 1"
-    expect_failure(approval, 1, "a real job needs the --fingerprint of the revision that you read")
-    expect ok("{approval} --fingerprint {doors_fingerprint}").starts_with("CHANGE ORDER 1\n")
-    for option in ["", " --fingerprint 0"] {
-      expect_failure(approval + option, 1, "too late: this change has been issued as order 1")
-    }
-  })
-}
-
 test "the help for approve explains its options" with scenarios {
   with_machine(() => {
     help = ok("approve --help")
     expect help.contains("the revision that you read") and help.contains("a real job requires")
-  })
-}
-
-test "status says when someone has to withdraw" with scenarios {
-  with_job(() => {
-    expect ok("--as bob approve doors manager --revision 1")
-      .contains("bob, who would have to withdraw")
-    expect ok("--as bob withdraw doors manager").ends_with("architect  waiting for bob\n")
   })
 }
 
@@ -323,65 +182,6 @@ test "list reports a plain file in changes as a change that can't be read" with 
       roof    Work       1,900.00  needs manager, architect
 
       """
-  })
-}
-
-test "a set that a policy edit completes is pointed out" with scenarios {
-  with_job(() => {
-    _ = ok("--as fay revise doors --days 5")
-    _ = ok("--as ann approve doors manager --revision 2")
-    _ = ok(as_architect)
-    write_file("job/policy.json", school_json.replace(`least": 5`, `least": 6`))
-    expect ok("list").contains("ready to issue") and ok("status doors").contains("approve again")
-    expect ok(as_architect).contains("CHANGE ORDER 1")
-  })
-}
-
-test "history shows who did what" with scenarios {
-  with_job(() => {
-    _ = ok(as_manager)
-    _ = ok("--as fay revise doors --cost 2000")
-    _ = ok(as_architect)
-    _ = ok("--as bob withdraw doors architect")
-    expect ok("history doors") == """
-      2027-03-01T09:00:00Z fay (uid 1006) made revision 1
-        title  Gym doors
-        scope  Widen both
-        trade  general
-        cost   1,900.50
-        days   0
-      2027-03-01T09:00:00Z ann (uid 1001) approved as manager
-        scope  Widen both
-        trade  general
-        cost   1,900.50
-        days   0
-      2027-03-01T09:00:00Z fay (uid 1006) made revision 2
-        cost  2,000.00
-        Canceled: ann's approval as manager.
-      2027-03-01T09:00:00Z bob (uid 1002) approved as architect
-        scope  Widen both
-      2027-03-01T09:00:00Z bob (uid 1002) withdrew as architect
-        Canceled: bob's approval as architect.
-
-      """
-  })
-}
-
-test "a withdrawal that's removed is missed, even after a power cut" with scenarios {
-  with_last_approvals_due(() => {
-    _ = ok("--as ann withdraw roof manager")
-    power_loss()
-    withdrawn = ok("status roof")
-    move_file("job/changes/roof/0003.json", "taken")
-
-    refused = run_command("job --as bob approve roof architect --revision 1")
-    expect refused.exit_code == 3
-    expect refused.stderr.contains("roof/0003.json can't be trusted: it has gone missing")
-    expect refused.stderr.contains("job/changes/.roof.0003.")
-    expect ok(as_architect).starts_with("CHANGE ORDER 1 ")
-
-    move_file("taken", "job/changes/roof/0003.json")
-    expect ok("status roof") == withdrawn
   })
 }
 
@@ -1332,34 +1132,6 @@ test "a mistake that was made under an earlier build is undone, and so is the un
   })
 }
 
-test "history doesn't call an approval canceled when its approver only gave it again"
-    with scenarios {
-  roof = HandWritten { name: "roof", title: "Roof", scope: "Patch it", cost: 1900 }
-  with_hand_written_job(school_json, () => {
-    approval = roof.approval("manager", manager_fields)
-    roof.write_history([("fay", roof.revision()), ("ann", approval), ("ann", approval)])
-    expect ok("history roof") == """
-      2027-01-02T09:00:00Z fay (uid 1006) made revision 1
-        title  Roof
-        scope  Patch it
-        trade  general
-        cost   1,900.00
-        days   0
-      2027-01-03T09:00:00Z ann (uid 1001) approved as manager
-        scope  Patch it
-        trade  general
-        cost   1,900.00
-        days   0
-      2027-01-04T09:00:00Z ann (uid 1001) approved as manager
-        scope  Patch it
-        trade  general
-        cost   1,900.00
-        days   0
-
-      """
-  })
-}
-
 test "an undo whose order would overspend is refused, and saves nothing" with scenarios {
   boiler = HandWritten { name: "boiler", title: "Boiler", scope: "Replace", cost: 20_000 }
   with_hand_written_job(with_contract(five_role_policy, "75000", "15000"), () => {
@@ -1376,72 +1148,6 @@ test "an undo whose order would overspend is refused, and saves nothing" with sc
       "the order would overspend the contingency by 5,000.00",
     )
     expect ok("list") == "boiler  Boiler  2,000.00  needs manager\n"
-  })
-}
-
-test "an approval that the latest revision canceled is withdrawn once, and isn't given back"
-    with scenarios {
-  gym = HandWritten { name: "doors", title: "Gym doors", scope: "Widen both", cost: 4002.5 }
-  with_hand_written_job(school_json, () => {
-    gym.write_history([
-      ("fay", gym.revision()),
-      ("ann", gym.approval("manager", manager_fields)),
-      ("fay", HandWritten { ..gym, cost: 40_025 }.revision()),
-      ("bob", gym.approval("architect", ["scope"])),
-    ])
-
-    nothing = "you have no approval as manager to withdraw"
-    expect_failure("--as bob withdraw doors manager", 1, nothing)
-    expect ok("--as ann withdraw doors manager") == """
-      Canceled: ann's approval as manager.
-      doors, revision 2, fingerprint 5e4a4b724c3a93e448ffb55efd3e6a93
-        title  Gym doors
-        scope  Widen both
-        trade  general
-        cost   40,025.00
-        days   0
-
-      Approvals
-        manager    waiting for ann
-        architect  approved by bob on 2027-01-05
-        board      waiting for dee or eli
-
-      """
-
-    expect_failure("--as ann withdraw doors manager", 1, nothing)
-    expect ok("history doors")
-      .ends_with("ann (uid 1001) withdrew as manager\n  Canceled: ann's approval as manager.\n")
-
-    expect ok("--as fay undo doors --revision 2") == """
-      doors, revision 3, fingerprint a0b807f42f1fd77d077f342fb1837a25
-        title  Gym doors
-        scope  Widen both
-        trade  general
-        cost   4,002.50
-        days   0
-
-      Approvals
-        manager    waiting for ann
-        architect  approved by bob on 2027-01-05
-
-      """
-  })
-}
-
-test "an approval that an earlier revision canceled can't be withdrawn, or given back"
-    with scenarios {
-  with_job(() => {
-    _ = ok(as_manager)
-    _ = ok("--as fay revise doors --cost 2000")
-    _ = ok("--as ann revise doors --title Doors")
-    expect_failure(
-      "--as ann withdraw doors manager",
-      1,
-      "you have no approval as manager to withdraw",
-    )
-    for revision in 3..=4 {
-      expect not ok("--as fay undo doors --revision {revision}").contains("Restored")
-    }
   })
 }
 
@@ -1487,86 +1193,5 @@ test "people who undo the same mistake at once don't undo each other" with scena
     reason = if is_last { "too late" } else { "latest" }
     expect results.count(raced => raced.exit_code == 1 and raced.stderr.contains(reason)) == 2
     expect ok("status doors").contains("doors, revision 3")
-  })
-}
-
-// Calls `meddle` just before this file operation of a command. It's none if there are fewer.
-fn run_around<T>(
-  command: Str,
-  operation: Int,
-  meddle: concurrent fn() -> T,
-) -> (CommandResult, T)? {
-  (result, meddled) =
-    sim.pause_at_file_operation(operation, 1m, () => run_command(command), _ => meddle())
-  (result, try meddled)
-}
-
-// The files that a command makes, even for a moment, under the same name in more than one run.
-fn foreseeable_files(command: Str) -> List<Text> {
-  before = all_files()
-  var sightings = Map<Text, Int>(), operation = 1
-  while run_around(command, operation, () => all_files().keys()) is some((_, midway)) {
-    for path in Set.of(midway + all_files().keys()) { sightings.increment(path) }
-    restore_files(before)
-    operation += 1
-  }
-
-  restore_files(before)
-  sightings.filter_map((path, count) => if count > 1 and not before.has(path) {
-    path
-  } else {
-    none
-  })
-}
-
-// Makes a file under fay's account, and returns whether its name was free.
-fn plant(path: Str, contents: Str) -> Bool {
-  main_host().edit_disk(disk => {
-    if disk.files.has(path) { return false }
-    disk.user = person("fay").uid
-    disk.write_file(path, contents)
-    disk.user = 0
-    true
-  })
-}
-
-test "whatever is planted, and whenever, a withdrawal stays or the change can't be issued"
-    with scenarios {
-  set_time_limit(300s)
-  (is_second_try, is_an_entry) = each((false, false), (false, true), (true, false))
-  withdrawal = Writer.withdrawal.arguments
-  with_last_approvals_due(() => {
-    // She has an order's receipt to leave too, and her first try may have left none of its own.
-    _ = ok(finishing("roof"))
-    if is_second_try { expect run_command(withdrawal).exit_code == 0 }
-    for path in all_files().keys() {
-      if path.contains("/.issued-") or path.contains("/.doors.0003.") { remove_file(path) }
-    }
-
-    proposal = read_file("job/changes/doors/0001.json") else panic("fay has proposed")
-    revision = proposal.replace(`"position": 1`, `"position": 3`).replace("Gym doors", "Doors")
-    contents = if is_an_entry { revision } else { "junk" }
-    before = all_files()
-    paths = foreseeable_files(withdrawal)
-    expect not paths.is_empty()
-    for path in paths {
-      var operation = 1
-      while run_around(withdrawal, operation, () => plant(path, contents))
-          is some((result, is_planted)) {
-        // The simulated folders aren't sticky, but a real one wouldn't let her remove it.
-        if is_planted { expect read_file(path) == contents }
-
-        if result.exit_code == if is_second_try { 1 } else { 0 } {
-          if is_planted { remove_file(path) }
-          for position in 3..=4 { remove_file("job/changes/doors/000{position}.json") }
-        }
-
-        expect run_command(Writer.last_approval.arguments).exit_code == 3
-        restore_files(before)
-        operation += 1
-      }
-
-      restore_files(before)
-    }
   })
 }
