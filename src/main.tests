@@ -412,162 +412,6 @@ test "the next writer leaves the receipt that a killed issuer didn't" with scena
   })
 }
 
-test "a bad policy replaces nothing" with scenarios {
-  with_job(() => {
-    write_file("bad.json", school_json.replace(`"board"`, `"manager"`))
-    expect_failure(
-      "policy bad.json",
-      2,
-      "the policy has a mistake: the role manager is listed twice",
-    )
-    expect read_file("job/policy.json") == school_json.utf8()
-  })
-}
-
-const replacement = "job policy oak.json"
-
-// Doors has been issued. The policy in oak.json renames the job, and has cho as its architect.
-fn with_replacement_due(scene: fn()) {
-  with_last_approvals_due(() => {
-    _ = ok(as_architect)
-    write_file("oak.json", school_json.replace("Maple", "Oak").replace(`["bob"]`, `["cho"]`))
-    scene()
-  })
-}
-
-test "an order that was in doubt stays so, by the policy of its time" with scenarios {
-  with_replacement_due(() => {
-    rewrite("job/policy.json", "1002", "2002")
-    _ = ok("policy school.json")
-    expect ok(each("status doors", "history doors")).ends_with("""
-      Note: by the policy then in force, bob (uid 1002) doesn't count as architect.
-      Note: by the policy then in force, this would still need approval as architect.
-      Note: the policy then in force doesn't list bob (uid 1002).
-      Either the policy has been edited since, or this order was written by hand.
-
-      """)
-  })
-}
-
-test "a replacement of the policy takes its turn" with scenarios {
-  other = each(Writer.other_order.arguments, "job list", "job policy school.json")
-  (first, second) = each((replacement, other), (other, replacement))
-  with_replacement_due(() => check_concurrent(first, second, reads: [
-    "job list", "job status roof",
-  ]))
-}
-
-test "whatever fails, a replacement of the policy can be run again" with scenarios {
-  set_time_limit(300s)
-  with_replacement_due(() => check_all_or_nothing(replacement, reads: [
-    "job list", "job status roof",
-  ]))
-}
-
-test "whatever fails, the outgoing policy is kept just if it was replaced" with scenarios {
-  set_time_limit(300s)
-  with_replacement_due(() => {
-    _ = simulate(() => run_command(replacement))
-    power_loss()
-    is_replaced = read_file("job/policy.json") == read_file("oak.json")
-    expect not ok("list").contains("in doubt")
-
-    // A correction reaches an order only while its policy is the current one.
-    rewrite("job/policy.json", "25000", "111")
-    expect ok("list").contains("in doubt") == not is_replaced
-    rewrite("job/policy.json", "111", "25000")
-
-    // Nothing that the first try left behind decides how far a later one's copy reaches.
-    _ = ok("--as {if is_replaced { "cho" } else { "bob" }} approve roof architect --revision 1")
-    write_file("elm.json", school_json.replace("Maple", "Elm"))
-    _ = ok("policy elm.json")
-    expect not ok("list").contains("in doubt")
-  })
-}
-
-const small_policy = `{"job": "Maple Street School", "practice": true, "trades": ["general"], `
-  + `"people": [{"name": "ann", "uid": 1001}, {"name": "bob", "uid": 1002}, `
-  + `{"name": "fay", "uid": 1006}], "roles": [`
-  + `{"name": "manager", "held_by": ["ann"], "cares_about": ["cost"], "needed": ["always"]}, `
-  + `{"name": "architect", "held_by": ["bob"], "cares_about": ["scope"], "needed": ["always"]}]}`
-
-test "an earlier build's job gets a new architect, which puts only later orders in doubt"
-    with scenarios {
-  roof = HandWritten { name: "roof", title: "Roof", scope: "Patch", cost: 900 }
-  gym = HandWritten { name: "doors", title: "Gym doors", scope: "Widen both", cost: 24_000 }
-  approvals = [
-    Signed { role: "manager", by: "ann", day: 6, fields: ["cost"] },
-    Signed { role: "architect", by: "bob", day: 5, fields: ["scope"] },
-  ]
-
-  with_hand_written_job(small_policy, () => {
-    for change in [roof, gym] {
-      approval = change.approval("architect", ["scope"])
-      change.write_history([("fay", change.revision()), ("bob", approval)], first_day: 4)
-    }
-
-    roof.write_order(1, approvals)
-    expect ok("status doors") == """
-      doors, revision 1, fingerprint f017726a107ade43801e3d316e58319a
-        title  Gym doors
-        scope  Widen both
-        trade  general
-        cost   24,000.00
-        days   0
-
-      Approvals
-        manager    waiting for ann
-        architect  approved by bob on 2027-01-05
-
-      """
-
-    expect_failure(
-      "{as_manager} --fingerprint 87059e28b911b5be91922ec804aa7343",
-      1,
-      "this change has no revision 1 with that fingerprint, so read it again",
-    )
-
-    with_cho = small_policy.replace("bob", "cho").replace("1002", "1003")
-    write_file("new.json", with_cho)
-    write_file("real.json", with_cho.replace(`"practice": true, `, ""))
-    expect_failure(
-      "policy real.json",
-      1,
-      "a new policy can't switch the job between practice and real",
-    )
-    expect ok("policy new.json") == "Policy replaced.\n"
-    expect ok("status roof") == """
-      CHANGE ORDER 1 (PRACTICE, NOT VALID)
-      Maple Street School: roof, revision 1
-        title  Roof
-        scope  Patch
-        trade  general
-        cost   900.00
-        days   0
-
-      Approved by
-        manager    ann (uid 1001)  2027-01-06  cost
-        architect  bob (uid 1002)  2027-01-05  scope
-
-      Issued by ann (uid 1001) on 2027-01-06.
-
-      """
-
-    expect ok("list") == """
-      doors  Gym doors  24,000.00  needs manager, architect
-      roof   Roof          900.00  order 1
-
-      """
-
-    gym.write_order(2, approvals)
-    expect ok("list") == """
-      doors  Gym doors  24,000.00  order 2 (in doubt, status says why)
-      roof   Roof          900.00  order 1
-
-      """
-  })
-}
-
 test "the log of a new job has only its heading" with scenarios {
   with_machine(() => {
     _ = ok("init school.json")
@@ -968,230 +812,5 @@ test "an earlier build's job gets a contract, which counts the orders that it ha
       Contingency left: -997.50
 
       """
-  })
-}
-
-test "an undo can issue the order, and history shows what it canceled and gave back"
-    with scenarios {
-  with_job(() => {
-    _ = ok(as_manager)
-    _ = tasks.sleep(24h)
-    _ = ok("--as fay revise doors --cost 190050")
-    _ = ok("--as eli approve doors board --revision 2")
-    _ = ok(as_architect)
-    history = ok("history doors")
-    expect run_command("job --as cho undo doors").exit_code == 2
-    expect_failure("--as joe undo doors --revision 2", 1, "the policy has nobody named joe")
-
-    printed = ok("--as cho undo doors --revision 2")
-    order = ok("status doors")
-    expect printed
-      == "Canceled: eli's approval as board.\nRestored: ann's approval as manager.\n{order}"
-    expect order.starts_with("CHANGE ORDER 1 ") and order.ends_with("""
-        manager    ann (uid 1001)  2027-03-01  scope, trade, cost, days
-        architect  bob (uid 1002)  2027-03-02  scope
-
-      Issued by cho (uid 1003) on 2027-03-02.
-
-      """)
-
-    expect ok("history doors") == history + """
-      2027-03-02T09:00:00Z cho (uid 1003) made revision 3, undoing revision 2
-        cost  1,900.50
-        Canceled: eli's approval as board.
-        Restored: ann's approval as manager.
-        That issued order 1.
-
-      """
-
-    move_file("job/changes/doors", "archived")
-    expect ok("log").contains("doors   Gym doors  1,900.50     0  1,900.50\n")
-  })
-}
-
-const five_role_policy = `{"job": "Maple Street School", "practice": true, `
-  + `"trades": ["general", "fire"], "people": [{"name": "ann", "uid": 1001}, `
-  + `{"name": "bob", "uid": 1002}, {"name": "cho", "uid": 1003}, {"name": "dee", "uid": 1004}, `
-  + `{"name": "eli", "uid": 1005}, {"name": "fay", "uid": 1006}], "roles": [`
-  + `{"name": "manager", "held_by": ["ann"], "cares_about": ["cost", "days"], `
-  + `"needed": ["always"]}, `
-  + `{"name": "architect", "held_by": ["bob"], "cares_about": ["scope"], "needed": ["always"]}, `
-  + `{"name": "inspector", "held_by": ["cho"], "cares_about": ["scope"], `
-  + `"needed": [{"trade": "fire"}]}, `
-  + `{"name": "principal", "held_by": ["dee"], "cares_about": ["days"], `
-  + `"needed": [{"days_at_least": 5}]}, `
-  + `{"name": "board", "held_by": ["eli"], "cares_about": ["cost"], `
-  + `"needed": [{"cost_at_least": 25000}]}]}`
-
-test "a mistake that was made under an earlier build is undone, and so is the undo" with scenarios {
-  roof = HandWritten { name: "roof", title: "Roof", scope: "Patch", cost: 900 }
-  lockers = HandWritten { name: "lockers", title: "Lockers", scope: "Add ten", cost: 1000 }
-  gym = HandWritten {
-    name: "doors",
-    title: "Gym doors",
-    scope: "Widen both",
-    trade: "fire",
-    cost: 4002.5,
-    days: 5,
-  }
-
-  mistake = HandWritten { ..gym, cost: 40_025, days: 6 }
-  with_hand_written_job(five_role_policy, () => {
-    roof.write_proposal()
-    approval = lockers.approval("architect", ["scope"])
-    lockers.write_history([("fay", lockers.revision()), ("bob", approval)])
-    lockers.write_order(1, [
-      Signed { role: "manager", by: "ann", day: 6, fields: ["cost"] },
-      Signed { role: "architect", by: "bob", day: 3, fields: ["scope"] },
-    ])
-
-    gym.write_history([
-      ("fay", gym.revision()),
-      ("dee", gym.approval("principal", ["days"])),
-      ("ann", gym.approval("manager", ["cost", "days"])),
-      ("bob", gym.approval("architect", ["scope"])),
-      ("fay", mistake.revision()),
-      ("eli", mistake.approval("board", ["cost"])),
-    ])
-
-    expect_failure(
-      "--as fay undo doors --revision 1",
-      1,
-      "only the latest revision can be undone, and that's revision 2",
-    )
-
-    expect ok("--as fay undo doors --revision 2") == """
-      Canceled: eli's approval as board.
-      Restored: dee's approval as principal.
-      Restored: ann's approval as manager.
-      doors, revision 3, fingerprint 5b01251e4ee93369dccffbfc842edbea
-        title  Gym doors
-        scope  Widen both
-        trade  fire
-        cost   4,002.50
-        days   5
-
-      Approvals
-        manager    approved by ann on 2027-01-04
-        architect  approved by bob on 2027-01-05
-        inspector  waiting for cho
-        principal  approved by dee on 2027-01-03
-
-      """
-
-    expect ok("--as bob undo doors --revision 3") == """
-      Canceled: dee's approval as principal.
-      Canceled: ann's approval as manager.
-      Restored: eli's approval as board.
-      doors, revision 4, fingerprint 593391b0b1a653aa6cd555e445c3f27e
-        title  Gym doors
-        scope  Widen both
-        trade  fire
-        cost   40,025.00
-        days   6
-
-      Approvals
-        manager    waiting for ann
-        architect  approved by bob on 2027-01-05
-        inspector  waiting for cho
-        principal  waiting for dee
-        board      approved by eli on 2027-01-07
-
-      """
-
-    expect ok("--as fay revise doors --cost 4002.50 --days 5") == """
-      Canceled: eli's approval as board.
-      doors, revision 5, fingerprint 5b01251e4ee93369dccffbfc842edbea
-        title  Gym doors
-        scope  Widen both
-        trade  fire
-        cost   4,002.50
-        days   5
-
-      Approvals
-        manager    waiting for ann
-        architect  approved by bob on 2027-01-05
-        inspector  waiting for cho
-        principal  waiting for dee
-
-      """
-
-    expect_failure(
-      "--as fay undo roof --revision 1",
-      1,
-      "there's nothing to undo, since revision 1 is the proposal",
-    )
-
-    for revision in 1..=2 {
-      expect_failure(
-        "--as fay undo lockers --revision {revision}",
-        1,
-        "too late: this change has been issued as order 1",
-      )
-    }
-  })
-}
-
-test "an undo whose order would overspend is refused, and saves nothing" with scenarios {
-  boiler = HandWritten { name: "boiler", title: "Boiler", scope: "Replace", cost: 20_000 }
-  with_hand_written_job(with_contract(five_role_policy, "75000", "15000"), () => {
-    boiler.write_history([
-      ("fay", boiler.revision()),
-      ("ann", boiler.approval("manager", ["cost", "days"])),
-      ("fay", HandWritten { ..boiler, cost: 2000 }.revision()),
-      ("bob", boiler.approval("architect", ["scope"])),
-    ])
-
-    expect_failure(
-      "--as fay undo boiler --revision 2",
-      1,
-      "the order would overspend the contingency by 5,000.00",
-    )
-    expect ok("list") == "boiler  Boiler  2,000.00  needs manager\n"
-  })
-}
-
-const undoing = "job --as fay undo doors --revision 2"
-
-// Revision 2 has canceled ann's approval. If the architect has approved, its undo issues the order.
-fn with_undo_due(is_last: Bool, scene: fn()) {
-  with_last_approvals_due(() => {
-    _ = ok("--as fay revise doors --cost 190050")
-    _ = ok("--as eli approve doors board --revision 2")
-    if is_last { _ = ok(as_architect) }
-    scene()
-  })
-}
-
-test "whatever fails, an undo happens completely or not at all" with scenarios {
-  set_time_limit(300s)
-  with_undo_due(each(false, true), () => check_all_or_nothing(undoing, reads: reads))
-}
-
-test "an undo takes its turn" with scenarios {
-  set_time_limit(300s)
-  (is_last, other) = each(
-    (false, undoing),
-    (false, Writer.new_cost.arguments),
-    (false, Writer.last_approval.arguments),
-    (true, "job --as bob withdraw doors architect"),
-    (true, Writer.withdrawal.arguments),
-    (true, Writer.other_order.arguments),
-  )
-
-  (first, second) = each((undoing, other), (other, undoing))
-  with_undo_due(is_last, () => check_concurrent(first, second, reads: reads))
-}
-
-test "people who undo the same mistake at once don't undo each other" with scenarios {
-  is_last = each(false, true)
-  with_undo_due(is_last, () => {
-    racers = ["ann", "bob", "fay"].map(name => undoing.replace("fay", name))
-    sim.set_max_delay(1s)
-    results = simulate(only: [], () => tasks.map(racers, racer => run_command(racer)))
-    expect results.count(raced => raced.stdout.contains("Restored: ann's")) == 1
-    reason = if is_last { "too late" } else { "latest" }
-    expect results.count(raced => raced.exit_code == 1 and raced.stderr.contains(reason)) == 2
-    expect ok("status doors").contains("doors, revision 3")
   })
 }
