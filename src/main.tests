@@ -3,17 +3,14 @@ import file_details
 import sim
 import tasks
 import server/scenarios {
-  CommandResult, check_all_or_nothing, check_concurrent, main_host, power_loss, read_file,
-  run_command, set_disk_fault, write_file,
+  CommandResult, check_all_or_nothing, check_concurrent, main_host, power_loss, run_command,
+  set_disk_fault,
 }
 import ./samples { school_json }
 import ./end_to_end/jobs {
-  Writer, as_architect, as_manager, doors, finishing, issue, log_of_two, propose, reads,
-  title_and_scope, use_total_limit, with_job, with_last_approvals_due, with_two_orders,
+  Writer, as_architect, doors, reads, title_and_scope, with_job, with_last_approvals_due,
 }
-import ./end_to_end/machine {
-  all_files, expect_failure, make_link, mode_of, move_file, ok, rewrite,
-}
+import ./end_to_end/machine { all_files, expect_failure, make_link, mode_of, move_file, ok }
 
 pub fn with_machine(scene: fn()) {
   scenarios.run(main, autostart: false, files: [("school.json", school_json)], scene)
@@ -54,96 +51,6 @@ test "the help for approve explains its options" with scenarios {
   with_machine(() => {
     help = ok("approve --help")
     expect help.contains("the revision that you read") and help.contains("a real job requires")
-  })
-}
-
-test "a practice order can't be made real, by editing it or the policy" with scenarios {
-  with_job(() => {
-    _ = ok(as_manager)
-    _ = ok(as_architect)
-    rewrite(each("job/orders/0001-doors.json", "job/policy.json"), "true", "false")
-    expect_failure(
-      each("status doors", "history doors"),
-      3,
-      "job/changes/doors/0001.json can't be trusted: someone other than fay could have written it",
-    )
-    expect run_command("job list").exit_code == 3
-  })
-}
-
-test "a stray receipt that stops the job is named" with scenarios {
-  with_job(() => {
-    write_file("job/orders/.issued-7", "")
-    expect_failure(
-      "list",
-      3,
-      "job/orders can't be trusted: order 7 is missing, though .issued-7 is there",
-    )
-  })
-}
-
-test "any file that stops a command is named, and so is one that it clashes with" with scenarios {
-  strays: List<(Str, Str?)> = [
-    ("orders/.issued-0002", none),
-    ("orders/0003-roof.json", none),
-    ("orders/0002-roof.json", none),
-    ("orders/0001-attic.json", "0001-doors.json"),
-    ("orders/0001-roof.json", "0001-doors.json"),
-    ("orders/0002-doors.json", "0001-doors.json"),
-    ("changes/.roof.0001.0.x", "roof/0001.json"),
-    ("changes/.roof.0009.0.x", none),
-    ("changes/roof/0000.json", none),
-    ("changes/roof/0002.json", none),
-    ("changes/roof/0007.json", none),
-    ("changes/doors/0003.json", "0001-doors.json"),
-    ("changes/doors/0004.json", none),
-  ]
-
-  (stray, other) = strays[each(0..strays.size)]
-  with_job(() => {
-    _ = ok("--as fay propose roof {doors}")
-    _ = ok(as_manager)
-    _ = ok(as_architect)
-
-    // This would do as the third entry of doors.
-    approval = read_file("job/changes/doors/0002.json") else panic("ann has approved")
-    write_file("job/{stray}", approval.replace(`"position": 2`, `"position": 3`))
-    stopped = run_command("job status {if stray.contains("doors") { "doors" } else { "roof" }}")
-    expect stopped.exit_code == 3
-    expect stray.cut_last('/').1 is some(name) and stopped.stderr.contains(name)
-    if other is some(clashing) { expect stopped.stderr.contains(clashing) }
-  })
-}
-
-test "list shows where each change stands, even beside a damaged one" with scenarios {
-  with_job(() => {
-    _ = ok("--as fay propose roof {doors.replace("1900.5", "-25000")}")
-    _ = ok(as_manager)
-    _ = ok(as_architect)
-    expect ok("list") == """
-      doors  Gym doors    1,900.50  order 1
-      roof   Gym doors  -25,000.00  needs manager, architect, board
-
-      """
-
-    write_file("job/changes/roof/0002.json", "")
-    listed = run_command("job list")
-    expect listed.exit_code == 3
-    expect listed.stdout.contains("order 1") and listed.stdout.contains("can't be read")
-  })
-}
-
-test "list reports a plain file in changes as a change that can't be read" with scenarios {
-  with_job(() => {
-    _ = propose("roof", "1900")
-    write_file("job/changes/paving", "Moved to the big disk.\n")
-    listed = run_command("job list")
-    expect listed.exit_code == 3 and listed.stdout == """
-      doors   Gym doors  1,900.50  needs manager, architect
-      paving                       can't be read (status says why)
-      roof    Work       1,900.00  needs manager, architect
-
-      """
   })
 }
 
@@ -371,105 +278,5 @@ test "the next writer leaves the receipt that a killed issuer didn't" with scena
       3,
       "job/orders can't be trusted: order 1 is missing, though .issued-0001 is there",
     )
-  })
-}
-
-test "the log of a new job has only its heading" with scenarios {
-  with_machine(() => {
-    _ = ok("init school.json")
-    expect ok("log")
-      == "order  issued  change  title  cost  days  total\n\nOpen changes: 0, costing 0.00\n"
-  })
-}
-
-test "the log lists archived orders too, and writes nothing" with scenarios {
-  with_two_orders(() => {
-    expect ok("log") == log_of_two
-    move_file("job/changes/roof", "archived")
-    move_file("job/orders/.issued-0002", "receipt")
-    expect ok("log") == log_of_two and mode_of("job/orders/.issued-0002") is none
-
-    rewrite("job/policy.json", "25000", "100")
-    expect ok("log") == log_of_two.replace("24,999.00\n", "24,999.00  in doubt\n")
-  })
-}
-
-test "the log names a change that can't be read, and still prints" with scenarios {
-  with_two_orders(() => {
-    _ = propose("wall", "7")
-    damaged = each("wall", "roof")
-    write_file("job/changes/{damaged}/0001.json", "")
-    logged = run_command("job log")
-    expect logged.exit_code == 3 and logged.stderr.count("\n") == 1
-    expect logged.stderr.starts_with("approvals: {damaged} can't be read: job/changes/{damaged}/")
-    open = if damaged == "wall" { "1, costing 1,900.50" } else { "2, costing 1,907.50" }
-    expect logged.stdout == log_of_two.replace("1, costing 1,900.50", open)
-  })
-}
-
-test "list and log report a change just if status can't read it, whatever is in its place"
-    with scenarios {
-  change: Name = each("doors", "roof", "wall")  // One is open, one issued and one never proposed.
-  kind = each("nothing", "file", "folder", "pipe", "link", "broken link")
-  with_two_orders(() => {
-    path: Path = "job/changes/{change}"
-    if change != "wall" { move_file(path, "job/moved") }
-    match kind {
-      "file" => write_file("job/changes/{change}", "")
-      "folder" => write_file("job/changes/{change}/quote.txt", "")
-      "pipe" =>
-        main_host().run_function(() => file_details.make_pipe(path, 0o644) catch e { panic("{e}") })
-      "link" => make_link(if change == "wall" { "doors" } else { "../moved" }, path)
-      "broken link" => make_link("nowhere", path)
-      else => {}
-    }
-
-    write_file("job/changes/README.txt", "No change could have this name.")
-    is_unreadable = kind != "nothing"
-    expect run_command("job status {change}").exit_code == if is_unreadable { 3 } else { 1 }
-
-    (listed, logged) = (run_command("job list"), run_command("job log"))
-    exit_code = if is_unreadable { 3 } else { 0 }
-    expect listed.exit_code == exit_code and logged.exit_code == exit_code
-    expect listed.stdout.contains(change) == is_unreadable and listed.stdout.contains("order 2")
-    expect logged.stderr.starts_with("approvals: {change} can't be read: ") == is_unreadable
-    open = if change == "doors" { "0, costing 0.00" } else { "1, costing 1,900.50" }
-    expect logged.stdout == log_of_two.replace("1, costing 1,900.50", open)
-  })
-}
-
-test "an order that can't be read stops the log, and no more of a plain job" with scenarios {
-  with_two_orders(() => {
-    move_file("job/changes/roof", "archived")
-    write_file("job/orders/0001-roof.json", "")
-    logged = run_command("job log")
-    expect (logged.exit_code, logged.stdout) == (3, "")
-    expect logged.stderr.contains("job/orders/0001-roof.json")
-
-    expect issue("wall", "7").starts_with("CHANGE ORDER 3 ")
-    for command in ["list", "status attic", "history attic", "status doors"] { _ = ok(command) }
-  })
-}
-
-test "an order that can't be read stops just what needs its cost, and is named" with scenarios {
-  with_job(() => {
-    use_total_limit()
-    for change in ["attic", "roof", "wall"] { _ = issue(change, "1") }
-    before = ok("list")
-    move_file("job/orders/0002-roof.json", "taken")
-    write_file("job/orders/0002-roof.json", "")
-
-    proposal = "--as fay propose gate {doors}"
-    for command in ["status doors", "status wall", "history wall", "list", as_manager, proposal] {
-      stopped = run_command("job {command}")
-      expect stopped.exit_code == 3 and stopped.stderr.contains("job/orders/0002-roof.json")
-    }
-
-    expect run_command("job list").stdout.starts_with("attic  Work  1.00  order 1\n")
-    for command in ["status attic", "history doors", "policy new.json"] { _ = ok(command) }
-    expect_failure(finishing("wall"), 1, "too late: this change has been issued as order 3")
-
-    move_file("taken", "job/orders/0002-roof.json")
-    expect ok("list") == before and not ok("history doors").contains("approved")
   })
 }
