@@ -208,3 +208,18 @@ test "history doesn't call an approval canceled when its approver only gave it a
       """
   })
 }
+
+test "someone who holds both of the needed roles can fill only one" with scenarios {
+  gate = HandWritten { name: "gate", title: "Gate", scope: "Rehang it", cost: 500 }
+  with_hand_written_job(school_json, () => {
+    gate.write_history([
+      ("fay", gate.revision()),
+      ("bob", gate.approval("manager", manager_fields)),
+    ])
+    expect_failure(
+      "--as bob approve gate architect --revision 1",
+      1,
+      "you've already approved as manager, and nobody may fill two roles",
+    )
+  })
+}

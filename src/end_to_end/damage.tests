@@ -1,5 +1,7 @@
 // Files that can't be trusted, and which commands they stop.
 import server/scenarios { read_file, run_command, write_file }
+import ../samples { school_json }
+import ./by_hand { HandWritten, Signed, manager_fields, with_hand_written_job }
 import ./jobs {
   as_architect, as_manager, doors, finishing, issue, use_total_limit, with_job, with_two_orders,
 }
@@ -96,5 +98,58 @@ test "an order that can't be read stops just what needs its cost, and is named" 
 
     move_file("taken", "job/orders/0002-roof.json")
     expect ok("list") == before and not ok("history doors").contains("approved")
+  })
+}
+
+test "a receipt for an entry that isn't there stops its change" with scenarios {
+  gate = HandWritten { name: "gate", title: "Gate", scope: "Rehang it", cost: 500 }
+  receipt = "job/changes/.gate.0003.1002.{"5e".repeat(16)}"
+  with_hand_written_job(school_json, () => {
+    gate.write_history([
+      ("fay", gate.revision()),
+      ("bob", gate.approval("manager", manager_fields)),
+    ])
+    write_file(receipt, "")
+    expect_failure(
+      "status gate",
+      3,
+      "job/changes/gate/0003.json can't be trusted: it has gone missing, as {receipt} shows",
+    )
+  })
+}
+
+test "an archived order that says it's real is held to that, even in a practice job"
+    with scenarios {
+  wall = HandWritten { name: "wall", title: "Wall", scope: "Paint it", cost: 700 }
+  order = "job/orders/0001-wall.json"
+  with_hand_written_job(school_json, () => {
+    write_file("job/changes/README.txt", "Changes go here.\n")
+    wall.write_order(1, [Signed { role: "manager", by: "ann", day: 3, fields: manager_fields }])
+    rewrite(order, `School", "is_practice": true`, `School", "is_practice": false`)
+    expect_failure(
+      "log",
+      3,
+      "{order} can't be trusted: someone other than ann could have written it",
+    )
+  })
+}
+
+test "an order with two faults is blamed for the one that each reader checks first" with scenarios {
+  order = "job/orders/0001-doors.json"
+  with_job(() => {
+    _ = ok(as_manager)
+    _ = ok(as_architect)
+    rewrite(order, "true", "false")
+    rewrite(order, `"number": 1`, `"number": 2`)
+    expect_failure(
+      "status doors",
+      3,
+      "{order} can't be trusted: it disagrees with its name or with the change's history",
+    )
+    expect_failure(
+      "log",
+      3,
+      "{order} can't be trusted: someone other than bob could have written it",
+    )
   })
 }

@@ -1,6 +1,7 @@
 // Orders that are in doubt.
 import server/scenarios { write_file }
 import ../samples { contract_json, school_json, with_contract }
+import ./by_hand { HandWritten, Signed, manager_fields, with_hand_written_job }
 import ./jobs { as_architect, as_manager, issue, use_contingency, with_job, with_two_orders }
 import ./machine { move_file, ok, rewrite }
 
@@ -91,5 +92,30 @@ test "an order is in doubt if it has no figures, though its policy has a contrac
     status = ok("status attic")
     expect status.contains("\nNote: by today's policy, this lacks the contract's figures.\n")
     expect not status.contains("Contract")
+  })
+}
+
+test "an order that's written by hand without a needed role is shown, with a note" with scenarios {
+  roof = HandWritten { name: "roof", title: "Roof", scope: "Patch it", cost: 1900 }
+  with_hand_written_job(school_json, () => {
+    roof.write_proposal()
+    roof.write_order(1, [Signed { role: "manager", by: "ann", day: 3, fields: manager_fields }])
+    expect ok("status roof") == """
+      CHANGE ORDER 1 (PRACTICE, NOT VALID)
+      Maple Street School: roof, revision 1
+        title  Roof
+        scope  Patch it
+        trade  general
+        cost   1,900.00
+        days   0
+
+      Approved by
+        manager  ann (uid 1001)  2027-01-03  scope, trade, cost, days
+
+      Issued by ann (uid 1001) on 2027-01-03.
+      Note: by today's policy, this would still need approval as architect.
+      Either the policy has been edited since, or this order was written by hand.
+
+      """
   })
 }

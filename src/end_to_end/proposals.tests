@@ -1,6 +1,7 @@
 // Proposing a change.
 import io
 import server/scenarios { main_host, run_command, write_file }
+import ../main { with_machine }
 import ./jobs { doors, propose, with_job }
 import ./machine { expect_failure, mode_of, move_file, ok }
 
@@ -68,5 +69,28 @@ test "a proposal is told of another change only if there's one, or else what's i
     }
 
     expect_failure("--as fay propose fence {doors}", 1, message)
+  })
+}
+
+test "a credit calls for the roles that its size, trade and days do" with scenarios {
+  terms = "--title 'Fire alarm' --scope 'Omit the new panel' --trade fire --cost -25000 --days 5"
+  with_machine(() => {
+    expect ok("init school.json") == "Set up Maple Street School.\n"
+    expect ok("--as fay propose alarm {terms}") == """
+      alarm, revision 1, fingerprint 977b02e8982642f71c2d4c13a576d176
+        title  Fire alarm
+        scope  Omit the new panel
+        trade  fire
+        cost   -25,000.00
+        days   5
+
+      Approvals
+        manager    waiting for ann or bob
+        architect  waiting for bob
+        inspector  waiting for cho
+        principal  waiting for dee
+        board      waiting for dee or eli
+
+      """
   })
 }

@@ -2,10 +2,10 @@
 import sim
 import tasks
 import server/scenarios { check_all_or_nothing, check_concurrent, run_command }
-import ../samples { with_contract }
-import ./by_hand { HandWritten, Signed, with_hand_written_job }
+import ../samples { school_json, with_contract }
+import ./by_hand { HandWritten, Signed, hand_written_id, manager_fields, with_hand_written_job }
 import ./jobs { Writer, as_architect, as_manager, doors, reads, with_job, with_last_approvals_due }
-import ./machine { expect_failure, move_file, ok }
+import ./machine { expect_failure, move_file, ok, rewrite }
 
 test "an undo can issue the order, and history shows what it canceled and gave back"
     with scenarios {
@@ -229,5 +229,60 @@ test "people who undo the same mistake at once don't undo each other" with scena
     reason = if is_last { "too late" } else { "latest" }
     expect results.count(raced => raced.exit_code == 1 and raced.stderr.contains(reason)) == 2
     expect ok("status doors").contains("doors, revision 3")
+  })
+}
+
+test "an approval that was withdrawn before an undo can't be given again without a new reading"
+    with scenarios {
+  gym = HandWritten {
+    name: "doors",
+    title: "Gym doors",
+    scope: "Widen both",
+    cost: 4002.5,
+    days: 5,
+  }
+
+  with_hand_written_job(school_json, () => {
+    gym.write_history([
+      ("fay", gym.revision()),
+      ("dee", gym.approval("principal", ["days"])),
+      ("ann", gym.approval("manager", manager_fields)),
+      ("fay", HandWritten { ..gym, days: 6 }.revision()),
+      ("dee", `"withdrew": "principal"`),
+      ("fay", `"undid": 2`),
+    ])
+
+    rewrite("job/changes/doors/0002.json", hand_written_id, "")  // It then names no job.
+    expect ok("history doors") == """
+      2027-01-02T09:00:00Z fay (uid 1006) made revision 1
+        title  Gym doors
+        scope  Widen both
+        trade  general
+        cost   4,002.50
+        days   5
+      2027-01-03T09:00:00Z dee (uid 1004) approved as principal
+        days  5
+      2027-01-04T09:00:00Z ann (uid 1001) approved as manager
+        scope  Widen both
+        trade  general
+        cost   4,002.50
+        days   5
+      2027-01-05T09:00:00Z fay (uid 1006) made revision 2
+        days  6
+        Canceled: dee's approval as principal.
+        Canceled: ann's approval as manager.
+      2027-01-06T09:00:00Z dee (uid 1004) withdrew as principal
+        Canceled: dee's approval as principal.
+      2027-01-07T09:00:00Z fay (uid 1006) made revision 3, undoing revision 2
+        days  5
+        Restored: ann's approval as manager.
+
+      """
+
+    expect_failure(
+      "--as dee approve doors principal --revision 1",
+      1,
+      "a later revision changed the days, so read it first",
+    )
   })
 }
