@@ -1,12 +1,4 @@
-// A job's folder:
-//
-//     policy.json
-//     kept-policies/            the policies that it has replaced (see policy_files.stet)
-//     id                        random text, which tells this job's entries from another's
-//     changes/NAME/0001.json    a file for each entry, which is never changed
-//     changes/.NAME.0001.…      a receipt for that entry, which is added afterward
-//     orders/0001-NAME.json     a change's last entry, together with its order
-//     orders/.issued-0001       a receipt, which is added afterward
+// One command's turn at a job, whose folder is described in layout.stet.
 //
 // A request takes effect by adding one name, while it holds the job's lock. So the last approval,
 // the order and the use of its number all happen in one rename, which a crash can't divide.
@@ -16,26 +8,21 @@ import json { Json }
 import unix { Process }
 import uuid
 import ./change { Change, Entry }
+import ./damage { Damage, damage }
 import ./kept_policies { KeptPolicy, in_force }
+import ./layout { changes_folder, id_file, orders_folder, policy_file }
 import ./ledger { IssuedOrder, Ledger, is_sum_of }
 import ./order { Order, OrderNumber, is_full_set }
 import ./order_index { OrderIndex, order_file, parse_order_file, receipt_file }
+import ./ownership { check_keepers, is_owner_or_root }
 import ./policy { Person, Policy }
-import ./policy_files { policy_file }
+import ./policy_files
 import ./receipts { Receipt, first_unmet }
 import ./requests { ChangeState, Refusal, Request, Step }
 import ./shared_files
 import ./terms { Name, Terms }
 import ./totals { Totals }
-
-const id_file = "id"
-const changes_folder = "changes"
-const orders_folder = "orders"
-
-const root_uid = 0
-
-// A turn takes milliseconds, so a wait this long means that its holder has been suspended.
-const lock_wait = 30s
+import ./turns { durable_names, take_turn }
 
 pub type JobError =
   | already_a_job
@@ -48,16 +35,8 @@ pub type JobError =
   | not_the_owner
   | switches_practice
 
-// A file isn't as this program would have left it.
-pub data Damage { path: Text, problem: Text }
-
-pub fn Damage.message(self) -> Text { "{@path} can't be trusted: {@problem}" }
-
 // The failure may have come after the rename, so the step may have been saved all the same.
 pub data SaveFailed { cause: io.Error }
-
-// The folder that a command opened is no longer the job's.
-pub data JobReplaced { path: Text }
 
 // An entry says where it belongs, so that it's no good under another name.
 data SavedEntry {
@@ -91,14 +70,6 @@ pub type Job {
   lock: io.Lock,
 }
 
-// A lock goes with its folder, which whoever held it may have moved away and replaced.
-pub fn take_turn(path: Path, top: io.Folder, is_shared: Bool = false) -> io.Lock {
-  lock = top.lock(wait: lock_wait, shared: is_shared)
-  (locked, named) = (file_details.metadata_of(top), file_details.metadata(path, follow: true))
-  if named?.is_same_file(locked) != true { fail JobReplaced { path: top.name } }
-  lock
-}
-
 // Running this again with the same policy finishes a run that was cut short.
 pub fn init(path: Path, policy_source: [u8]) -> Policy {
   policy = Policy.parse(policy_source)
@@ -117,7 +88,7 @@ pub fn init(path: Path, policy_source: [u8]) -> Policy {
     }
   }
 
-  shared_files.protect(top)
+  ownership.protect(top)
   shared_files.make_shared_folder(top, orders_folder)
   shared_files.make_shared_folder(top, changes_folder)
   if needs_id {
@@ -158,7 +129,7 @@ fn find_file_that_names_id(top: io.Folder) -> Text? {
     files += entry_files(top, change)
   }
 
-  files.first_where(file => names_an_id(shared_files.read_authored(top, file).contents))
+  files.first_where(file => names_an_id(ownership.read_authored(top, file).contents))
 }
 
 // There are none if the folder is missing, or a plain file is in its place.
@@ -178,24 +149,6 @@ fn names_an_id(contents: [u8]) -> Bool {
   // A damaged entry may yet be mended.
   saved = json.decode_saved<SavedEntry>(contents) catch _ { return contents.contains(`"job_id"`) }
   saved.named_id() is not none
-}
-
-// Whoever controls one of these could choose the approvers, or take an order back.
-fn check_keepers(top: io.Folder) {
-  for name in ["", policy_file, id_file, changes_folder, orders_folder] {
-    metadata = file_details.metadata_in(top, name) else continue
-    check_is_owner(top, name, shared_files.keeper(metadata))
-  }
-}
-
-pub fn check_is_owner(top: io.Folder, name: Str, keeper: Int?) {
-  if not is_owner_or_root(top, keeper) {
-    fail damage(top, name, "someone other than the job's owner could have changed it")
-  }
-}
-
-fn is_owner_or_root(top: io.Folder, uid: Int?) -> Bool {
-  uid == root_uid or uid == file_details.metadata_of(top).user
 }
 
 pub fn Job.open_to_read(path: Path) -> Job {
@@ -254,7 +207,7 @@ fn Job.load(take top: io.Folder, take lock: io.Lock) -> Job {
 
   claim if succeeds and not result.policy.practice { check_keepers returned _ }
 
-  top.sync()  // See `durable_names`.
+  turns.settle(top)
   policy_files.Current { source, policy } = policy_files.read_current(top)
   if not policy.practice { check_keepers(top) }
 
@@ -268,13 +221,6 @@ fn Job.load(take top: io.Folder, take lock: io.Lock) -> Job {
   index = OrderIndex.of(names) catch e { fail Damage { path: orders.name, problem: e.problem } }
   kept = policy_files.read_kept(top, index.count())
   Job { policy, kept, policy_source: source, id, top, changes, orders, index, receipts, lock }
-}
-
-// A command that was killed may have left a name that a power cut could still take back. So sync
-// before anything is shown or decided on the strength of it.
-pub fn durable_names(folder: io.Folder) -> List<Text> {
-  folder.sync()
-  folder.list_names()
 }
 
 // The kernel says who is asking, except in a practice job.
@@ -315,10 +261,6 @@ fn count_entries(folder: io.Folder, is_issued: Bool) -> Int {
   positions.size
 }
 
-pub fn damage(folder: io.Folder, file: Str, problem: Str) -> Damage {
-  Damage { path: folder.name_of(file), problem }
-}
-
 // The position is none for an order that's read without its change's history.
 fn Job.read_entry(
   self,
@@ -338,10 +280,10 @@ fn Job.read_entry(
 
   claim if succeeds and not is_practice { not result.is_practice }
   claim if succeeds and not is_practice {
-    last shared_files.read_authored returned authored and authored.author == result.entry.by.uid
+    last ownership.read_authored returned authored and authored.author == result.entry.by.uid
   }
 
-  found = shared_files.read_authored(folder, file)
+  found = ownership.read_authored(folder, file)
   saved = json.decode_saved<SavedEntry>(found.contents) catch e { fail damage(folder, file, "{e}") }
   if saved.named_id() is some(id) and id != @id {
     fail damage(folder, file, "it belongs to another job")

@@ -2,12 +2,14 @@
 import cli
 import io
 import system
-import ./job { Damage, Job, JobError, JobReplaced, SaveFailed }
+import ./damage { Damage }
+import ./job { Job, JobError, SaveFailed }
 import ./policy { InvalidPolicy }
 import ./refusals
 import ./reports
 import ./requests { Reading, Refusal, Request }
 import ./terms { Edits, Line, Money, Name, Terms }
+import ./turns { JobReplaced }
 
 // Gathers approvals for changes to a building job, and issues their orders.
 data Arguments {
@@ -55,7 +57,7 @@ Arguments is cli.Cli {
 claim never uses Job.save except [job.propose, job.submit]
 
 // No command locks the job without then checking that it's still the one that was named.
-claim never uses io.Folder.lock except [job.take_turn]
+claim never uses io.Folder.lock except [turns.take_turn]
 
 claim never uses files except [
   files.read,
@@ -63,7 +65,7 @@ claim never uses files except [
   job.replace_policy,
   Job.open_to_read,
   Job.open_to_edit,
-  job.durable_names,
+  turns.settle,
   Job.save,
   Job.leave_receipt,
 ]

@@ -14,13 +14,13 @@
 // plant a file there, which is why it means nothing without the other.
 import file_details
 import io
-import ./job { damage }
+import ./damage { damage }
 import ./kept_policies { KeptPolicy }
+import ./layout { kept_folder, policy_file }
+import ./ownership { check_writer }
 import ./policy { Policy }
 import ./shared_files
-
-pub const policy_file = "policy.json"
-const kept_folder = "kept-policies"
+import ./turns { durable_names }
 
 fn kept_file(edition: Int, last_order: Int) -> Text {
   "{edition.zero_pad(4)}-through-order-{last_order.zero_pad(4)}.json"
@@ -62,7 +62,7 @@ pub fn read_kept(top: io.Folder, order_count: Int) -> List<KeptPolicy> {
   if not top.exists(kept_folder) { return [] }
   check_writer(top, kept_folder)
   folder = top.subfolder(kept_folder)
-  names = job.durable_names(folder)
+  names = durable_names(folder)
   var found = names.filter_map(name => parse_kept_file(name)).sorted()
   if found.last() is some((edition, _))
       and names.has(unfinished_file(edition))
@@ -90,12 +90,6 @@ pub fn read_kept(top: io.Folder, order_count: Int) -> List<KeptPolicy> {
   }
 
   kept
-}
-
-// Whoever could add, alter or remove a kept policy could clear a forged order of doubt.
-fn check_writer(top: io.Folder, name: Str) {
-  metadata = file_details.metadata_in(top, name) else fail top.error(name, :missing)
-  job.check_is_owner(top, name, shared_files.sole_writer(metadata))
 }
 
 // `edition` is the outgoing policy's number, counting from 1. The caller holds the job's lock.

@@ -3,10 +3,7 @@
 import codec
 import file_details
 import io
-import unix { Metadata, Process }
-
-const sticky = 0o1000
-const writable_by_others = 0o022
+import unix { Process }
 
 // The group may add files, which join that group (setgid), but not remove each other's (sticky).
 const shared_folder_mode = 0o3775
@@ -14,7 +11,7 @@ const shared_folder_mode = 0o3775
 const owned_folder_mode = 0o755
 
 // Linux allows a title or a scope 128 KB, so this holds an order with the longest for 100 roles.
-const max_file_bytes = 64 * 1024 * 1024
+pub const max_file_bytes = 64 * 1024 * 1024
 
 // The name is random, since nobody can remove what another member has planted in a sticky folder.
 fn new_draft_name(folder: io.Folder) -> Text {
@@ -79,32 +76,4 @@ pub fn publish_owned_folder(parent: io.Folder, name: Str, owner: Int) {
   file_details.set_metadata(parent, draft, mode: owned_folder_mode, user: owner)
   parent.sync(draft)
   parent.rename_new(draft, name)
-}
-
-// The account that can rewrite a file, or replace what's in a folder. It's none if others can too.
-pub fn keeper(metadata: Metadata) -> Int? {
-  is_sticky_folder = metadata.kind is :folder and (metadata.mode & sticky) != 0
-  if is_sticky_folder { metadata.user } else { sole_writer(metadata) }
-}
-
-// Like `keeper`, but it's also none for a folder that others can add to.
-pub fn sole_writer(metadata: Metadata) -> Int? {
-  if (metadata.mode & writable_by_others) == 0 { metadata.user } else { none }
-}
-
-// `author` is the account that owns the file, or none if others could have written to it.
-pub data Authored { contents: List<u8>, author: Int? }
-
-pub fn read_authored(folder: io.Folder, name: Str) -> Authored {
-  file = folder.open(name)
-  author = keeper(file_details.metadata_of(file))
-  Authored { contents: file.read_all(max_file_bytes), author }
-}
-
-// Keeps those who may write in a folder from replacing what its owner has put there.
-pub fn protect(folder: io.Folder) {
-  metadata = file_details.metadata_of(folder)
-  if keeper(metadata) is none {
-    file_details.set_metadata(folder, mode: metadata.mode | sticky)
-  }
 }

@@ -1,5 +1,6 @@
 import system { FakeDisk }
 import unix { FakeProcess }
+import ./ownership { read_authored }
 
 with Process = FakeProcess.new(), Fs, Disk, FileInfo, FileControl = FakeDisk.new()
 
