@@ -4,16 +4,17 @@
 // the order and the use of its number all happen in one rename, which a crash can't divide.
 import file_details
 import io
-import json { Json }
+import json
 import unix { Process }
-import uuid
-import ./change { Change, Entry }
+import ./change { Change }
 import ./damage { Damage, damage }
+import ./entry_files { SavedEntry, entry_file }
+import ./job_id
 import ./kept_policies { KeptPolicy, in_force }
-import ./layout { changes_folder, id_file, orders_folder, policy_file }
+import ./layout { changes_folder, orders_folder }
 import ./ledger { IssuedOrder, Ledger, is_sum_of }
 import ./order { Order, OrderNumber, is_full_set }
-import ./order_index { OrderIndex, order_file, parse_order_file, receipt_file }
+import ./order_index { OrderIndex, order_file, receipt_file }
 import ./ownership { check_keepers, is_owner_or_root }
 import ./policy { Person, Policy }
 import ./policy_files
@@ -38,29 +39,12 @@ pub type JobError =
 // The failure may have come after the rename, so the step may have been saved all the same.
 pub data SaveFailed { cause: io.Error }
 
-// An entry says where it belongs, so that it's no good under another name.
-data SavedEntry {
-  job_id: Text? = none,
-  is_practice: Bool = false,
-  change: Name,
-  position: Int,
-  entry: Entry,
-  order: Order?,
-}
-
-SavedEntry is Json { is_saved = true }
-
-// Earlier builds saved an empty one while the job's id was empty.
-fn SavedEntry.named_id(self) -> Text? {
-  if @job_id == "" { none } else { @job_id }
-}
-
 // One command's turn at a job. The kernel ends it when this is dropped, or the process dies.
 pub type Job {
   pub readonly policy: Policy,
   pub readonly kept: List<KeptPolicy>,
   policy_source: List<u8>,
-  id: Text?,  // A job that was set up before there were ids has none, until `init` is run again.
+  id: Text?,  // none if it has been lost, or the job is from before there were ids
   top: io.Folder,
   changes: io.Folder,
   orders: io.Folder,
@@ -68,87 +52,6 @@ pub type Job {
   pub readonly ledger: Ledger = Ledger(),  // the orders that this command has needed so far
   receipts: Map<Name, List<Receipt>>,
   lock: io.Lock,
-}
-
-// Running this again with the same policy finishes a run that was cut short.
-pub fn init(path: Path, policy_source: [u8]) -> Policy {
-  policy = Policy.parse(policy_source)
-  top = io.Folder.open_or_create(path)
-  _lock = take_turn(path, top)
-  needs_id = read_id(top) is none
-  if needs_id { check_id_was_not_lost(top) }
-
-  has_policy = top.exists(policy_file)
-  if has_policy and top.read(policy_file) != policy_source { fail JobError.already_a_job }
-
-  // orders/ is made first, so here it's been lost. An empty one would reopen the issued changes.
-  for later in [changes_folder, id_file] {
-    if top.exists(later) and not top.exists(orders_folder) {
-      fail damage(top, orders_folder, "it has gone missing, though {top.name_of(later)} is there")
-    }
-  }
-
-  ownership.protect(top)
-  shared_files.make_shared_folder(top, orders_folder)
-  shared_files.make_shared_folder(top, changes_folder)
-  if needs_id {
-    shared_files.publish(top, id_file, "{uuid.v4(Random.bytes(16))}\n")
-  }
-
-  if not has_policy {
-    shared_files.publish(top, policy_file, policy_source, is_editable: true)
-  }
-
-  if not policy.practice { check_keepers(top) }
-  policy
-}
-
-fn read_id(top: io.Folder) -> Text? {
-  if not top.exists(id_file) { return none }
-  id = top.read_text(id_file).trim()
-  if id.is_empty() { fail damage(top, id_file, "it's empty") }
-  id
-}
-
-// A new id would split the job for good, so an entry that's out of reach stops this too.
-fn check_id_was_not_lost(top: io.Folder) {
-  found = find_file_that_names_id(top) catch e {
-    fail damage(top, id_file, "it's missing, and an entry may name one ({e.unquoted()})")
-  }
-
-  if found is some(file) {
-    fail damage(top, id_file, "it has gone missing, though {top.name_of(file)} names one")
-  }
-}
-
-fn find_file_that_names_id(top: io.Folder) -> Text? {
-  var files = names_in(top, orders_folder)
-    .filter(name => parse_order_file(name) is not none)
-    .map(name => "{orders_folder}/{name}")
-  for change in names_in(top, changes_folder).filter_map(name => Name.of(name)) {
-    files += entry_files(top, change)
-  }
-
-  files.first_where(file => names_an_id(ownership.read_authored(top, file).contents))
-}
-
-// There are none if the folder is missing, or a plain file is in its place.
-fn names_in(top: io.Folder, folder: Str) -> List<Text> {
-  top.list_names(folder) catch io.Error { reason: :missing | :not_folder, .. } { [] }
-}
-
-// The paths of a change's entries, from the top of the job.
-fn entry_files(top: io.Folder, change: Name) -> List<Text> {
-  folder = "{changes_folder}/{change}"
-  names_in(top, folder)
-    .filter(name => parse_entry_file(name) is not none)
-    .map(name => "{folder}/{name}")
-}
-
-fn names_an_id(contents: [u8]) -> Bool {
-  // A damaged entry may yet be mended.
-  saved = json.decode_saved<SavedEntry>(contents) catch _ { return contents.contains(`"job_id"`) }
-  saved.named_id() is not none
 }
 
 pub fn Job.open_to_read(path: Path) -> Job {
@@ -211,7 +114,7 @@ fn Job.load(take top: io.Folder, take lock: io.Lock) -> Job {
   policy_files.Current { source, policy } = policy_files.read_current(top)
   if not policy.practice { check_keepers(top) }
 
-  id = read_id(top)
+  id = job_id.read_from(top)
   changes = top.subfolder(changes_folder)
   receipts = durable_names(changes)
     .filter_map(file => Receipt.parse(file))
@@ -239,28 +142,6 @@ fn Job.identify(self, acting_as: Name?) -> Person {
   @policy.people.first_where(person => person.uid == uid) else fail JobError.unknown_account(uid)
 }
 
-fn entry_file(position: Int) -> Text { "{position.zero_pad(4)}.json" }
-
-// Other files, such as drawings and quotes, may be kept beside the entries.
-fn parse_entry_file(name: Str) -> Int? {
-  position = try name.strip_suffix(".json")?.parse_digits(10)
-  if name == entry_file(position) { position } else { none }
-}
-
-fn count_entries(folder: io.Folder, is_issued: Bool) -> Int {
-  // An issuer syncs the folder before saving the order, and no command adds to it afterward.
-  // Syncing it again would make `list` and `log` wait for the disk once for every order.
-  names = if is_issued { folder.list_names() } else { durable_names(folder) }
-  positions = names.filter_map(name => parse_entry_file(name)).sorted()
-  for earlier, position in positions {
-    if position != earlier + 1 {
-      fail damage(folder, entry_file(position), "{entry_file(earlier + 1)} should have come next")
-    }
-  }
-
-  positions.size
-}
-
 // The position is none for an order that's read without its change's history.
 fn Job.read_entry(
   self,
@@ -274,9 +155,7 @@ fn Job.read_entry(
     result.change == change and (position is none or result.position == position)
   }
 
-  claim if succeeds {
-    result.job_id is none or result.job_id == "" or result.job_id == @id
-  }
+  claim if succeeds { result.job_id is none or result.job_id == @id }
 
   claim if succeeds and not is_practice { not result.is_practice }
   claim if succeeds and not is_practice {
@@ -284,8 +163,8 @@ fn Job.read_entry(
   }
 
   found = ownership.read_authored(folder, file)
-  saved = json.decode_saved<SavedEntry>(found.contents) catch e { fail damage(folder, file, "{e}") }
-  if saved.named_id() is some(id) and id != @id {
+  saved = SavedEntry.decode(found.contents) catch e { fail damage(folder, file, "{e}") }
+  if saved.job_id is some(id) and id != @id {
     fail damage(folder, file, "it belongs to another job")
   }
 
@@ -315,7 +194,11 @@ fn Job.read_folder(self, name: Name, is_practice: Bool) -> Change {
 
   if not @changes.exists(name) { fail JobError.unknown_change(name) }
   folder = @changes.subfolder(name)
-  entry_count = count_entries(folder, is_issued: @index.number_of(name) is not none)
+
+  // An issuer syncs the folder before saving the order, and no command adds to it afterward.
+  // Syncing it again would make `list` and `log` wait for the disk once for every order.
+  if @index.number_of(name) is none { turns.settle(folder) }
+  entry_count = entry_files.count(folder)
 
   proposal = @read_entry(folder, entry_file(1), name, 1, is_practice).entry
   var change = Change.new(name, proposal) catch _ {
@@ -537,7 +420,7 @@ pub fn propose(path: Path, name: Name, terms: Terms, acting_as: Name?) -> Outcom
 
   if job.changes.exists(name) {
     // What can't be looked into, such as a link, may well be a change.
-    has_no_entries = entry_files(job.top, name).is_empty() catch _ { false }
+    has_no_entries = entry_files.positions(job.changes, name).is_empty() catch _ { false }
     if has_no_entries { fail JobError.in_the_way(job.changes.name_of(name)) }
     fail JobError.name_is_taken(name)
   }

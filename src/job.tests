@@ -1,12 +1,14 @@
 // A real job, shared by several accounts, some of whose owners meddle with its files.
 import file_details
+import json { Json }
 import random
 import system { FakeDisk }
 import unix { FakeProcess }
-import ./change { Action, Approval }
+import ./change { Action, Approval, Entry }
 import ./model { Model, Move, Rulebook }
 import ./reports
 import ./samples { doors, entry, person, reading, school_json }
+import ./setup { init }
 import ./terms { Edits }
 
 with Process = FakeProcess.new(), Fs, Disk, FileInfo, FileControl = FakeDisk.new()

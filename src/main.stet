@@ -8,6 +8,7 @@ import ./policy { InvalidPolicy }
 import ./refusals
 import ./reports
 import ./requests { Reading, Refusal, Request }
+import ./setup
 import ./terms { Edits, Line, Money, Name, Terms }
 import ./turns { JobReplaced }
 
@@ -61,7 +62,7 @@ claim never uses io.Folder.lock except [turns.take_turn]
 
 claim never uses files except [
   files.read,
-  job.init,
+  setup.init,
   job.replace_policy,
   Job.open_to_read,
   Job.open_to_edit,
@@ -147,7 +148,7 @@ fn log(take opened: Job) -> Output {
 // Returns what to print. That waits until the job is unlocked, so a slow reader holds nobody up.
 fn run(path: Path, command: Command, acting_as: Name?) -> Output {
   text = match command {
-    :init(policy) => "Set up {job.init(path, io.read(policy.path())).job}.\n"
+    :init(policy) => "Set up {setup.init(path, io.read(policy.path())).job}.\n"
     :policy(file) => {
       job.replace_policy(path, io.read(file.path()))
       "Policy replaced.\n"
