@@ -7,7 +7,7 @@ import json
 import unix { Process }
 import ./change { Change }
 import ./damage { Damage, damage }
-import ./entry_files { SavedEntry, entry_file }
+import ./entry_files { EntryFile, SavedEntry, entry_file }
 import ./job_id
 import ./kept_policies { KeptPolicy, in_force }
 import ./layout { changes_folder, orders_folder }

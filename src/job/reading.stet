@@ -1,59 +1,44 @@
 // Reads a job's changes and orders, and believes only what passes these checks.
+//
+// In a real job, every entry has to be real. An order that says it's real is held to that too, with
+// its history, whatever the policy says now.
 part of job
+
+const out_of_sequence = "it can't have followed the entries before it"
+const disagrees_with_history = "it disagrees with its name or with the change's history"
+const disagrees_with_entry = "it disagrees with its name or with the entry that issued it"
 
 // Whatever has such a name counts, so that a link or a file in a folder's place gets reported.
 pub fn Job.change_names(self) -> List<Name> {
   @changes.list_names().filter_map(name => Name.of(name))
 }
 
-// The position is none for an order that's read without its change's history.
-fn Job.read_entry(
-  self,
-  folder: io.Folder,
-  file: Str,
-  change: Name,
-  position: Int?,
-  is_practice: Bool,
-) -> SavedEntry {
+fn Job.read_entry(self, folder: io.Folder, file: Str, change: Name, position: Int) -> EntryFile {
   claim if succeeds {
-    result.change == change and (position is none or result.position == position)
+    result.saved.change == change and result.saved.position == position
   }
 
-  claim if succeeds { result.job_id is none or result.job_id == @id }
+  claim if succeeds { result.saved.job_id is none or result.saved.job_id == @id }
+  claim if succeeds { last EntryFile.read returned found and found == result }
+  claim if succeeds and not @policy.practice { result.is_real() }
 
-  claim if succeeds and not is_practice { not result.is_practice }
-  claim if succeeds and not is_practice {
-    last ownership.read_authored returned authored and authored.author == result.entry.by.uid
+  found = EntryFile.read(folder, file, @id)
+  if found.saved.change != change or found.saved.position != position {
+    previous = @changes.name_of("{change}/{entry_file(position - 1)}")
+    place = if position > 1 { ", which would follow {previous}" } else { "" }
+    fail found.damage("it isn't entry {position} of {change}{place}")
   }
 
-  found = ownership.read_authored(folder, file)
-  saved = SavedEntry.decode(found.contents) catch e { fail damage(folder, file, "{e}") }
-  if saved.job_id is some(id) and id != @id {
-    fail damage(folder, file, "it belongs to another job")
-  }
-
-  if position is some(expected) and (saved.change != change or saved.position != expected) {
-    previous = @changes.name_of("{change}/{entry_file(expected - 1)}")
-    place = if expected > 1 { ", which would follow {previous}" } else { "" }
-    fail damage(folder, file, "it isn't entry {expected} of {change}{place}")
-  }
-
-  if saved.change != change { fail damage(folder, file, "it belongs to another change") }
-
-  if not is_practice and found.author != saved.entry.by.uid {
-    fail damage(folder, file, "someone other than {saved.entry.by.name} could have written it")
-  }
-
-  if not is_practice and saved.is_practice { fail damage(folder, file, "it was only practice") }
-
-  saved
+  if not @policy.practice { found.check_is_real() }
+  found
 }
 
-const out_of_sequence = "it can't have followed the entries before it"
+// What a change's folder holds, and the first reason why that couldn't be a real order's history.
+data ChangeFolder { change: Change, why_not_real: Damage? }
 
-fn Job.read_folder(self, name: Name, is_practice: Bool) -> Change {
+fn Job.read_folder(self, name: Name) -> ChangeFolder {
   claim if succeeds {
-    any Job.check_receipts(_, _, checked) returned _ { checked == result }
+    any Job.check_receipts(_, _, checked) returned _ { checked == result.change }
   }
 
   if not @changes.exists(name) { fail JobError.unknown_change(name) }
@@ -64,19 +49,20 @@ fn Job.read_folder(self, name: Name, is_practice: Bool) -> Change {
   if @index.number_of(name) is none { turns.settle(folder) }
   entry_count = entry_files.count(folder)
 
-  proposal = @read_entry(folder, entry_file(1), name, 1, is_practice).entry
-  var change = Change.new(name, proposal) catch _ {
-    fail damage(folder, entry_file(1), "it isn't a proposal")
+  first = @read_entry(folder, entry_file(1), name, 1)
+  var why_not_real = first.why_not_real()
+  var change = Change.new(name, first.saved.entry) catch _ {
+    fail first.damage("it isn't a proposal")
   }
 
   for position in 2..=entry_count {
-    file = entry_file(position)
-    entry = @read_entry(folder, file, name, position, is_practice).entry
-    change.add(entry) catch _ { fail damage(folder, file, out_of_sequence) }
+    found = @read_entry(folder, entry_file(position), name, position)
+    change.add(found.saved.entry) catch _ { fail found.damage(out_of_sequence) }
+    if why_not_real is none { why_not_real = found.why_not_real() }
   }
 
   @check_receipts(folder, change)
-  change
+  ChangeFolder { change, why_not_real }
 }
 
 fn Job.check_receipts(self, folder: io.Folder, change: Change) {
@@ -114,30 +100,19 @@ pub fn Job.read_change(self, name: Name) -> ChangeState {
   claim if succeeds and result.order is some(order) { is_borne_out(order, result.change) }
 
   // In a real job, no entry is excused from having its author checked.
-  claim before Job.read_entry(_, _, _, _, _, is_practice) { @policy.practice or not is_practice }
+  claim never uses EntryFile.read except [Job.read_entry]
 
-  state = @read_state(name, @policy.practice)
-
-  // An order that says it's real is held to that, whatever the policy says now.
-  if @policy.practice and state.order is some(order) and not order.is_practice {
-    return @read_state(name, is_practice: false)
-  }
-
-  state
-}
-
-fn Job.read_state(self, name: Name, is_practice: Bool) -> ChangeState {
-  claim if succeeds and result.order is some(order) { is_borne_out(order, result.change) }
-
-  var change = @read_folder(name, is_practice)
+  folder = @read_folder(name)
+  var change = folder.change
   number = @index.number_of(name) else return ChangeState { change, order: none }
 
-  file = order_file(number, name)
-  saved = @read_entry(@orders, file, name, change.history.size + 1, is_practice)
-  change.add(saved.entry) catch _ { fail damage(@orders, file, out_of_sequence) }
-  order = saved.order else fail damage(@orders, file, "it holds no order")
-  if order.number != number or not order.is_backed_by(change) or not order.can_follow(saved.entry) {
-    fail damage(@orders, file, "it disagrees with its name or with the change's history")
+  issuing = @read_entry(@orders, order_file(number, name), name, change.history.size + 1)
+  change.add(issuing.saved.entry) catch _ { fail issuing.damage(out_of_sequence) }
+  order = issuing.order(number, disagrees_with_history)
+  if not order.is_backed_by(change) { fail issuing.damage(disagrees_with_history) }
+  if not order.is_practice {
+    if folder.why_not_real is some(flaw) { fail flaw }
+    issuing.check_is_real()
   }
 
   ChangeState { change, order }
@@ -146,21 +121,17 @@ fn Job.read_state(self, name: Name, is_practice: Bool) -> ChangeState {
 // Reads an order from its own file alone, since its change's folder may have been archived.
 fn Job.read_order(self, number: OrderNumber) -> IssuedOrder {
   claim if succeeds { result.order.number == number }
-  claim before Job.read_entry(_, _, _, _, _, is_practice) { @policy.practice or not is_practice }
+  claim if succeeds {
+    last EntryFile.read returned found
+      and found.saved.entry == result.issuing
+      and found.saved.change == @index.change_at(number)
+      and (found.saved.job_id is none or found.saved.job_id == @id)
+      and (found.is_real() or (@policy.practice and result.order.is_practice))
+  }
 
   name = @index.change_at(number)
-  file = order_file(number, name)
-  var saved = @read_entry(@orders, file, name, none, @policy.practice)
-
-  // As in `read_change`, an order that says it's real is held to that.
-  if @policy.practice and saved.order?.is_practice == false {
-    saved = @read_entry(@orders, file, name, none, is_practice: false)
-  }
-
-  order = saved.order else fail damage(@orders, file, "it holds no order")
-  if order.number != number or order.change != name or not order.can_follow(saved.entry) {
-    fail damage(@orders, file, "it disagrees with its name or with the entry that issued it")
-  }
-
-  IssuedOrder { order, issuing: saved.entry }
+  issuing = EntryFile.read(@orders, order_file(number, name), @id)
+  if issuing.saved.change != name { fail issuing.damage("it belongs to another change") }
+  if not @policy.practice or issuing.saved.order?.is_practice == false { issuing.check_is_real() }
+  IssuedOrder { order: issuing.order(number, disagrees_with_entry), issuing: issuing.saved.entry }
 }
