@@ -21,6 +21,8 @@ pub spec fn Approval.is_from(self, person: Person) -> Bool {
   @by.name == person.name or @by.uid == person.uid
 }
 
+fn Approval.is_own(self, role: Name, by: Person) -> Bool { @role == role and @by.is_same_as(by) }
+
 fn Approval.clashes_with(self, other: Approval) -> Bool {
   @role == other.role or @by.is_same_as(other.by)
 }
@@ -46,8 +48,10 @@ pub type Change {
   pub readonly approvals: List<Approval>,  // oldest first
   pub readonly history: List<Event>,
 
-  // The approvals that stood just before the latest revision, except those withdrawn since.
-  prior: List<Approval> = [],
+  // The approvals that stood just before the latest revision, except those withdrawn since. The
+  // ones that it canceled are `restorable`. The ones that it kept are here only so that an undo
+  // knows which are older.
+  before_revision: List<Approval> = [],
 }
   claim @revisions.last() == @terms
 
@@ -55,20 +59,21 @@ pub type Change {
   claim every approval in @approvals { approval.matches(@terms) }
 
   // A person has one approval at most, and so has a role.
-  claim are_separate(@approvals) and are_separate(@prior)
+  claim are_separate(@approvals) and are_separate(@before_revision)
 
   // Nobody is shown with an approval that they didn't give, of those values and at that time, or
   // that they've withdrawn since.
   claim every approval in @approvals { was_given_and_kept(@history, approval) }
-  claim every approval in @prior { was_given_and_kept(@history, approval) }
+  claim every approval in @before_revision { was_given_and_kept(@history, approval) }
 
   // What an undo can give back is of the values that it returns to, and is what the history says.
-  claim every approval in @prior {
+  claim every approval in @before_revision {
     @revisions.size > 1 and approval.matches(@revisions[@revisions.size - 2])
   }
 
   claim every approval: Approval {
-    is_restorable(@history, approval) == (@prior.has(approval) and not approval.matches(@terms))
+    is_restorable(@history, approval)
+      == (@before_revision.has(approval) and not approval.matches(@terms))
   }
 
 spec fn are_separate(approvals: [Approval]) -> Bool {
@@ -103,26 +108,18 @@ pub fn Change.terms_before(self, revision: Int) -> Terms? {
   if revision == @revisions.size and revision > 1 { @revisions[revision - 2] } else { none }
 }
 
-// The approvals that the latest revision canceled, except where their approvers have since
-// withdrawn from those roles.
+// The approvals that an undo could give back.
 fn Change.restorable(self) -> List<Approval> {
-  @prior.filter(approval => not approval.matches(@terms))
+  claim every approval: Approval { result.has(approval) == is_restorable(@history, approval) }
+
+  @before_revision.filter(approval => not approval.matches(@terms))
 }
 
 // What this person's withdrawal from this role would end.
 pub fn Change.withdrawable(self, role: Name, by: Person) -> List<Approval> {
-  standing = @approvals.filter(given => given.role == role and given.by.is_same_as(by))
+  standing = @approvals.filter(given => given.is_own(role, by))
   if not standing.is_empty() { return standing }
-  @restorable().filter(given => given.role == role and given.by.is_same_as(by))
-}
-
-// `terms` are the change's values once this entry has been added.
-fn Entry.cancels(self, approval: Approval, terms: Terms) -> Bool {
-  match @action {
-    :revised(_) | :undid(_) => not approval.matches(terms)
-    :approved(role, _) => approval.role == role or approval.by.is_same_as(@by)
-    :withdrew(role) => approval.role == role and approval.by.is_same_as(@by)
-  }
+  @restorable().filter(given => given.is_own(role, by))
 }
 
 // Whether there's any policy under which this entry could come next.
@@ -156,6 +153,8 @@ pub spec fn stands_after_undo(before: Change, terms: Terms, given: Approval) -> 
 pub fn Change.add(edit self, entry: Entry) {
   claim succeeds == (old self).allows(entry)
   claim if fails { self == old self }
+
+  // What becomes of the history, the name, the values and the revisions.
   claim if succeeds {
     @history.last() is some(event) and event.entry == entry and @history == old @history + [event]
   }
@@ -197,27 +196,14 @@ pub fn Change.add(edit self, entry: Entry) {
     }
   }
 
-  // A revision keeps exactly those approvals whose fields it leaves as they were.
+  // A revision keeps exactly those approvals whose fields it leaves as they were. The next claim
+  // covers this, but by way of `matches`, which the code uses too.
   claim if entry.action is :revised(_) | :undid(_) {
     every approval in old @approvals {
       @approvals.has(approval) == every value in approval.values {
         @terms.get(value.field()) == (old @terms).get(value.field())
       }
     }
-  }
-
-  // An approval only comes from its own entry, or from an undo of the revision that canceled it.
-  claim every approval in @approvals {
-    (old @approvals).has(approval)
-      or (approval.by == entry.by
-        and approval.at == entry.at
-        and entry.action == :approved(approval.role, approval.values))
-      or (entry.action is :undid(_) and is_restorable(old @history, approval))
-  }
-
-  // This follows from the next claim, but callers' proofs need the new approval named.
-  claim if succeeds and entry.action is :approved(role, values) {
-    @approvals.has(Approval { role, by: entry.by, at: entry.at, values })
   }
 
   // These are just the approvals that each kind of entry leaves.
@@ -234,46 +220,70 @@ pub fn Change.add(edit self, entry: Entry) {
     }
   }
 
-  terms = match entry.action {
-    :revised(revised) => revised
-    :undid(revision) => @terms_before(revision) else fail ImpossibleEntry {}
-    :approved(_, _) | :withdrew(_) => @terms
-  }
-
-  var approvals = @approvals.filter(approval => not entry.cancels(approval, terms))
-  var canceled = @approvals.filter(approval => entry.cancels(approval, terms))
-  var restored = List<Approval>()
   match entry.action {
-    :revised(_) => if terms == @terms { fail ImpossibleEntry {} }
-    :undid(_) => {
-      // A newer approval that still stands keeps its person and its role.
-      restored = @restorable().filter(ended => not approvals.any(kept => kept.clashes_with(ended)))
-      approvals = (restored + approvals).sorted_by(given => @prior.find(given) else @prior.size)
-      prove every given: Approval {
-        approvals.has(given) == stands_after_undo(self, terms, given)
-      }
-    }
-    :approved(role, values) => {
-      approval = Approval { role, by: entry.by, at: entry.at, values }
-      if values.is_empty() or not approval.matches(@terms) { fail ImpossibleEntry {} }
-      approvals.push(approval)
+    :revised(terms) => @add_revision(entry, terms)
+    :undid(revision) => @add_undo(entry, revision)
+    :approved(role, values) => @add_approval(entry, role, values)
+    :withdrew(role) => @add_withdrawal(entry, role)
+  }
+}
 
-      // Approving again only renews it.
-      canceled.retain(ended => ended.role != role or not ended.by.is_same_as(entry.by))
-    }
-    :withdrew(role) => {
-      canceled = @withdrawable(role, entry.by)
-      if canceled.is_empty() { fail ImpossibleEntry {} }
-      @prior.retain(approval => not entry.cancels(approval, terms))
-    }
+fn Change.add_revision(edit self, entry: Entry, terms: Terms) {
+  proved require entry.action == :revised(terms)
+
+  if terms == @terms { fail ImpossibleEntry {} }
+  canceled = @approvals.filter(given => not given.matches(terms))
+
+  @before_revision = @approvals
+  @approvals.retain(given => given.matches(terms))
+  @terms = terms
+  @revisions.push(terms)
+  @history.push(Event { entry, canceled })
+}
+
+fn Change.add_undo(edit self, entry: Entry, revision: Int) {
+  proved require entry.action == :undid(revision)
+
+  terms = @terms_before(revision) else fail ImpossibleEntry {}
+  canceled = @approvals.filter(given => not given.matches(terms))
+  kept = @approvals.filter(given => given.matches(terms))
+
+  // A newer approval that still stands keeps its person and its role.
+  restored = @restorable().filter(ended => not kept.any(newer => newer.clashes_with(ended)))
+  oldest_first =
+    (restored + kept).sorted_by(given => @before_revision.find(given) else @before_revision.size)
+  prove every given: Approval {
+    oldest_first.has(given) == stands_after_undo(self, terms, given)
   }
 
-  if entry.action is :revised(_) | :undid(_) {
-    @terms = terms
-    @revisions.push(terms)
-    @prior = @approvals
-  }
-
+  @before_revision = replace(edit @approvals, oldest_first)
+  @terms = terms
+  @revisions.push(terms)
   @history.push(Event { entry, canceled, restored })
-  @approvals = approvals
+}
+
+fn Change.add_approval(edit self, entry: Entry, role: Name, values: [Value]) {
+  proved require entry.action == :approved(role, values)
+
+  approval = Approval { role, by: entry.by, at: entry.at, values }
+  if values.is_empty() or not approval.matches(@terms) { fail ImpossibleEntry {} }
+
+  // Approving again only renews an approval, so that one isn't shown as canceled.
+  canceled =
+    @approvals.filter(given => given.clashes_with(approval) and not given.is_own(role, entry.by))
+
+  @approvals.retain(given => not given.clashes_with(approval))
+  @approvals.push(approval)
+  @history.push(Event { entry, canceled })
+}
+
+fn Change.add_withdrawal(edit self, entry: Entry, role: Name) {
+  proved require entry.action == :withdrew(role)
+
+  canceled = @withdrawable(role, entry.by)
+  if canceled.is_empty() { fail ImpossibleEntry {} }
+
+  @approvals.retain(given => not given.is_own(role, entry.by))
+  @before_revision.retain(given => not given.is_own(role, entry.by))
+  @history.push(Event { entry, canceled })
 }
