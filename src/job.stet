@@ -9,7 +9,6 @@ import ./change { Change }
 import ./damage { Damage, damage }
 import ./entry_files { EntryFile, SavedEntry, entry_file }
 import ./job_id
-import ./kept_policies { KeptPolicy, in_force }
 import ./layout { changes_folder, orders_folder }
 import ./ledger { IssuedOrder, Ledger, is_sum_of }
 import ./order { Order, OrderNumber, is_full_set }
@@ -17,6 +16,7 @@ import ./order_index { OrderIndex, order_file, receipt_file }
 import ./ownership { check_keepers, is_owner_or_root }
 import ./policy { Person, Policy }
 import ./policy_files
+import ./policy_history { PolicyHistory, in_force }
 import ./receipts { Receipt, first_unmet }
 import ./requests { ChangeState, Refusal, Request, Step }
 import ./shared_files
@@ -37,10 +37,9 @@ pub type JobError =
 
 // One command's turn at a job. The kernel ends it when this is dropped, or the process dies.
 pub type Job {
-  pub readonly policy: Policy,
-  pub readonly kept: List<KeptPolicy>,
-  policy_source: List<u8>,
-  id: Text?,  // none if it has been lost, or the job is from before there were ids
+  pub readonly policies: PolicyHistory,
+  policy_source: List<u8>,  // the current one, as its owner wrote it
+  id: Text?,                // none if it has been lost, or the job is from before there were ids
   top: io.Folder,
   changes: io.Folder,
   orders: io.Folder,
@@ -71,7 +70,7 @@ fn Job.open_to_edit(path: Path) -> Job {
 fn Job.load(take top: io.Folder, take lock: io.Lock) -> Job {
   claim if succeeds {
     last policy_files.read_current returned current
-      and identical(current.policy, result.policy)
+      and identical(current.policy, result.policies.current)
       and current.source == result.policy_source
   }
 
@@ -82,10 +81,10 @@ fn Job.load(take top: io.Folder, take lock: io.Lock) -> Job {
   }
 
   claim if succeeds {
-    every earlier in result.kept { earlier.last_order < result.index.next_number() }
+    every earlier in result.policies.kept { earlier.last_order < result.index.next_number() }
   }
 
-  claim if succeeds and not result.policy.practice { check_keepers returned _ }
+  claim if succeeds and not result.policies.current.practice { check_keepers returned _ }
 
   turns.settle(top)
   policy_files.Current { source, policy } = policy_files.read_current(top)
@@ -99,22 +98,26 @@ fn Job.load(take top: io.Folder, take lock: io.Lock) -> Job {
   orders = top.subfolder(orders_folder)
   names = durable_names(orders)
   index = OrderIndex.of(names) catch e { fail Damage { path: orders.name, problem: e.problem } }
-  kept = policy_files.read_kept(top, index.count())
-  Job { policy, kept, policy_source: source, id, top, changes, orders, index, receipts, lock }
+  policies = PolicyHistory { current: policy, kept: policy_files.read_kept(top, index.count()) }
+  Job { policies, policy_source: source, id, top, changes, orders, index, receipts, lock }
 }
 
 // The kernel says who is asking, except in a practice job.
 fn Job.identify(self, acting_as: Name?) -> Person {
-  claim if succeeds { @policy.people.has(result) }
-  claim if succeeds and acting_as is some(name) { @policy.practice and result.name == name }
+  claim if succeeds { @policies.current.people.has(result) }
+  claim if succeeds and acting_as is some(name) {
+    @policies.current.practice and result.name == name
+  }
+
   claim if succeeds and acting_as is none { last Process.user returned uid and result.uid == uid }
 
   if acting_as is some(name) {
-    if not @policy.practice { fail JobError.not_a_practice_job }
-    return @policy.people.first_where(person => person.name == name)
+    if not @policies.current.practice { fail JobError.not_a_practice_job }
+    return @policies.current.people.first_where(person => person.name == name)
       else fail JobError.unknown_person(name)
   }
 
   uid = Process.user()
-  @policy.people.first_where(person => person.uid == uid) else fail JobError.unknown_account(uid)
+  @policies.current.people.first_where(person => person.uid == uid)
+    else fail JobError.unknown_account(uid)
 }

@@ -33,7 +33,7 @@ fn state_of(change: Name) -> ChangeState { Job.open_to_read("job").read_change(c
 fn status_of(change: Name) -> Text {
   var job = Job.open_to_read("job")
   earlier = job.totals_before(change)
-  reports.status(job.policy, job.kept, job.read_change(change), earlier)
+  reports.status(job.policies, job.read_change(change), earlier)
 }
 
 fn real_json() -> List<u8> { school_json.replace(`"practice": true,`, "") }
@@ -501,7 +501,7 @@ test "an order that only another policy could have given is shown as in doubt" {
 
 fn history_of(change: Name) -> Text {
   job = Job.open_to_read("job")
-  reports.history(job.policy, job.kept, job.read_change(change).change)
+  reports.history(job.policies, job.read_change(change).change)
 }
 
 test "an approval that's written in someone else's name isn't shown without a warning" {

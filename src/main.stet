@@ -79,21 +79,21 @@ data Output { text: Text, complaints: List<Text> = [], exit_code: u8 = 0 }
 
 fn submit(path: Path, change: Name, request: Request, acting_as: Name?) -> Text {
   outcome = job.submit(path, change, request, acting_as)
-  reports.outcome(outcome.policy, outcome.step.after, outcome.earlier)
+  reports.outcome(outcome.policies, outcome.step.after, outcome.earlier)
 }
 
 fn status(take opened: Job, name: Name) -> Text {
   state = opened.read_change(name)
   earlier = opened.totals_before(name)
-  reports.status(opened.policy, opened.kept, state, earlier)
+  reports.status(opened.policies, state, earlier)
 }
 
 fn history(take opened: Job, name: Name) -> Text {
   state = opened.read_change(name)
-  entries = reports.history(opened.policy, opened.kept, state.change)
+  entries = reports.history(opened.policies, state.change)
   order = state.order else return entries
   earlier = opened.totals_before(name)
-  entries + reports.issuance(opened.policy, opened.kept, order, state.change, earlier)
+  entries + reports.issuance(opened.policies, order, state.change, earlier)
 }
 
 // A damaged change has a row that says so, and doesn't hide the others.
@@ -106,7 +106,7 @@ fn list(take opened: Job) -> Output {
       continue
     }
 
-    rows.push(reports.summary(opened.policy, opened.kept, state, earlier))
+    rows.push(reports.summary(opened.policies, state, earlier))
   }
 
   // One order can spoil many rows, so it's named here too.
@@ -141,7 +141,7 @@ fn log(take opened: Job) -> Output {
     if state.order is none { open.push(state.change.terms) }
   }
 
-  text = reports.log(opened.policy, opened.kept, opened.ledger, open)
+  text = reports.log(opened.policies, opened.ledger, open)
   Output { text, exit_code: if complaints.is_empty() { 0 } else { file_trouble }, complaints }
 }
 
@@ -155,7 +155,7 @@ fn run(path: Path, command: Command, acting_as: Name?) -> Output {
     }
     :propose(change, Proposal { title, scope, trade, cost, days }) => {
       outcome = job.propose(path, change, Terms { title, scope, trade, cost, days }, acting_as)
-      reports.outcome(outcome.policy, outcome.step.after, outcome.earlier)
+      reports.outcome(outcome.policies, outcome.step.after, outcome.earlier)
     }
     :revise(change, edits) => submit(path, change, :revise(edits), acting_as)
     :undo(change, Mistake { revision }) => submit(path, change, :undo(revision), acting_as)

@@ -15,10 +15,10 @@
 import file_details
 import io
 import ./damage { damage }
-import ./kept_policies { KeptPolicy }
 import ./layout { kept_folder, policy_file }
 import ./ownership { check_writer }
 import ./policy { Policy }
+import ./policy_history { KeptPolicy }
 import ./shared_files
 import ./turns { durable_names }
 

@@ -3,10 +3,10 @@ import time
 import unicode
 import ./change { Change, Event }
 import ./contract { Figures }
-import ./kept_policies { KeptPolicy, in_force, was_ever_listed }
 import ./ledger { Ledger }
 import ./order { Order, approval_for, fills_role, is_full_set, missing_roles }
 import ./policy { Person, Policy, Role }
+import ./policy_history { PolicyHistory, in_force }
 import ./requests { ChangeState }
 import ./terms { Field, Terms, Value }
 import ./totals { Totals, money_text }
@@ -129,21 +129,17 @@ spec fn vouches_for(policy: Policy, order: Order, issuer: Person, earlier: Total
 }
 
 // An edit by hand keeps no copy, so an order from before one can't be told from a forgery.
-fn doubts(
-  current: Policy,
-  kept: [KeptPolicy],
-  order: Order,
-  issuer: Person,
-  earlier: Totals,
-) -> List<Text> {
+fn doubts(policies: PolicyHistory, order: Order, issuer: Person, earlier: Totals) -> List<Text> {
   claim result.is_empty()
-    == vouches_for(in_force(current, kept, order.number), order, issuer, earlier)
+    == vouches_for(in_force(policies.current, policies.kept, order.number), order, issuer, earlier)
 
-  if kept_policies.for_order(kept, order.number) is some(replaced) {
-    doubts_by(replaced.policy, "the policy then in force", order, issuer, earlier)
+  source = if policies.is_current_for(order.number) {
+    todays_policy
   } else {
-    doubts_by(current, todays_policy, order, issuer, earlier)
+    "the policy then in force"
   }
+
+  doubts_by(policies.for_order(order.number), source, order, issuer, earlier)
 }
 
 // `source` is what the notes call this policy.
@@ -191,10 +187,10 @@ fn doubts_by(
   lines
 }
 
-pub fn status(policy: Policy, kept: [KeptPolicy], state: ChangeState, earlier: Totals) -> Text {
-  order = state.order else return open_status(policy, state.change, earlier)
+pub fn status(policies: PolicyHistory, state: ChangeState, earlier: Totals) -> Text {
+  order = state.order else return open_status(policies.current, state.change, earlier)
   order_text(order, state.change)
-    + doubts(policy, kept, order, issuer_of(state.change), earlier).join("")
+    + doubts(policies, order, issuer_of(state.change), earlier).join("")
 }
 
 fn effects(event: Event) -> List<Text> {
@@ -202,21 +198,16 @@ fn effects(event: Event) -> List<Text> {
     + event.restored.map(given => "Restored: {given.by.name}'s approval as {given.role}.\n")
 }
 
-// What the latest entry did, and where that leaves the change. No kept policy bears on that.
-pub fn outcome(policy: Policy, state: ChangeState, earlier: Totals) -> Text {
-  effects(last_event(state.change)).join("") + status(policy, [], state, earlier)
+// What the latest entry did, and where that leaves the change.
+pub fn outcome(policies: PolicyHistory, state: ChangeState, earlier: Totals) -> Text {
+  effects(last_event(state.change)).join("") + status(policies, state, earlier)
 }
 
 // A change's row in the list.
-pub fn summary(
-  policy: Policy,
-  kept: [KeptPolicy],
-  state: ChangeState,
-  earlier: Totals,
-) -> List<Text> {
-  missing = missing_roles(policy, state.change, earlier).map(role => role.name)
+pub fn summary(policies: PolicyHistory, state: ChangeState, earlier: Totals) -> List<Text> {
+  missing = missing_roles(policies.current, state.change, earlier).map(role => role.name)
   progress = if state.order is some(order) {
-    warning = if doubts(policy, kept, order, issuer_of(state.change), earlier).is_empty() {
+    warning = if doubts(policies, order, issuer_of(state.change), earlier).is_empty() {
       ""
     } else {
       " (in doubt, status says why)"
@@ -238,7 +229,7 @@ pub fn list(summaries: [List<Text>]) -> Text {
 }
 
 // The ledger has all of the job's orders, and `open` has the values of each open change.
-pub fn log(policy: Policy, kept: [KeptPolicy], ledger: Ledger, open: [Terms]) -> Text {
+pub fn log(policies: PolicyHistory, ledger: Ledger, open: [Terms]) -> Text {
   var rows: List<List<Text>> = [["order", "issued", "change", "title", "cost", "days", "total"]]
   for issued in ledger.orders {
     order = issued.order
@@ -253,9 +244,7 @@ pub fn log(policy: Policy, kept: [KeptPolicy], ledger: Ledger, open: [Terms]) ->
       money_text(earlier.plus(order.terms).cost),
     ]
 
-    if not doubts(policy, kept, order, issued.issuing.by, earlier).is_empty() {
-      row.push("in doubt")
-    }
+    if not doubts(policies, order, issued.issuing.by, earlier).is_empty() { row.push("in doubt") }
 
     rows.push(row)
   }
@@ -265,7 +254,7 @@ pub fn log(policy: Policy, kept: [KeptPolicy], ledger: Ledger, open: [Terms]) ->
 
   var text = unicode.format_table(rows, [:right, :left, :left, :left, :right, :right, :right])
   text.add("\nOpen changes: {open.size}, costing {money_text(pending.cost)}\n")
-  if policy.contract is some(contract) {
+  if policies.current.contract is some(contract) {
     left = contract.left_after(ledger.totals_before(ledger.next_number()))
     text.add("Contingency left: {money_text(left)}\n")
   }
@@ -273,7 +262,7 @@ pub fn log(policy: Policy, kept: [KeptPolicy], ledger: Ledger, open: [Terms]) ->
   text
 }
 
-pub fn history(policy: Policy, kept: [KeptPolicy], change: Change) -> Text {
+pub fn history(policies: PolicyHistory, change: Change) -> Text {
   var text = "", revision = 0
   for event in change.history {
     text.add("{time_text(event.entry.at)} {person_text(event.entry.by)} ")
@@ -294,7 +283,7 @@ pub fn history(policy: Policy, kept: [KeptPolicy], change: Change) -> Text {
     }
 
     for line in effects(event) { text.add("  {line}") }
-    if not was_ever_listed(policy, kept, event.entry.by) {
+    if not policies.ever_listed(event.entry.by) {
       text.add("  {unlisted_note(todays_policy, event.entry.by)}")
     }
   }
@@ -303,13 +292,7 @@ pub fn history(policy: Policy, kept: [KeptPolicy], change: Change) -> Text {
 }
 
 // What ends the history of a change that has been issued.
-pub fn issuance(
-  policy: Policy,
-  kept: [KeptPolicy],
-  order: Order,
-  change: Change,
-  earlier: Totals,
-) -> Text {
-  notes = doubts(policy, kept, order, issuer_of(change), earlier)
+pub fn issuance(policies: PolicyHistory, order: Order, change: Change, earlier: Totals) -> Text {
+  notes = doubts(policies, order, issuer_of(change), earlier)
   "  That issued order {order.number}.\n{notes.join("")}"
 }

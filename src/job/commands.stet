@@ -1,8 +1,8 @@
 // The commands that change a job. Each opens it, decides and saves, all in one turn.
 part of job
 
-// A step that has been saved, with the policy and the totals that it was judged by.
-pub data Outcome { policy: Policy, earlier: Totals, step: Step }
+// A step that has been saved, with the policies and the totals that it was judged by.
+pub data Outcome { policies: PolicyHistory, earlier: Totals, step: Step }
 
 // The failure may have come after the rename, so the step may have been saved all the same.
 pub data SaveFailed { cause: io.Error }
@@ -30,10 +30,10 @@ pub fn propose(path: Path, name: Name, terms: Terms, acting_as: Name?) -> Outcom
     fail JobError.name_is_taken(name)
   }
 
-  step = requests.propose(job.policy, name, terms, by, Clock.now())
+  step = requests.propose(job.policies.current, name, terms, by, Clock.now())
   earlier = job.totals_before(name)
   job.save(step, earlier) catch cause { fail SaveFailed { cause } }
-  Outcome { policy: job.policy, earlier, step }
+  Outcome { policies: job.policies, earlier, step }
 }
 
 // The lock is held from the read to the save, which is what settles a race.
@@ -48,7 +48,7 @@ pub fn submit(path: Path, name: Name, request: Request, acting_as: Name?) -> Out
 
   claim before requests.decide(policy, _, _, _, _, number, _) {
     any Job.load(_, _) returned opened {
-      identical(policy, opened.policy) and number == opened.index.next_number()
+      identical(policy, opened.policies.current) and number == opened.index.next_number()
     }
   }
 
@@ -74,7 +74,7 @@ pub fn submit(path: Path, name: Name, request: Request, acting_as: Name?) -> Out
 
   (number, earlier) = (job.index.next_number(), job.totals_before(name))
   step = requests.decide(
-    job.policy,
+    job.policies.current,
     state,
     request,
     by,
@@ -95,7 +95,7 @@ pub fn submit(path: Path, name: Name, request: Request, acting_as: Name?) -> Out
     fail SaveFailed { cause }
   }
 
-  Outcome { policy: job.policy, earlier, step }
+  Outcome { policies: job.policies, earlier, step }
 }
 
 pub fn replace_policy(path: Path, source: [u8]) {
@@ -104,7 +104,7 @@ pub fn replace_policy(path: Path, source: [u8]) {
     incoming == source
       and any Job.open_to_edit(_) returned opened {
         outgoing == opened.policy_source
-          and edition == opened.kept.size + 1
+          and edition == opened.policies.kept.size + 1
           and last_order == opened.index.next_number() - 1
       }
   }
@@ -112,11 +112,11 @@ pub fn replace_policy(path: Path, source: [u8]) {
   policy = Policy.parse(source)
   job = Job.open_to_edit(path)
   if not is_owner_or_root(job.top, Process.user()) { fail JobError.not_the_owner }
-  if policy.practice != job.policy.practice { fail JobError.switches_practice }
+  if policy.practice != job.policies.current.practice { fail JobError.switches_practice }
   policy_files.replace_current(
     job.top,
     job.policy_source,
-    job.kept.size + 1,
+    job.policies.kept.size + 1,
     job.index.count(),
     source,
   )

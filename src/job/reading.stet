@@ -20,7 +20,7 @@ fn Job.read_entry(self, folder: io.Folder, file: Str, change: Name, position: In
 
   claim if succeeds { result.saved.job_id is none or result.saved.job_id == @id }
   claim if succeeds { last EntryFile.read returned found and found == result }
-  claim if succeeds and not @policy.practice { result.is_real() }
+  claim if succeeds and not @policies.current.practice { result.is_real() }
 
   found = EntryFile.read(folder, file, @id)
   if found.saved.change != change or found.saved.position != position {
@@ -29,7 +29,7 @@ fn Job.read_entry(self, folder: io.Folder, file: Str, change: Name, position: In
     fail found.damage("it isn't entry {position} of {change}{place}")
   }
 
-  if not @policy.practice { found.check_is_real() }
+  if not @policies.current.practice { found.check_is_real() }
   found
 }
 
@@ -126,12 +126,15 @@ fn Job.read_order(self, number: OrderNumber) -> IssuedOrder {
       and found.saved.entry == result.issuing
       and found.saved.change == @index.change_at(number)
       and (found.saved.job_id is none or found.saved.job_id == @id)
-      and (found.is_real() or (@policy.practice and result.order.is_practice))
+      and (found.is_real() or (@policies.current.practice and result.order.is_practice))
   }
 
   name = @index.change_at(number)
   issuing = EntryFile.read(@orders, order_file(number, name), @id)
   if issuing.saved.change != name { fail issuing.damage("it belongs to another change") }
-  if not @policy.practice or issuing.saved.order?.is_practice == false { issuing.check_is_real() }
+  if not @policies.current.practice or issuing.saved.order?.is_practice == false {
+    issuing.check_is_real()
+  }
+
   IssuedOrder { order: issuing.order(number, disagrees_with_entry), issuing: issuing.saved.entry }
 }

@@ -11,15 +11,15 @@ fn Job.save(self, step: Step, earlier: Totals) {
 
   // An order has all that the job's policy calls for, and is real only if the job is.
   proved require if step.after.order is some(order) {
-    is_full_set(@policy, order.terms, earlier, order.approvals)
-      and order.is_practice == @policy.practice
+    is_full_set(@policies.current, order.terms, earlier, order.approvals)
+      and order.is_practice == @policies.current.practice
   }
 
   // By all of the orders before it, it's within the contingency and has the right figures.
   proved require if step.after.order is some(order) {
-    (not @policy.uses_totals() or @adds_up_to(earlier, order.number))
-      and not @policy.is_overspent_by(order.terms, earlier)
-      and @policy.gives_figures(order.figures, order.terms, earlier)
+    (not @policies.current.uses_totals() or @adds_up_to(earlier, order.number))
+      and not @policies.current.is_overspent_by(order.terms, earlier)
+      and @policies.current.gives_figures(order.figures, order.terms, earlier)
   }
 
   // An order is saved under the name that the next command's index looks for.
@@ -42,7 +42,7 @@ fn Job.save(self, step: Step, earlier: Totals) {
   position = step.after.change.history.size
   saved = SavedEntry {
     job_id: @id,
-    is_practice: @policy.practice,
+    is_practice: @policies.current.practice,
     change: name,
     position,
     entry: step.entry,

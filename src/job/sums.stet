@@ -18,14 +18,12 @@ spec fn Job.adds_up_to(self, earlier: Totals, number: OrderNumber) -> Bool {
 // counted, so a job without a contract or a `total_at_least` isn't slowed or stopped by them.
 pub fn Job.totals_before(edit self, name: Name) -> Totals {
   spec its_number = (old @index).number_of(name) else (old @index).next_number()
-  claim if succeeds and in_force(@policy, @kept, its_number).uses_totals() {
+  claim if succeeds and in_force(@policies.current, @policies.kept, its_number).uses_totals() {
     @adds_up_to(result, its_number)
   }
 
   number = @index.number_of(name) else @index.next_number()
-  uses_totals =
-    kept_policies.for_order(@kept, number)?.policy.uses_totals() else @policy.uses_totals()
-  if not uses_totals { return Totals {} }
+  if not @policies.for_order(number).uses_totals() { return Totals {} }
 
   @read_orders_before(number)
   @ledger.totals_before(number)

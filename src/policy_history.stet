@@ -1,9 +1,14 @@
-// The policies that a job has had before its current one, and which of them an order came under.
+// The policies that a job has had, and which of them an order came under.
 import ./order { OrderNumber }
 import ./policy { Person, Policy }
 
-// `last_order` is how many orders there were when it was replaced. Lists have the oldest first.
+// `last_order` is how many orders there were when it was replaced.
 pub data KeptPolicy { policy: Policy, last_order: Int }
+
+pub data PolicyHistory {
+  current: Policy,
+  kept: List<KeptPolicy>,  // oldest first
+}
 
 // The policy that was in force when this number was used, which is the first to be replaced after.
 pub spec fn in_force(current: Policy, kept: [KeptPolicy], number: Int) -> Policy {
@@ -28,11 +33,19 @@ pub proof fn replacement_spares_orders(
     }
 }
 
-// Returns none if the order came under the current policy.
-pub fn for_order(kept: [KeptPolicy], number: OrderNumber) -> read KeptPolicy? {
-  kept.first_where(earlier => number <= earlier.last_order)
+pub fn PolicyHistory.for_order(self, number: OrderNumber) -> read Policy {
+  claim identical(result, in_force(@current, @kept, number))
+
+  replaced = @kept_for(number) else return @current
+  replaced.policy
 }
 
-pub fn was_ever_listed(current: Policy, kept: [KeptPolicy], person: Person) -> Bool {
-  current.people.has(person) or kept.any(earlier => earlier.policy.people.has(person))
+pub fn PolicyHistory.is_current_for(self, number: OrderNumber) -> Bool { @kept_for(number) is none }
+
+fn PolicyHistory.kept_for(self, number: OrderNumber) -> read KeptPolicy? {
+  @kept.first_where(earlier => number <= earlier.last_order)
+}
+
+pub fn PolicyHistory.ever_listed(self, person: Person) -> Bool {
+  @current.people.has(person) or @kept.any(earlier => earlier.policy.people.has(person))
 }
