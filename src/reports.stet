@@ -3,10 +3,11 @@ import time
 import unicode
 import ./change { Change, Event }
 import ./contract { Figures }
+import ./doubts { Doubt, is_in_doubt, is_vouched_for }
 import ./ledger { Ledger }
-import ./order { Order, approval_for, fills_role, is_full_set, missing_roles }
+import ./order { Order, approval_for, missing_roles }
 import ./policy { Person, Policy, Role }
-import ./policy_history { PolicyHistory, in_force }
+import ./policy_history { PolicyHistory }
 import ./requests { ChangeState }
 import ./terms { Field, Terms, Value }
 import ./totals { Totals, money_text }
@@ -109,29 +110,37 @@ fn order_text(order: Order, change: Change) -> Text {
 
 const todays_policy = "today's policy"
 
-// A file's owner shows whose account wrote it, but only the policy says whose name goes with that.
-fn unlisted_note(source: Str, person: Person) -> Text {
-  "Note: {source} doesn't list {person_text(person)}.\n"
+// `source` is what the note calls the policy.
+fn note(doubt: Doubt, source: Str) -> Text {
+  sentence = match doubt {
+    :unbacked_approval(given) =>
+      "by {source}, {person_text(given.by)} doesn't count as {given.role}"
+    :unfilled_role(role) => "by {source}, this would still need approval as {role}"
+    :other_job(job) => "by {source}, this job is {job}"
+    :other_practice_mark(true) => "by {source}, this is a practice job"
+    :other_practice_mark(false) => "by {source}, this is a real job"
+    :unlisted_trade(trade) => "{source} doesn't list the trade {trade}"
+    :unlisted_person(person) => "{source} doesn't list {person_text(person)}"
+    :over_contingency(excess) =>
+      "by {source}, this overspends the contingency by {money_text(excess)}"
+    :missing_figures => "by {source}, this lacks the contract's figures"
+    :wrong_figures => "by {source}, this misstates the contract's figures"
+  }
+
+  "Note: {sentence}.\n"
 }
 
-// The policy bears out all that the order shows, and calls for nothing more.
-spec fn vouches_for(policy: Policy, order: Order, issuer: Person, earlier: Totals) -> Bool {
-  order.job == policy.job
-    and order.is_practice == policy.practice
-    and policy.trades.has(order.terms.trade)
-    and policy.people.has(issuer)
-    and not policy.is_overspent_by(order.terms, earlier)
-    and policy.gives_figures(order.figures, order.terms, earlier)
-    and is_full_set(policy, order.terms, earlier, order.approvals)
-    and every given in order.approvals {
-      any role in policy.roles { fills_role(policy, order.terms, role, given) }
-    }
-}
+fn doubt_notes(
+  policies: PolicyHistory,
+  order: Order,
+  issuer: Person,
+  earlier: Totals,
+) -> List<Text> {
+  // An order has notes just if it's in doubt.
+  claim result.is_empty() == is_vouched_for(policies, order, issuer, earlier)
 
-// An edit by hand keeps no copy, so an order from before one can't be told from a forgery.
-fn doubts(policies: PolicyHistory, order: Order, issuer: Person, earlier: Totals) -> List<Text> {
-  claim result.is_empty()
-    == vouches_for(in_force(policies.current, policies.kept, order.number), order, issuer, earlier)
+  found = doubts.about(policies, order, issuer, earlier)
+  if found.is_empty() { return [] }
 
   source = if policies.is_current_for(order.number) {
     todays_policy
@@ -139,58 +148,15 @@ fn doubts(policies: PolicyHistory, order: Order, issuer: Person, earlier: Totals
     "the policy then in force"
   }
 
-  doubts_by(policies.for_order(order.number), source, order, issuer, earlier)
-}
-
-// `source` is what the notes call this policy.
-fn doubts_by(
-  policy: Policy,
-  source: Str,
-  order: Order,
-  issuer: Person,
-  earlier: Totals,
-) -> List<Text> {
-  claim result.is_empty() == vouches_for(policy, order, issuer, earlier)
-
-  var lines = order.unbacked_approvals(policy).map(given => {
-    "Note: by {source}, {person_text(given.by)} doesn't count as {given.role}.\n"
-  })
-
-  lines += order.unfilled_roles(policy, earlier)
-    .map(role => "Note: by {source}, this would still need approval as {role.name}.\n")
-  if order.job != policy.job { lines.push("Note: by {source}, this job is {policy.job}.\n") }
-
-  if order.is_practice != policy.practice {
-    kind = if policy.practice { "practice" } else { "real" }
-    lines.push("Note: by {source}, this is a {kind} job.\n")
-  }
-
-  if not policy.trades.has(order.terms.trade) {
-    lines.push("Note: {source} doesn't list the trade {order.terms.trade}.\n")
-  }
-
-  if not policy.people.has(issuer) { lines.push(unlisted_note(source, issuer)) }
-
-  if policy.excess(order.terms, earlier) is some(excess) {
-    lines.push("Note: by {source}, this overspends the contingency by {money_text(excess)}.\n")
-  }
-
-  if order.figures != policy.figures(order.terms, earlier) {
-    fault = if order.figures is none { "lacks" } else { "misstates" }
-    lines.push("Note: by {source}, this {fault} the contract's figures.\n")
-  }
-
-  if not lines.is_empty() {
-    lines.push("Either the policy has been edited since, or this order was written by hand.\n")
-  }
-
+  var lines = found.map(doubt => note(doubt, source))
+  lines.push("Either the policy has been edited since, or this order was written by hand.\n")
   lines
 }
 
 pub fn status(policies: PolicyHistory, state: ChangeState, earlier: Totals) -> Text {
   order = state.order else return open_status(policies.current, state.change, earlier)
   order_text(order, state.change)
-    + doubts(policies, order, issuer_of(state.change), earlier).join("")
+    + doubt_notes(policies, order, issuer_of(state.change), earlier).join("")
 }
 
 fn effects(event: Event) -> List<Text> {
@@ -207,10 +173,10 @@ pub fn outcome(policies: PolicyHistory, state: ChangeState, earlier: Totals) -> 
 pub fn summary(policies: PolicyHistory, state: ChangeState, earlier: Totals) -> List<Text> {
   missing = missing_roles(policies.current, state.change, earlier).map(role => role.name)
   progress = if state.order is some(order) {
-    warning = if doubts(policies, order, issuer_of(state.change), earlier).is_empty() {
-      ""
-    } else {
+    warning = if is_in_doubt(policies, order, issuer_of(state.change), earlier) {
       " (in doubt, status says why)"
+    } else {
+      ""
     }
 
     "order {order.number}{warning}"
@@ -244,7 +210,7 @@ pub fn log(policies: PolicyHistory, ledger: Ledger, open: [Terms]) -> Text {
       money_text(earlier.plus(order.terms).cost),
     ]
 
-    if not doubts(policies, order, issued.issuing.by, earlier).is_empty() { row.push("in doubt") }
+    if is_in_doubt(policies, order, issued.issuing.by, earlier) { row.push("in doubt") }
 
     rows.push(row)
   }
@@ -283,8 +249,11 @@ pub fn history(policies: PolicyHistory, change: Change) -> Text {
     }
 
     for line in effects(event) { text.add("  {line}") }
+
+    // A file's owner shows whose account wrote it, but only a policy says whose name goes with
+    // that.
     if not policies.ever_listed(event.entry.by) {
-      text.add("  {unlisted_note(todays_policy, event.entry.by)}")
+      text.add("  {note(:unlisted_person(event.entry.by), todays_policy)}")
     }
   }
 
@@ -293,6 +262,6 @@ pub fn history(policies: PolicyHistory, change: Change) -> Text {
 
 // What ends the history of a change that has been issued.
 pub fn issuance(policies: PolicyHistory, order: Order, change: Change, earlier: Totals) -> Text {
-  notes = doubts(policies, order, issuer_of(change), earlier)
+  notes = doubt_notes(policies, order, issuer_of(change), earlier)
   "  That issued order {order.number}.\n{notes.join("")}"
 }
