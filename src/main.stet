@@ -77,6 +77,28 @@ const file_trouble: u8 = 3
 
 data Output { text: Text, complaints: List<Text> = [], exit_code: u8 = 0 }
 
+data Complaint { exit_code: u8, message: Text }
+
+// Does the work, and puts any failure into words.
+fn explaining<T>(
+  work: fn() -> T fails Refusal | JobError | InvalidPolicy | Damage | JobReplaced | SaveFailed | io.Error,
+) -> T fails Complaint {
+  work() catch failure {
+    (exit_code, message): (u8, Text) = match failure {
+      Refusal(e) => (refused, refusals.of_request(e))
+      JobError(e) => (refused, refusals.of_job(e))
+      InvalidPolicy(e) => (bad_input, "the policy has a mistake: {e.reason}")
+      Damage(e) => (file_trouble, e.message())
+      JobReplaced(e) =>
+        (file_trouble, "{e.path} was replaced while this command waited, so nothing was done")
+      SaveFailed(e) => (file_trouble, "{e.cause.unquoted()} (status shows what was saved)")
+      io.Error(e) => (file_trouble, e.unquoted())
+    }
+
+    fail Complaint { exit_code, message }
+  }
+}
+
 fn submit(path: Path, change: Name, request: Request, acting_as: Name?) -> Text {
   outcome = job.submit(path, change, request, acting_as)
   reports.outcome(outcome.policies, outcome.step.after, outcome.earlier)
@@ -111,12 +133,7 @@ fn list(take opened: Job) -> Output {
 
   // One order can spoil many rows, so it's named here too.
   if exit_code == file_trouble {
-    opened.read_all_orders() catch failure {
-      complaints.push(match failure {
-        Damage(e) => e.message()
-        io.Error(e) => e.unquoted()
-      })
-    }
+    explaining(() => opened.read_all_orders()) catch e { complaints.push(e.message) }
   }
 
   Output { text: reports.list(rows), complaints, exit_code }
@@ -127,14 +144,8 @@ fn log(take opened: Job) -> Output {
   opened.read_all_orders()
   var open = List<Terms>(), complaints = List<Text>()
   for name in opened.change_names() {
-    state = opened.read_change(name) catch failure {
-      reason = match failure {
-        JobError(e) => refusals.of_job(e)
-        Damage(e) => e.message()
-        io.Error(e) => e.unquoted()
-      }
-
-      complaints.push("{name} can't be read: {reason}")
+    state = explaining(() => opened.read_change(name)) catch e {
+      complaints.push("{name} can't be read: {e.message}")
       continue
     }
 
@@ -177,7 +188,7 @@ fn complain(exit_code: u8, message: Str) -> u8 {
 }
 
 // The reader blames a cost's decimal places, whatever is wrong with it.
-fn reworded(error: cli.Error) -> cli.Error? {
+fn better_cost_error(error: cli.Error) -> cli.Error? {
   if error.reason != :invalid or "{error.name}" != "--cost" { return none }
   arguments = Env.args()
   written = (try arguments.get(try error.position)).trim_prefix("--cost=")
@@ -188,24 +199,12 @@ fn reworded(error: cli.Error) -> cli.Error? {
 
 fn main() -> u8 {
   arguments = cli.read<Arguments>("approvals", reject_repeats: true) catch e {
-    return cli.report(reworded(e) else e)
+    return cli.report(better_cost_error(e) else e)
   }
 
-  output = run(arguments.job.path(), arguments.command, arguments.acting_as) catch failure {
-    return match failure {
-      Refusal(e) => complain(refused, refusals.of_request(e))
-      JobError(e) => complain(refused, refusals.of_job(e))
-      InvalidPolicy(e) => complain(bad_input, "the policy has a mistake: {e.reason}")
-      Damage(e) => complain(file_trouble, e.message())
-      JobReplaced(e) => {
-        complain(
-          file_trouble,
-          "{e.path} was replaced while this command waited, so nothing was done",
-        )
-      }
-      SaveFailed(e) => complain(file_trouble, "{e.cause.unquoted()} (status shows what was saved)")
-      io.Error(e) => complain(file_trouble, e.unquoted())
-    }
+  path = arguments.job.path()
+  output = explaining(() => run(path, arguments.command, arguments.acting_as)) catch e {
+    return complain(e.exit_code, e.message)
   }
 
   io.write_stdout(output.text) catch e {
