@@ -108,9 +108,9 @@
 
 ### Taking turns
 - A command waits 30 seconds for its turn, and then says that the job is busy.
-- `status`, `history`, `list` and `log` write nothing. A request that's refused may still leave a
-  receipt: a withdrawal that finds no approval leaves its change's, so that nobody can bring one back
-  by removing an entry, and any request or proposal leaves the one that a killed issuer didn't.
+- `status`, `history`, `list` and `log` write nothing. A request that's refused may still write. A
+  withdrawal that finds no approval leaves a receipt, so that nobody can bring one back by removing
+  an entry, and any request or proposal leaves the order's marker that a killed issuer didn't.
 
 ### Trust
 - Members are trusted not to stall the job. The job's owner may be a member, and is trusted.

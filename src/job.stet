@@ -12,7 +12,7 @@ import ./job_id
 import ./layout { changes_folder, orders_folder }
 import ./ledger { IssuedOrder, Ledger, is_sum_of }
 import ./order { Order, OrderNumber, is_full_set }
-import ./order_index { OrderIndex, order_file, receipt_file }
+import ./order_index { OrderIndex, order_file, marker_file }
 import ./ownership { check_keepers, is_owner_or_root }
 import ./policy { Person, Policy }
 import ./policy_files
@@ -63,7 +63,7 @@ fn Job.open_to_edit(path: Path) -> Job {
   job = Job.load(top, lock)
 
   // The latest issuer may have been killed before leaving one.
-  if job.index.latest_number() is some(number) { job.leave_order_receipt(number) }
+  if job.index.latest_number() is some(number) { job.leave_marker(number) }
   job
 }
 

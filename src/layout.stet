@@ -6,7 +6,7 @@
 //     changes/NAME/0001.json    a file for each entry, which is never changed
 //     changes/.NAME.0001.…      a receipt for that entry, which is added afterward
 //     orders/0001-NAME.json     a change's last entry, together with its order
-//     orders/.issued-0001       a receipt, which is added afterward
+//     orders/.issued-0001       a marker that the number is used, which is added afterward
 import io
 
 pub const policy_file = "policy.json"

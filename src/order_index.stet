@@ -15,11 +15,11 @@ pub fn order_file(number: OrderNumber, change: Name) -> Text {
   "{number.zero_pad(4)}-{change}.json"
 }
 
-const receipt_prefix = ".issued-"
+const marker_prefix = ".issued-"
 
 // An empty, hidden file that stays behind if someone moves an order away. Without it, the loss of
 // the latest order would leave no gap to notice.
-pub fn receipt_file(number: OrderNumber) -> Text { "{receipt_prefix}{number.zero_pad(4)}" }
+pub fn marker_file(number: OrderNumber) -> Text { "{marker_prefix}{number.zero_pad(4)}" }
 
 pub fn parse_order_file(file: Str) -> (OrderNumber, Name)? {
   claim every number: OrderNumber {
@@ -44,18 +44,18 @@ fn sorted_orders(files: [Text]) -> List<(OrderNumber, Name)> {
   files.filter_map(file => parse_order_file(file)).sorted()
 }
 
-fn parse_receipt_file(file: Str) -> Int? {
+fn parse_marker_file(file: Str) -> Int? {
   claim every number: OrderNumber {
-    if file == receipt_file(number) { result == number }
+    if file == marker_file(number) { result == number }
   }
 
-  file.strip_prefix(receipt_prefix)?.parse_digits(10)
+  file.strip_prefix(marker_prefix)?.parse_digits(10)
 }
 
-// It has just the orders that are among these files, and no receipt there is for a later one.
+// It has just the orders that are among these files, and no marker there is for a later one.
 pub spec fn OrderIndex.covers(self, files: [Text]) -> Bool {
   every number: OrderNumber {
-    (if files.has(receipt_file(number)) { number <= @numbers.size }) and every change: Name {
+    (if files.has(marker_file(number)) { number <= @numbers.size }) and every change: Name {
       (@numbers.get(change) == number) == files.has(order_file(number, change))
     }
   }
@@ -92,7 +92,7 @@ pub fn OrderIndex.of(files: [Text]) -> OrderIndex {
   }
 
   for file in files {
-    if parse_receipt_file(file) is some(used) and used > numbers.size {
+    if parse_marker_file(file) is some(used) and used > numbers.size {
       fail missing_order(used, file)
     }
   }

@@ -74,7 +74,7 @@ test "a full disk is reported, and uses up no number" with scenarios {
   })
 }
 
-// Returns whether that left an order without its receipt.
+// Returns whether that left an order without its marker.
 fn kill_issuer_at(operation: Int) -> Bool {
   _ = sim.pause_at_file_operation(
     operation,
@@ -86,7 +86,7 @@ fn kill_issuer_at(operation: Int) -> Bool {
   mode_of("job/orders/0001-doors.json") is not none and mode_of("job/orders/.issued-0001") is none
 }
 
-test "the next writer leaves the receipt that a killed issuer didn't" with scenarios {
+test "the next writer leaves the marker that a killed issuer didn't" with scenarios {
   with_last_approvals_due(() => {
     // Each try gets one file operation further, until one is killed just after saving the order.
     var operation = 1

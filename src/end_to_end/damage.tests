@@ -21,7 +21,7 @@ test "a practice order can't be made real, by editing it or the policy" with sce
   })
 }
 
-test "a stray receipt that stops the job is named" with scenarios {
+test "a stray marker that stops the job is named" with scenarios {
   with_job(() => {
     write_file("job/orders/.issued-7", "")
     expect_failure(

@@ -50,7 +50,7 @@ test "the log lists archived orders too, and writes nothing" with scenarios {
   with_two_orders(() => {
     expect ok("log") == log_of_two
     move_file("job/changes/roof", "archived")
-    move_file("job/orders/.issued-0002", "receipt")
+    move_file("job/orders/.issued-0002", "marker")
     expect ok("log") == log_of_two and mode_of("job/orders/.issued-0002") is none
 
     rewrite("job/policy.json", "25000", "100")

@@ -146,7 +146,7 @@ test "whatever is planted, and whenever, a withdrawal stays or the change can't 
   (is_second_try, is_an_entry) = each((false, false), (false, true), (true, false))
   withdrawal = Writer.withdrawal.arguments
   with_last_approvals_due(() => {
-    // She has an order's receipt to leave too, and her first try may have left none of its own.
+    // She has an order's marker to leave too, and her first try may have left no receipt.
     _ = ok(finishing("roof"))
     if is_second_try { expect run_command(withdrawal).exit_code == 0 }
     for path in all_files().keys() {

@@ -52,7 +52,7 @@ fn Job.save(self, step: Step, earlier: Totals) {
   contents = "{json.pretty(json.encode(saved))}\n"
   if step.after.order is some(order) {
     shared_files.publish(@orders, order_file(order.number, name), contents)
-    @leave_order_receipt(order.number)
+    @leave_marker(order.number)
     return
   }
 
@@ -76,8 +76,8 @@ fn Job.leave_receipt(self, change: Change) {
   }
 }
 
-fn Job.leave_order_receipt(self, number: OrderNumber) {
-  file = receipt_file(number)
+fn Job.leave_marker(self, number: OrderNumber) {
+  file = marker_file(number)
   if @orders.exists(file) { return }
 
   // Anyone's will do, even one that has only just been planted.
