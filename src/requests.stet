@@ -186,10 +186,11 @@ pub fn decide(
   var change = state.change
   change.add(entry) catch _ { panic("an approval records the current values") }
 
+  // For each request that can issue an order, the rules foresee just what the entry has done.
   spec would_issue = policy.is_overspent_by(change.terms, earlier)
     and is_full_set(policy, change.terms, earlier, change.approvals)
   prove if request is :revise(_) { would_overspend == would_issue }
-  prove if request is :undo(_) { would_overspend == would_issue }
+  prove if request is :undo(_) { would_overspend == would_issue }  // even with approvals given back
   prove if request is :approve(_, _) { would_overspend == would_issue }
 
   // A set that was completed by something else isn't issued by someone who is backing out.
